@@ -1,0 +1,71 @@
+// A currency: who holds its tickets, and which of those are in the draw. Each client has one that
+// its tasks hold, and the clients themselves hold the base currency.
+import ./division { Division }
+import ./prefix_tree { PrefixTree }
+
+// These limits keep the sums of weights, and the parts of a backing, within 64 bits.
+pub const max_holding = 1_000_000
+pub const max_issued = 1_000_000_000
+
+pub type Tickets = Int where 1 <= it <= max_holding
+
+pub type Standing = ready | asleep | finished
+
+pub data Holder { tickets: Tickets, standing: Standing = :asleep }
+
+pub type Currency { pub readonly holders: List<Holder>, tree: PrefixTree }
+
+pub fn Holder.is_active(self) -> Bool { @standing is :ready }
+
+fn Holder.weight(self) -> Int {
+  if @is_active() { @tickets } else { 0 }
+}
+
+// Every holder starts out asleep.
+pub fn Currency.new(holdings: [Tickets]) -> Currency {
+  Currency {
+    holders: holdings.map(tickets => Holder { tickets }),
+    tree: PrefixTree.new(holdings.size),
+  }
+}
+
+pub fn Currency.total_weight(self) -> Int { @tree.total() }
+
+pub fn Currency.is_active(self) -> Bool { @total_weight() > 0 }
+
+pub fn Currency.set_standing(edit self, slot: Int, standing: Standing) {
+  @replace_holder(slot, Holder { ..@holders[slot], standing })
+}
+
+// Issues or destroys tickets, so that the holder has this many.
+pub fn Currency.set_tickets(edit self, slot: Int, tickets: Tickets) {
+  @replace_holder(slot, Holder { ..@holders[slot], tickets })
+}
+
+fn Currency.replace_holder(edit self, slot: Int, holder: Holder) {
+  @holders[slot] = holder
+  @tree.set(slot, holder.weight())
+}
+
+// Returns the holder of a position in the active weights, when they're laid end to end.
+pub fn Currency.holder_at(self, position: Int) -> Int {
+  require 0 <= position < @total_weight()
+
+  @tree.find(position)
+}
+
+// Returns how many parts of the currency's backing this holder's tickets are worth.
+pub fn Currency.worth(self, slot: Int, parts: Int) -> Int {
+  require parts > 0
+
+  if not @is_active() { return 0 }
+  division = Division { parts, total_weight: @total_weight() }
+  division.share(@tree.sum_before(slot), @tree.weight(slot))
+}
+
+// Returns the holder of one part of the currency's backing.
+pub fn Currency.holder_of_part(self, part: Int, parts: Int) -> Int {
+  require 0 <= part < parts, @is_active()
+
+  @holder_at(Division { parts, total_weight: @total_weight() }.position_of(part))
+}

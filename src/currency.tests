@@ -1,0 +1,45 @@
+fn all_ready(holdings: [Tickets]) -> Currency {
+  var currency = Currency.new(holdings)
+  for slot in 0..holdings.size { currency.set_standing(slot, :ready) }
+  currency
+}
+
+fn Currency.worths(self, parts: Int) -> List<Int> {
+  List.filled_by(@holders.size, slot => @worth(slot, parts))
+}
+
+test "a sleeper's share goes to the others, and comes back when it wakes" {
+  var currency = all_ready([1, 1, 1])
+  expect currency.worths(100) == [33, 33, 34]
+  currency.set_standing(1, :asleep)
+  expect currency.worths(100) == [50, 0, 50]
+  currency.set_standing(1, :ready)
+  expect currency.worths(100) == [33, 33, 34]
+}
+
+test "new tickets dilute the old ones" {
+  var currency = all_ready([100, 100])
+  currency.set_tickets(0, 900)
+  expect currency.worths(100) == [90, 10]
+}
+
+type Parts = Int where 1 <= it <= 200
+
+test "each holder wins exactly as many parts as it's worth" (
+  holders: List<(Tickets, Bool)>,
+  parts: Parts,
+) {
+  var currency = Currency.new(holders.map(holder => holder.0))
+  for slot, (_, is_awake) in holders {
+    if is_awake { currency.set_standing(slot, :ready) }
+  }
+
+  expect currency.is_active() == holders.any(holder => holder.1)
+  var wins = List.filled(holders.size, 0)
+  if currency.is_active() {
+    for part in 0..parts { wins[currency.holder_of_part(part, parts)] += 1 }
+  }
+
+  expect currency.worths(parts) == wins
+  for slot, (_, is_awake) in holders { expect is_awake or wins[slot] == 0 }
+}
