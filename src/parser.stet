@@ -1,0 +1,147 @@
+// Reads a workload file, whose format is in README.md.
+import time
+import ./currency { Tickets, max_holding, max_issued }
+import ./workload { Client, Job, Quantum, Span, Step, Workload, max_tasks, span_of }
+
+pub data InvalidLine { number: Int, problem: Text }
+
+data Problem { message: Text }
+
+// The workload so far, and what's needed to check the next line against it.
+type Parser {
+  workload: Workload = Workload {},
+  has_quantum: Bool = false,
+  client_names: Set<Text> = Set(),
+  task_count: Int = 0,
+  base_tickets: Int = 0,
+  // These two are about the latest client.
+  job_names: Set<Text> = Set(),
+  client_tickets: Int = 0,
+}
+
+pub fn parse(text: Str) -> Workload fails InvalidLine {
+  var parser = Parser {}
+  for index, line in text.trim_prefix("\u{feff}").lines() {
+    parser.add_line(line.cut('#').0) catch problem {
+      fail InvalidLine { number: index + 1, problem: problem.message }
+    }
+  }
+
+  parser.workload
+}
+
+fn Parser.add_line(edit self, line: Str) {
+  (head, steps) = line.cut(':')
+  match (head.words().list(), steps) {
+    ([], none) => {}
+    (["quantum", length], none) => @set_quantum(length)
+    (["quantum", ..], _) => fail expected("quantum TIME")
+    (["client", name, backing], none) => @add_client(parse_name(name), parse_tickets(backing))
+    (["client", ..], _) => fail expected("client NAME BASE_TICKETS")
+    (["task", _, ..], some(list)) => @add_job(parse_job(head.words().list()[1..], list))
+    (["task", ..], _) => fail expected("task NAME: STEP, STEP")
+    else => fail Problem { message: "a line begins with quantum, client or task" }
+  }
+}
+
+fn Parser.set_quantum(edit self, word: Str) {
+  if @has_quantum { fail Problem { message: "the quantum is already set" } }
+  @workload.quantum = Quantum.of(parse_span(word))
+    else fail Problem { message: "the quantum can't be longer than 1s" }
+  @has_quantum = true
+}
+
+fn Parser.add_client(edit self, name: Str, backing: Tickets) {
+  claim_name(edit @client_names, "client", name)
+  add_within(edit @base_tickets, backing, max_issued, "base tickets")
+  @workload.clients.push(Client { name, backing })
+  @job_names = Set()
+  @client_tickets = 0
+}
+
+fn Parser.add_job(edit self, take job: Job) {
+  if @workload.clients.is_empty() { fail Problem { message: "a task needs a client above it" } }
+  claim_name(edit @job_names, "task", job.name)
+  add_within(edit @task_count, job.copies, max_tasks, "tasks")
+  add_within(edit @client_tickets, job.most_tickets(), max_issued, "tickets in one currency")
+  @workload.clients[@workload.clients.size - 1].jobs.push(job)
+}
+
+fn claim_name(edit names: Set<Text>, kind: Str, name: Str) {
+  if names.has(name) {
+    fail Problem { message: "there's already a {kind} named '{name}'" }
+  }
+
+  names.add(name)
+}
+
+fn add_within(edit count: Int, more: Int, limit: Int, things: Str) {
+  if count + more > limit {
+    fail Problem { message: "there can't be more than {limit.with_commas()} {things}" }
+  }
+
+  count += more
+}
+
+// The words are the task's name, and then pairs of an option and its value.
+fn parse_job(words: [Str], steps: Str) -> Job {
+  require words.size >= 1
+
+  var job = Job { name: parse_name(words[0]), steps: steps.split(',').map(parse_step) }
+  if not job.steps.any(step => step.is_work()) {
+    fail Problem { message: "a task needs a step that uses the processor" }
+  }
+
+  var given = Set<Text>()
+  for option in words[1..].chunks(2) {
+    match option {
+      ["copies", count] => job.copies = parse_count(count, max_tasks)
+      ["tickets", count] => job.tickets = parse_tickets(count)
+      ["start", delay] => job.start = parse_span(delay)
+      ["rounds", count] => job.rounds = parse_count(count, Int.max_value())
+      else => fail expected("copies N, tickets N, start TIME or rounds N", option.join(" "))
+    }
+
+    if given.has(option[0]) { fail Problem { message: "'{option[0]}' is given twice" } }
+    given.add(option[0])
+  }
+
+  job
+}
+
+fn parse_step(text: Str) -> Step {
+  match text.words().list() {
+    ["run", length] => :run(parse_span(length))
+    ["sleep", length] => :sleep(parse_span(length))
+    else => fail expected("run TIME or sleep TIME", text.trim())
+  }
+}
+
+// A report puts a slash between a client's name and a task's.
+fn parse_name(word: Str) -> Str {
+  if word.chars.any(c => c == '/' or c == ',' or c.is_unsafe_to_print()) {
+    fail Problem { message: "a name can't have a slash, a comma or a control character" }
+  }
+
+  word
+}
+
+fn parse_tickets(word: Str) -> Tickets { parse_count(word, max_holding) }
+
+fn parse_count(word: Str, limit: Int) -> Int {
+  if word.parse_digits(10) is some(count) and 1 <= count <= limit { return count }
+  fail expected("a number from 1 to {limit.with_commas()}", word)
+}
+
+fn parse_span(word: Str) -> Span {
+  if time.parse_duration(word) is some(duration) and span_of(duration) is some(span) { return span }
+  fail expected("a positive time in whole milliseconds, such as 5ms or 1.5s", word)
+}
+
+fn expected(form: Str, found: Str? = none) -> Problem {
+  if found is some(text) {
+    return Problem { message: "expected {form}, but found '{text}'" }
+  }
+
+  Problem { message: "expected {form}" }
+}

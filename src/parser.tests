@@ -1,0 +1,94 @@
+fn problem_in(text: Str) -> Text {
+  _ = parse(text) catch e { return "{e.number}: {e.problem}" }
+  "no problem"
+}
+
+const every_part = """
+  # A comment: anything goes.
+  quantum 20ms
+
+  client acme 300  # the largest
+    task build copies 4 tickets 50 start 1.5s rounds 3: run 40ms, sleep 1m
+  client zoë 1
+    task build: run 1ms
+  """
+
+test "every part of the format is read" {
+  build = Job {
+    name: "build",
+    copies: 4,
+    tickets: 50,
+    start: 1500,
+    rounds: 3,
+    steps: [:run(40), :sleep(60_000)],
+  }
+
+  expect parse(every_part) == Workload {
+    quantum: 20,
+    clients: [
+      Client { name: "acme", backing: 300, jobs: [build] },
+      Client { name: "zoë", backing: 1, jobs: [Job { name: "build", steps: [:run(1)] }] },
+    ],
+  }
+}
+
+test "a file from Windows reads the same" {
+  expect parse("\u{feff}" + every_part.replace("\n", "\r\n")) == parse(every_part)
+}
+
+test "a mistake is reported with its line" {
+  expect problem_in("\nclint a 1") == "2: a line begins with quantum, client or task"
+  expect problem_in("quantum") == "1: expected quantum TIME"
+  expect problem_in("quantum 1001ms") == "1: the quantum can't be longer than 1s"
+  expect problem_in("quantum 1s\nquantum 1s") == "2: the quantum is already set"
+  expect problem_in("client a") == "1: expected client NAME BASE_TICKETS"
+  expect problem_in("client a 1\nclient a 2") == "2: there's already a client named 'a'"
+  expect problem_in("task t: run 1ms") == "1: a task needs a client above it"
+  expect problem_in("client a 1\ntask t: run 1s\ntask t: run 2s")
+    == "3: there's already a task named 't'"
+  expect problem_in("client {each("a/b", "a,b", "\u{1b}[2J")} 1")
+    == "1: a name can't have a slash, a comma or a control character"
+}
+
+fn task_problem(line: Str) -> Text { problem_in("client a 1\n{line}").trim_prefix("2: ") }
+
+test "a mistake in a task is named" {
+  expect task_problem("task t run 1ms") == "expected task NAME: STEP, STEP"
+  expect task_problem("task t: sleep 1ms") == "a task needs a step that uses the processor"
+  expect task_problem("task t: run 1ms, walk 2ms")
+    == "expected run TIME or sleep TIME, but found 'walk 2ms'"
+  expect task_problem("task t copies: run 1ms")
+    == "expected copies N, tickets N, start TIME or rounds N, but found 'copies'"
+  expect task_problem("task t copies 2 copies 3: run 1ms") == "'copies' is given twice"
+}
+
+test "a number that's out of range is refused" {
+  word = each("0", "-1", "1000001", "99999999999999999999", "many")
+  problem = "expected a number from 1 to 1,000,000, but found '{word}'"
+  expect problem_in("client a {word}") == "1: {problem}"
+  expect task_problem("task t {each("copies", "tickets")} {word}: run 1ms") == problem
+}
+
+test "a time has to be a positive number of milliseconds" {
+  word = each("0ms", "-5ms", "1500us", "5", "99999999999999h")
+  expect task_problem("task t: run {word}")
+    == "expected a positive time in whole milliseconds, such as 5ms or 1.5s, but found '{word}'"
+}
+
+test "totals can reach their limits, and can't pass them" {
+  full = "client a 1\ntask t copies 1000 tickets 1000000: run 1ms\n"
+  expect problem_in(full + "client b 1\ntask t copies 999000: run 1ms") == "no problem"
+  expect problem_in(full + "client b 1\ntask t copies 999001: run 1ms")
+    == "4: there can't be more than 1,000,000 tasks"
+  expect problem_in(full + "task u tickets 1: run 1ms")
+    == "3: there can't be more than 1,000,000,000 tickets in one currency"
+  expect problem_in(List.filled_by(1001, n => "client c{n} 1000000").join("\n"))
+    == "1001: there can't be more than 1,000,000,000 base tickets"
+}
+
+test "a damaged file is read or refused, and never causes a panic" (position: u16, new_byte: u8?) {
+  var input = copy every_part.bytes
+  at = Int(position) % input.size
+  if new_byte is some(byte) { input[at] = byte } else { input.truncate(at) }
+  _ = problem_in(input.utf8_lossy())
+}

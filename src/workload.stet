@@ -1,0 +1,41 @@
+// What the simulated workstation is asked to do. Every time is a whole number of milliseconds.
+import ./currency { Tickets }
+
+pub const max_quantum = 1000
+pub const max_tasks = 1_000_000
+const max_span = (1 << 60) / 1000  // This is the longest Duration, about 36,000 years.
+
+pub type Span = Int where 1 <= it <= max_span
+pub type Quantum = Int where 1 <= it <= max_quantum
+pub type Copies = Int where 1 <= it <= max_tasks
+
+pub type Step = run(Span) | sleep(Span)
+
+// Some identical tasks. Each goes through the steps `rounds` times, or forever if that's none.
+pub data Job {
+  name: Text,
+  copies: Copies = 1,
+  tickets: Tickets = 100,
+  start: Span? = none,
+  rounds: Int? = none,
+  steps: List<Step>,
+}
+
+pub data Client { name: Text, backing: Tickets, jobs: List<Job> = [] }
+
+pub data Workload { quantum: Quantum = 10, clients: List<Client> = [] }
+
+// Returns none unless the duration is a whole number of milliseconds, and at least one.
+pub fn span_of(duration: Duration) -> Span? {
+  if duration.micros() % 1000 == 0 { Span.of(duration.ms()) } else { none }
+}
+
+pub fn Step.is_work(self) -> Bool {
+  match self {
+    :run(_) => true
+    :sleep(_) => false
+  }
+}
+
+// The most tickets that the job's tasks can hold at once.
+pub fn Job.most_tickets(self) -> Int { @copies * @tickets }
