@@ -1,0 +1,120 @@
+// The simulated workstation: one processor and a clock. It takes each task through its steps, and
+// asks the kernel who gets every turn.
+import random
+import ./kernel { Funding, Kernel, TaskId, Ticket }
+import ./workload { Client, Job, Span, Workload }
+
+pub data Task {
+  job: Int,  // This is a position among its client's jobs.
+  next_step: Int = 0,
+  rounds_done: Int = 0,
+  work_left: Int = 0,  // in the current step
+  turns: Int = 0,
+  actual: Int = 0,  // the time that its tickets have won
+}
+
+pub data Turn { start: Int, length: Int, ticket: Ticket, winner: TaskId }
+
+data Alarm { time: Int, task: TaskId }
+
+pub type Workstation {
+  pub readonly workload: Workload,
+  pub readonly kernel: Kernel,
+  pub readonly tasks: List<List<Task>>,  // by client, and then by slot
+  pub readonly now: Int = 0,
+  pub readonly idle: Int = 0,
+  end: Span,
+  alarms: Heap<Alarm> = Heap(),
+  rng: random.Rng,
+}
+
+pub fn Workstation.new(take workload: Workload, end: Span, seed: u64) -> Workstation {
+  tasks = workload.clients.map(tasks_of)
+  kernel = Kernel.new(workload.clients.map(funding_of))
+  var station = Workstation { workload, kernel, tasks, end, rng: random.new(seed) }
+  for client in 0..station.tasks.size {
+    for slot in 0..station.tasks[client].size { station.launch(TaskId { client, slot }) }
+  }
+
+  station
+}
+
+fn tasks_of(client: Client) -> List<Task> {
+  var tasks = List<Task>()
+  for index, job in client.jobs { tasks.grow_by(job.copies, Task { job: index }) }
+  tasks
+}
+
+fn funding_of(client: Client) -> Funding {
+  holdings = client.jobs.flat_map(job => List.filled(job.copies, job.tickets))
+  Funding { backing: client.backing, holdings }
+}
+
+pub fn Workstation.job(self, id: TaskId) -> read Job {
+  @workload.clients[id.client].jobs[@tasks[id.client][id.slot].job]
+}
+
+// Runs one turn. Returns none if the time is up, or every task has finished.
+pub fn Workstation.next_turn(edit self) -> Turn? {
+  loop {
+    @wake_sleepers()
+    if @now >= @end { return none }
+    if @kernel.draw(edit @rng) is some(ticket) { return @run_turn(ticket) }
+    until = min((try @alarms.peek()).time, @end)
+    @idle += until - @now
+    @now = until
+  }
+}
+
+fn Workstation.run_turn(edit self, ticket: Ticket) -> Turn {
+  winner = @kernel.holder_of(ticket)
+  edit task = @tasks[winner.client][winner.slot]
+  length = min(min(@workload.quantum, task.work_left), @end - @now)
+  turn = Turn { start: @now, length, ticket, winner }
+  @now += length
+  task.turns += 1
+  task.actual += length
+  task.work_left -= length
+  if task.work_left == 0 { @begin_next_step(winner, @now) }
+  turn
+}
+
+fn Workstation.launch(edit self, id: TaskId) {
+  if @job(id).start is some(start) { @sleep_until(id, start) } else { @begin_next_step(id, 0) }
+}
+
+// The last step ended at `time`, which is before now if it was a sleep that ended during a turn.
+fn Workstation.begin_next_step(edit self, id: TaskId, time: Int) {
+  edit task = @tasks[id.client][id.slot]
+  job = @workload.clients[id.client].jobs[task.job]
+  if task.next_step == job.steps.size {
+    task.next_step = 0
+    task.rounds_done += 1
+    if task.rounds_done == job.rounds { return @kernel.set_standing(id, :finished) }
+  }
+
+  step = job.steps[task.next_step]
+  task.next_step += 1
+  match step {
+    :run(work) => {
+      task.work_left = work
+      @kernel.set_standing(id, :ready)
+    }
+    :sleep(length) => @sleep_until(id, time + length)
+  }
+}
+
+fn Workstation.sleep_until(edit self, id: TaskId, time: Int) {
+  @kernel.set_standing(id, :asleep)
+  @alarms.push(Alarm { time, task: id }, rings_first)
+}
+
+fn Workstation.wake_sleepers(edit self) {
+  while @alarms.peek() is some(first) and first.time <= @now {
+    Alarm { time, task } = first
+    @alarms.pop(rings_first)
+    @begin_next_step(task, time)
+  }
+}
+
+fn rings_first(a: Alarm, b: Alarm) -> Bool { a.time < b.time }

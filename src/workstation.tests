@@ -1,0 +1,42 @@
+import ./helpers { actual_time, finished, started }
+
+// Returns when each turn began and ended.
+fn timeline(workload: Str, end: Span) -> List<(Int, Int)> {
+  var station = started(workload, end), turns = List<(Int, Int)>()
+  while station.next_turn() is some(turn) { turns.push((turn.start, turn.start + turn.length)) }
+  turns
+}
+
+test "a turn ends with the quantum, the step or the simulation" {
+  expect timeline("client a 1; task t: run 25ms", 38)
+    == [(0, 10), (10, 20), (20, 25), (25, 35), (35, 38)]
+}
+
+test "the processor is idle while every task sleeps" {
+  workload = "client a 1; task t start 7ms: run 3ms, sleep 20ms"
+  expect timeline(workload, 40) == [(7, 10), (30, 33)]
+  station = finished(workload, 40)
+  expect station.now == 40 and station.idle == 34
+}
+
+test "the simulation stops when the last task finishes" {
+  station = finished("client a 1; task t copies 3 rounds 2: run 15ms; client empty 5", 1000)
+  expect station.now == 90 and station.idle == 0
+  expect station.tasks[0].all(task => task.actual == 30 and task.turns == 4)
+  expect finished("", 1000).now == 0
+}
+
+test "a sleep is timed from the end of the one before, even if that was during a turn" {
+  workload =
+    "client a 1; task hog rounds 1: run 10ms; task t rounds 1: sleep 1ms, sleep 11ms, run 1ms"
+  expect timeline(workload, 100) == [(0, 10), (12, 13)]
+}
+
+test "a swarm leaves the other client its share" {
+  station = finished(
+    "client calm 100; task t tickets 1: run 1h; client busy 100; task t copies 5000: run 1h",
+    200_000,
+  )
+
+  expect (actual_time(station, 0) - 100_000).abs() < 3000
+}
