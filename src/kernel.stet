@@ -4,7 +4,7 @@
 // holder wins. A client's own tickets only matter in the second half, so no number of them can take
 // a turn from another client.
 import random
-import ./currency { Currency, Standing, Tickets }
+import ./currency { Currency, Holder, Standing, Tickets }
 
 // A base ticket is divided this finely so that the smallest holding in the largest swarm is still
 // worth at least one part.
@@ -28,9 +28,7 @@ pub fn Kernel.new(clients: [Funding]) -> Kernel {
   }
 }
 
-pub fn Kernel.standing(self, task: TaskId) -> Standing {
-  @currencies[task.client].holders[task.slot].standing
-}
+pub fn Kernel.holder(self, task: TaskId) -> Holder { @currencies[task.client].holders[task.slot] }
 
 // Returns a client's backing, in parts.
 pub fn Kernel.backing(self, client: Int) -> Int { @base.holders[client].tickets * parts_per_ticket }

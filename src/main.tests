@@ -18,13 +18,13 @@ fn refused(exit_code: u8, message: Str) -> CommandResult {
   CommandResult { exit_code, stderr: "lottery: {message}\n" }
 }
 
-test "the report has each client's time" with scenarios {
+test "the report sets actual time beside expected time" with scenarios {
   report = """
     Simulated 2.500s in 200 turns, and was idle for 0.500s.
 
-    client  backing  tasks  turns  actual  share
-    acme        300      1    150  1.500s  75.0%
-    birch       100      2     50  0.500s  25.0%
+    client  backing  tasks  turns  expected  actual  off by  share
+    acme        300      1    150    1.500s  1.500s    0.0%  75.0%
+    birch       100      2     50    0.500s  0.500s    0.0%  25.0%
 
     """
 

@@ -9,17 +9,22 @@ pub fn summary(station: Workstation) -> Text {
 }
 
 pub fn clients(station: Workstation) -> Text {
-  var rows: List<List<Text>> = [["client", "backing", "tasks", "turns", "actual", "share"]]
+  var rows: List<List<Text>> = [
+    ["client", "backing", "tasks", "turns", "expected", "actual", "off by", "share"],
+  ]
   for index, client in station.workload.clients {
     tasks = station.tasks[index]
     actual = tasks.sum(task => task.actual)
+    expected = station.expected_by_client(index)
     rows.push([
       client.name,
       client.backing.with_commas(),
       tasks.size.with_commas(),
       tasks.sum(task => task.turns).with_commas(),
+      seconds(expected),
       seconds(actual),
-      percent(actual, station.now - station.idle),
+      difference(actual, expected),
+      percent(actual, station.busy()),
     ])
   }
 
@@ -38,3 +43,13 @@ fn seconds(ms: Int) -> Text { "{(ms / 1000).with_commas()}.{(ms % 1000).zero_pad
 fn percent(part: Int, whole: Int) -> Text {
   if whole == 0 { "-" } else { "{(100.0 * F64(part) / F64(whole)).to_fixed(1)}%" }
 }
+
+fn difference(actual: Int, expected: Int) -> Text {
+  if expected == 0 { return "-" }
+  sign = if actual > expected { "+" } else if actual < expected { "-" } else { "" }
+  "{sign}{percent((actual - expected).abs(), expected)}"
+}
+
+expect difference(1025, 1000) == "+2.5%"
+  and difference(0, 8) == "-100.0%"
+  and difference(5, 0) == "-"

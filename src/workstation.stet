@@ -1,6 +1,8 @@
 // The simulated workstation: one processor and a clock. It takes each task through its steps, and
 // asks the kernel who gets every turn.
 import random
+import ./currency { Standing }
+import ./fair_share { FairShare }
 import ./kernel { Funding, Kernel, TaskId, Ticket }
 import ./workload { Client, Job, Span, Workload }
 
@@ -24,14 +26,23 @@ pub type Workstation {
   pub readonly now: Int = 0,
   pub readonly idle: Int = 0,
   end: Span,
+  fair_share: FairShare,
   alarms: Heap<Alarm> = Heap(),
   rng: random.Rng,
 }
 
 pub fn Workstation.new(take workload: Workload, end: Span, seed: u64) -> Workstation {
   tasks = workload.clients.map(tasks_of)
-  kernel = Kernel.new(workload.clients.map(funding_of))
-  var station = Workstation { workload, kernel, tasks, end, rng: random.new(seed) }
+  funding = workload.clients.map(funding_of)
+  var station = Workstation {
+    workload,
+    kernel: Kernel.new(funding),
+    tasks,
+    end,
+    fair_share: FairShare.new(funding),
+    rng: random.new(seed),
+  }
+
   for client in 0..station.tasks.size {
     for slot in 0..station.tasks[client].size { station.launch(TaskId { client, slot }) }
   }
@@ -53,6 +64,14 @@ fn funding_of(client: Client) -> Funding {
 pub fn Workstation.job(self, id: TaskId) -> read Job {
   @workload.clients[id.client].jobs[@tasks[id.client][id.slot].job]
 }
+
+pub fn Workstation.busy(self) -> Int { @now - @idle }
+
+pub fn Workstation.expected_by_client(self, client: Int) -> Int {
+  @fair_share.of_client(client, @busy())
+}
+
+pub fn Workstation.expected_by_task(self, id: TaskId) -> Int { @fair_share.of_task(id, @busy()) }
 
 // Runs one turn. Returns none if the time is up, or every task has finished.
 pub fn Workstation.next_turn(edit self) -> Turn? {
@@ -90,7 +109,7 @@ fn Workstation.begin_next_step(edit self, id: TaskId, time: Int) {
   if task.next_step == job.steps.size {
     task.next_step = 0
     task.rounds_done += 1
-    if task.rounds_done == job.rounds { return @kernel.set_standing(id, :finished) }
+    if task.rounds_done == job.rounds { return @set_standing(id, :finished) }
   }
 
   step = job.steps[task.next_step]
@@ -98,14 +117,20 @@ fn Workstation.begin_next_step(edit self, id: TaskId, time: Int) {
   match step {
     :run(work) => {
       task.work_left = work
-      @kernel.set_standing(id, :ready)
+      @set_standing(id, :ready)
     }
     :sleep(length) => @sleep_until(id, time + length)
   }
 }
 
+fn Workstation.set_standing(edit self, id: TaskId, standing: Standing) {
+  @kernel.set_standing(id, standing)
+  holder = @kernel.holder(id)
+  @fair_share.set_active_tickets(id, if holder.is_active() { holder.tickets } else { 0 }, @busy())
+}
+
 fn Workstation.sleep_until(edit self, id: TaskId, time: Int) {
-  @kernel.set_standing(id, :asleep)
+  @set_standing(id, :asleep)
   @alarms.push(Alarm { time, task: id }, rings_first)
 }
 

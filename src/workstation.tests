@@ -40,3 +40,10 @@ test "a swarm leaves the other client its share" {
 
   expect (actual_time(station, 0) - 100_000).abs() < 3000
 }
+
+test "a client that comes late expects its share from then on" {
+  station =
+    finished("client a 100; task t: run 1h; client b 300; task t copies 3 start 6s: run 1h", 10_000)
+  expect station.expected_by_client(0) == 7000 and station.expected_by_client(1) == 3000
+  expect station.expected_by_task(TaskId { client: 1, slot: 2 }) == 1000
+}
