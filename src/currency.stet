@@ -6,25 +6,39 @@ import ./prefix_tree { PrefixTree }
 // These limits keep the sums of weights, and the parts of a backing, within 64 bits.
 pub const max_holding = 1_000_000
 pub const max_issued = 1_000_000_000
+pub const max_quantum = 1000
+
+// Compensation is rounded down to a millionth of a ticket.
+pub const weight_per_ticket = 1_000_000
 
 pub type Tickets = Int where 1 <= it <= max_holding
 
+// A quantum, or the part of one that a turn used, in milliseconds.
+pub type TurnLength = Int where 1 <= it <= max_quantum
+
 pub type Standing = ready | asleep | finished
 
-pub data Holder { tickets: Tickets, standing: Standing = :asleep }
+pub data Holder { tickets: Tickets, standing: Standing = :asleep, last_turn: TurnLength }
 
-pub type Currency { pub readonly holders: List<Holder>, tree: PrefixTree }
+pub type Currency {
+  pub readonly quantum: TurnLength,
+  pub readonly holders: List<Holder>,
+  tree: PrefixTree,
+}
 
 pub fn Holder.is_active(self) -> Bool { @standing is :ready }
 
-fn Holder.weight(self) -> Int {
-  if @is_active() { @tickets } else { 0 }
+// A holder whose last turn was a fifth of the quantum has five times the weight until it next wins.
+// It keeps that through a sleep, or a task that sleeps after each short turn would never use it.
+pub fn Holder.weight(self, quantum: TurnLength) -> Int {
+  if @is_active() { @tickets * weight_per_ticket * quantum / @last_turn } else { 0 }
 }
 
 // Every holder starts out asleep.
-pub fn Currency.new(holdings: [Tickets]) -> Currency {
+pub fn Currency.new(holdings: [Tickets], quantum: TurnLength) -> Currency {
   Currency {
-    holders: holdings.map(tickets => Holder { tickets }),
+    quantum,
+    holders: holdings.map(tickets => Holder { tickets, last_turn: quantum }),
     tree: PrefixTree.new(holdings.size),
   }
 }
@@ -42,9 +56,17 @@ pub fn Currency.set_tickets(edit self, slot: Int, tickets: Tickets) {
   @replace_holder(slot, Holder { ..@holders[slot], tickets })
 }
 
+// Replaces the holder's compensation with what this turn has earned.
+pub fn Currency.record_turn(edit self, slot: Int, length: TurnLength) {
+  require length <= @quantum
+
+  @replace_holder(slot, Holder { ..@holders[slot], last_turn: length })
+}
+
 fn Currency.replace_holder(edit self, slot: Int, holder: Holder) {
+  if holder == @holders[slot] { return }
   @holders[slot] = holder
-  @tree.set(slot, holder.weight())
+  @tree.set(slot, holder.weight(@quantum))
 }
 
 // Returns the holder of a position in the active weights, when they're laid end to end.

@@ -1,5 +1,5 @@
 fn all_ready(holdings: [Tickets]) -> Currency {
-  var currency = Currency.new(holdings)
+  var currency = Currency.new(holdings, 10)
   for slot in 0..holdings.size { currency.set_standing(slot, :ready) }
   currency
 }
@@ -23,13 +23,25 @@ test "new tickets dilute the old ones" {
   expect currency.worths(100) == [90, 10]
 }
 
+test "compensation outlasts a sleep, and ends with the next full turn" {
+  var currency = all_ready([1, 1])
+  currency.record_turn(0, 2)
+  expect currency.worths(60) == [50, 10]
+  currency.set_standing(0, :asleep)
+  expect currency.worths(60) == [0, 60]
+  currency.set_standing(0, :ready)
+  expect currency.worths(60) == [50, 10]
+  currency.record_turn(0, 10)
+  expect currency.worths(60) == [30, 30]
+}
+
 type Parts = Int where 1 <= it <= 200
 
 test "each holder wins exactly as many parts as it's worth" (
   holders: List<(Tickets, Bool)>,
   parts: Parts,
 ) {
-  var currency = Currency.new(holders.map(holder => holder.0))
+  var currency = Currency.new(holders.map(holder => holder.0), 10)
   for slot, (_, is_awake) in holders {
     if is_awake { currency.set_standing(slot, :ready) }
   }

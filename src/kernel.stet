@@ -4,7 +4,7 @@
 // holder wins. A client's own tickets only matter in the second half, so no number of them can take
 // a turn from another client.
 import random
-import ./currency { Currency, Holder, Standing, Tickets }
+import ./currency { Currency, Holder, Standing, Tickets, TurnLength }
 
 // A base ticket is divided this finely so that the smallest holding in the largest swarm is still
 // worth at least one part.
@@ -21,10 +21,10 @@ pub data Ticket { client: Int, part: Int }
 pub type Kernel { pub readonly base: Currency, pub readonly currencies: List<Currency> }
 
 // Every task starts out asleep.
-pub fn Kernel.new(clients: [Funding]) -> Kernel {
+pub fn Kernel.new(clients: [Funding], quantum: TurnLength) -> Kernel {
   Kernel {
-    base: Currency.new(clients.map(client => client.backing)),
-    currencies: clients.map(client => Currency.new(client.holdings)),
+    base: Currency.new(clients.map(client => client.backing), quantum),
+    currencies: clients.map(client => Currency.new(client.holdings, quantum)),
   }
 }
 
@@ -48,6 +48,13 @@ pub fn Kernel.set_standing(edit self, task: TaskId, standing: Standing) {
 // Issues or destroys tickets in a client's currency, so that the task holds this many.
 pub fn Kernel.set_tickets(edit self, task: TaskId, tickets: Tickets) {
   @currencies[task.client].set_tickets(task.slot, tickets)
+}
+
+// The task is compensated in its client's currency, and the client in the base currency. With only
+// the first, the time that the task left unused would go to other clients.
+pub fn Kernel.record_turn(edit self, winner: TaskId, length: TurnLength) {
+  @currencies[winner.client].record_turn(winner.slot, length)
+  @base.record_turn(winner.client, length)
 }
 
 // Returns none if no tickets are active.

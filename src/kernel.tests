@@ -1,5 +1,5 @@
 fn all_ready(clients: [Funding]) -> Kernel {
-  var kernel = Kernel.new(clients)
+  var kernel = Kernel.new(clients, 1000)
   for client, funding in clients {
     for slot in 0..funding.holdings.size { kernel.set_standing(TaskId { client, slot }, :ready) }
   }
@@ -55,4 +55,16 @@ test "a client leaves the draw with its last task" {
   kernel.set_standing(TaskId { client: 1, slot: 0 }, :asleep)
   var rng = random.new(1)
   expect kernel.draw(edit rng) is none
+}
+
+test "one ticket is still worth something beside the most tickets, with the most compensation" {
+  var holdings = List<Tickets>.filled(999, 1_000_000) + [999_999]
+  slot = each(0, 500, 1000)
+  holdings.insert(slot, 1)
+  var kernel = all_ready([Funding { backing: 1, holdings }])
+  for other in 0..holdings.size {
+    if other != slot { kernel.record_turn(TaskId { client: 0, slot: other }, 1) }
+  }
+
+  expect kernel.worth(TaskId { client: 0, slot }) >= 1
 }

@@ -1,7 +1,7 @@
 // Reads a workload file, whose format is in README.md.
 import time
-import ./currency { Tickets, max_holding, max_issued }
-import ./workload { Client, Job, Quantum, Span, Step, Workload, max_tasks, span_of }
+import ./currency { Tickets, TurnLength, max_holding, max_issued }
+import ./workload { Client, Job, Span, Step, Workload, max_tasks, span_of }
 
 pub data InvalidLine { number: Int, problem: Text }
 
@@ -46,7 +46,7 @@ fn Parser.add_line(edit self, line: Str) {
 
 fn Parser.set_quantum(edit self, word: Str) {
   if @has_quantum { fail Problem { message: "the quantum is already set" } }
-  @workload.quantum = Quantum.of(parse_span(word))
+  @workload.quantum = TurnLength.of(parse_span(word))
     else fail Problem { message: "the quantum can't be longer than 1s" }
   @has_quantum = true
 }

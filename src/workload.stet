@@ -1,12 +1,10 @@
 // What the simulated workstation is asked to do. Every time is a whole number of milliseconds.
-import ./currency { Tickets }
+import ./currency { Tickets, TurnLength }
 
-pub const max_quantum = 1000
 pub const max_tasks = 1_000_000
 const max_span = (1 << 60) / 1000  // This is the longest Duration, about 36,000 years.
 
 pub type Span = Int where 1 <= it <= max_span
-pub type Quantum = Int where 1 <= it <= max_quantum
 pub type Copies = Int where 1 <= it <= max_tasks
 
 pub type Step = run(Span) | sleep(Span)
@@ -23,7 +21,7 @@ pub data Job {
 
 pub data Client { name: Text, backing: Tickets, jobs: List<Job> = [] }
 
-pub data Workload { quantum: Quantum = 10, clients: List<Client> = [] }
+pub data Workload { quantum: TurnLength = 10, clients: List<Client> = [] }
 
 // Returns none unless the duration is a whole number of milliseconds, and at least one.
 pub fn span_of(duration: Duration) -> Span? {

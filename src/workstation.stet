@@ -36,7 +36,7 @@ pub fn Workstation.new(take workload: Workload, end: Span, seed: u64) -> Worksta
   funding = workload.clients.map(funding_of)
   var station = Workstation {
     workload,
-    kernel: Kernel.new(funding),
+    kernel: Kernel.new(funding, workload.quantum),
     tasks,
     end,
     fair_share: FairShare.new(funding),
@@ -91,6 +91,7 @@ fn Workstation.run_turn(edit self, ticket: Ticket) -> Turn {
   length = min(min(@workload.quantum, task.work_left), @end - @now)
   turn = Turn { start: @now, length, ticket, winner }
   @now += length
+  @kernel.record_turn(winner, length)
   task.turns += 1
   task.actual += length
   task.work_left -= length

@@ -47,3 +47,24 @@ test "a client that comes late expects its share from then on" {
   expect station.expected_by_client(0) == 7000 and station.expected_by_client(1) == 3000
   expect station.expected_by_task(TaskId { client: 1, slot: 2 }) == 1000
 }
+
+// Without compensation, turns of 2 ms would get a sixth of the time.
+test "a client neither gains nor loses by short turns" {
+  steps = each("run 2ms", "run 1ms, run 10ms", "run 13ms")
+  station = finished("client a 1; task t: run 1h; client b 1; task t: {steps}", 200_000)
+  expect (actual_time(station, 1) - 100_000).abs() < 3000
+}
+
+test "a task's short turns cost neither its neighbor nor its client" {
+  station = finished(
+    "client a 1; task t: run 1h; client b 1; task long: run 1h; task short: run 2ms",
+    200_000,
+  )
+  expect (actual_time(station, 0) - 100_000).abs() < 3000
+  expect station.tasks[1].all(task => (task.actual - 50_000).abs() < 3000)
+}
+
+test "a task that sleeps after each short turn gets the time that it expects" {
+  station = finished("client a 1; task t: run 1h; client b 1; task t: run 2ms, sleep 20ms", 600_000)
+  expect (actual_time(station, 1) - station.expected_by_client(1)).abs() < 2000
+}
