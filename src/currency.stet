@@ -16,7 +16,9 @@ pub type Tickets = Int where 1 <= it <= max_holding
 // A quantum, or the part of one that a turn used, in milliseconds.
 pub type TurnLength = Int where 1 <= it <= max_quantum
 
-pub type Standing = ready | asleep | finished
+// Lent tickets stay active in their own currency, so a loan follows the currency's value and can't
+// add to it. The turns that they win go to the service.
+pub type Standing = ready | lent(service: Int) | asleep | finished
 
 pub data Holder { tickets: Tickets, standing: Standing = :asleep, last_turn: TurnLength }
 
@@ -26,7 +28,7 @@ pub type Currency {
   tree: PrefixTree,
 }
 
-pub fn Holder.is_active(self) -> Bool { @standing is :ready }
+pub fn Holder.is_active(self) -> Bool { @standing is :ready | :lent(_) }
 
 // A holder whose last turn was a fifth of the quantum has five times the weight until it next wins.
 // It keeps that through a sleep, or a task that sleeps after each short turn would never use it.

@@ -45,6 +45,19 @@ pub fn Kernel.set_standing(edit self, task: TaskId, standing: Standing) {
   @base.set_standing(task.client, if own.is_active() { :ready } else { :asleep })
 }
 
+// Lends all of a task's tickets, and its compensation, to the service that it calls.
+pub fn Kernel.lend(edit self, task: TaskId, service: Int) {
+  require @holder(task).standing is :ready
+
+  @currencies[task.client].set_standing(task.slot, :lent(service))
+}
+
+pub fn Kernel.repay(edit self, task: TaskId) {
+  require @holder(task).standing is :lent(_)
+
+  @currencies[task.client].set_standing(task.slot, :ready)
+}
+
 // Issues or destroys tickets in a client's currency, so that the task holds this many.
 pub fn Kernel.set_tickets(edit self, task: TaskId, tickets: Tickets) {
   @currencies[task.client].set_tickets(task.slot, tickets)

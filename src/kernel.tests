@@ -68,3 +68,15 @@ test "one ticket is still worth something beside the most tickets, with the most
 
   expect kernel.worth(TaskId { client: 0, slot }) >= 1
 }
+
+test "a loan keeps its worth, and comes back whole" (mine: Tickets, others: List<Tickets>) {
+  var kernel = all_ready([Funding { backing: 7, holdings: [mine] + others }])
+  caller = TaskId { client: 0, slot: 0 }
+  kernel.record_turn(caller, 3)
+  before = kernel
+  kernel.lend(caller, 4)
+  expect kernel.holder(caller).standing == :lent(4) and kernel.worth(caller) == before.worth(caller)
+  kernel.repay(caller)
+  expect kernel.holder(caller) == before.holder(caller)
+    and kernel.worth(caller) == before.worth(caller)
+}

@@ -24,6 +24,7 @@ fn simulate_and_print(edit station: Workstation, print: fn([u8]) fails io.Error)
   while station.next_turn() is not none {}
   print(report.summary(station))
   print("\n{report.clients(station)}")
+  if not station.servers.is_empty() { print("\n{report.services(station)}") }
 }
 
 fn complain(exit_code: u8, message: Str) -> u8 {

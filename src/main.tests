@@ -2,10 +2,11 @@
 import server/scenarios { CommandResult, run_command, start_command }
 
 const pair = """
+  service cache
   client acme 300
     task build rounds 1: run 1.5s
   client birch 100
-    task lint copies 2 start 2s rounds 1: run 250ms
+    task lint copies 2 start 2s rounds 1: run 200ms, call cache 50ms
   """
 
 const endless = "client a 1\ntask t: run 1h\nclient b 1\ntask t: run 1h"
@@ -22,9 +23,12 @@ test "the report sets actual time beside expected time" with scenarios {
   report = """
     Simulated 2.500s in 200 turns, and was idle for 0.500s.
 
-    client  backing  tasks  turns  expected  actual  off by  share
-    acme        300      1    150    1.500s  1.500s    0.0%  75.0%
-    birch       100      2     50    0.500s  0.500s    0.0%  25.0%
+    client  backing  tasks  turns  expected  actual  off by  share  on loan
+    acme        300      1    150    1.500s  1.500s    0.0%  75.0%   0.000s
+    birch       100      2     50    0.500s  0.500s    0.0%  25.0%   0.100s
+
+    service  calls    time  share
+    cache        2  0.100s   5.0%
 
     """
 

@@ -1,7 +1,7 @@
 // Reads a workload file, whose format is in README.md.
 import time
 import ./currency { Tickets, TurnLength, max_holding, max_issued }
-import ./workload { Client, Job, Span, Step, Workload, max_tasks, span_of }
+import ./workload { Client, Job, Service, Span, Step, Workload, max_tasks, span_of }
 
 pub data InvalidLine { number: Int, problem: Text }
 
@@ -11,6 +11,7 @@ data Problem { message: Text }
 type Parser {
   workload: Workload = Workload {},
   has_quantum: Bool = false,
+  service_positions: Map<Text, Int> = Map(),
   client_names: Set<Text> = Set(),
   task_count: Int = 0,
   base_tickets: Int = 0,
@@ -36,11 +37,14 @@ fn Parser.add_line(edit self, line: Str) {
     ([], none) => {}
     (["quantum", length], none) => @set_quantum(length)
     (["quantum", ..], _) => fail expected("quantum TIME")
+    (["service", name], none) => @add_service(Service { name: parse_name(name) })
+    (["service", ..], _) => fail expected("service NAME")
     (["client", name, backing], none) => @add_client(parse_name(name), parse_tickets(backing))
     (["client", ..], _) => fail expected("client NAME BASE_TICKETS")
-    (["task", _, ..], some(list)) => @add_job(parse_job(head.words().list()[1..], list))
+    (["task", _, ..], some(list)) =>
+      @add_job(parse_job(head.words().list()[1..], list, @service_positions))
     (["task", ..], _) => fail expected("task NAME: STEP, STEP")
-    else => fail Problem { message: "a line begins with quantum, client or task" }
+    else => fail Problem { message: "a line begins with quantum, service, client or task" }
   }
 }
 
@@ -49,6 +53,12 @@ fn Parser.set_quantum(edit self, word: Str) {
   @workload.quantum = TurnLength.of(parse_span(word))
     else fail Problem { message: "the quantum can't be longer than 1s" }
   @has_quantum = true
+}
+
+fn Parser.add_service(edit self, take service: Service) {
+  if @service_positions.has(service.name) { fail name_taken("service", service.name) }
+  @service_positions[service.name] = @workload.services.size
+  @workload.services.push(service)
 }
 
 fn Parser.add_client(edit self, name: Str, backing: Tickets) {
@@ -68,11 +78,13 @@ fn Parser.add_job(edit self, take job: Job) {
 }
 
 fn claim_name(edit names: Set<Text>, kind: Str, name: Str) {
-  if names.has(name) {
-    fail Problem { message: "there's already a {kind} named '{name}'" }
-  }
+  if names.has(name) { fail name_taken(kind, name) }
 
   names.add(name)
+}
+
+fn name_taken(kind: Str, name: Str) -> Problem {
+  Problem { message: "there's already a {kind} named '{name}'" }
 }
 
 fn add_within(edit count: Int, more: Int, limit: Int, things: Str) {
@@ -84,10 +96,11 @@ fn add_within(edit count: Int, more: Int, limit: Int, things: Str) {
 }
 
 // The words are the task's name, and then pairs of an option and its value.
-fn parse_job(words: [Str], steps: Str) -> Job {
+fn parse_job(words: [Str], step_list: Str, services: Map<Text, Int>) -> Job {
   require words.size >= 1
 
-  var job = Job { name: parse_name(words[0]), steps: steps.split(',').map(parse_step) }
+  steps = step_list.split(',').map(step => parse_step(step, services))
+  var job = Job { name: parse_name(words[0]), steps }
   if not job.steps.any(step => step.is_work()) {
     fail Problem { message: "a task needs a step that uses the processor" }
   }
@@ -109,11 +122,16 @@ fn parse_job(words: [Str], steps: Str) -> Job {
   job
 }
 
-fn parse_step(text: Str) -> Step {
+fn parse_step(text: Str, services: Map<Text, Int>) -> Step {
   match text.words().list() {
     ["run", length] => :run(parse_span(length))
     ["sleep", length] => :sleep(parse_span(length))
-    else => fail expected("run TIME or sleep TIME", text.trim())
+    ["call", name, work] => {
+      service = services.get(name)
+        else fail Problem { message: "there's no service named '{name}' above this line" }
+      :call(service, parse_span(work))
+    }
+    else => fail expected("run TIME, sleep TIME or call SERVICE TIME", text.trim())
   }
 }
 

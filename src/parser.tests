@@ -6,11 +6,13 @@ fn problem_in(text: Str) -> Text {
 const every_part = """
   # A comment: anything goes.
   quantum 20ms
+  service cache
+  service signer
 
   client acme 300  # the largest
     task build copies 4 tickets 50 start 1.5s rounds 3: run 40ms, sleep 1m
   client zoë 1
-    task build: run 1ms
+    task build: call signer 1ms
   """
 
 test "every part of the format is read" {
@@ -25,9 +27,10 @@ test "every part of the format is read" {
 
   expect parse(every_part) == Workload {
     quantum: 20,
+    services: [Service { name: "cache" }, Service { name: "signer" }],
     clients: [
       Client { name: "acme", backing: 300, jobs: [build] },
-      Client { name: "zoë", backing: 1, jobs: [Job { name: "build", steps: [:run(1)] }] },
+      Client { name: "zoë", backing: 1, jobs: [Job { name: "build", steps: [:call(1, 1)] }] },
     ],
   }
 }
@@ -37,10 +40,12 @@ test "a file from Windows reads the same" {
 }
 
 test "a mistake is reported with its line" {
-  expect problem_in("\nclint a 1") == "2: a line begins with quantum, client or task"
+  expect problem_in("\nclint a 1") == "2: a line begins with quantum, service, client or task"
   expect problem_in("quantum") == "1: expected quantum TIME"
   expect problem_in("quantum 1001ms") == "1: the quantum can't be longer than 1s"
   expect problem_in("quantum 1s\nquantum 1s") == "2: the quantum is already set"
+  expect problem_in("service") == "1: expected service NAME"
+  expect problem_in("service s\nservice s") == "2: there's already a service named 's'"
   expect problem_in("client a") == "1: expected client NAME BASE_TICKETS"
   expect problem_in("client a 1\nclient a 2") == "2: there's already a client named 'a'"
   expect problem_in("task t: run 1ms") == "1: a task needs a client above it"
@@ -56,7 +61,8 @@ test "a mistake in a task is named" {
   expect task_problem("task t run 1ms") == "expected task NAME: STEP, STEP"
   expect task_problem("task t: sleep 1ms") == "a task needs a step that uses the processor"
   expect task_problem("task t: run 1ms, walk 2ms")
-    == "expected run TIME or sleep TIME, but found 'walk 2ms'"
+    == "expected run TIME, sleep TIME or call SERVICE TIME, but found 'walk 2ms'"
+  expect task_problem("task t: call s 1ms") == "there's no service named 's' above this line"
   expect task_problem("task t copies: run 1ms")
     == "expected copies N, tickets N, start TIME or rounds N, but found 'copies'"
   expect task_problem("task t copies 2 copies 3: run 1ms") == "'copies' is given twice"

@@ -10,7 +10,7 @@ pub fn summary(station: Workstation) -> Text {
 
 pub fn clients(station: Workstation) -> Text {
   var rows: List<List<Text>> = [
-    ["client", "backing", "tasks", "turns", "expected", "actual", "off by", "share"],
+    ["client", "backing", "tasks", "turns", "expected", "actual", "off by", "share", "on loan"],
   ]
   for index, client in station.workload.clients {
     tasks = station.tasks[index]
@@ -25,6 +25,21 @@ pub fn clients(station: Workstation) -> Text {
       seconds(actual),
       difference(actual, expected),
       percent(actual, station.busy()),
+      seconds(tasks.sum(task => task.on_loan)),
+    ])
+  }
+
+  format_table(rows, 1)
+}
+
+pub fn services(station: Workstation) -> Text {
+  var rows: List<List<Text>> = [["service", "calls", "time", "share"]]
+  for index, server in station.servers {
+    rows.push([
+      station.workload.services[index].name,
+      server.calls_done.with_commas(),
+      seconds(server.time),
+      percent(server.time, station.busy()),
     ])
   }
 

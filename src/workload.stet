@@ -7,7 +7,10 @@ const max_span = (1 << 60) / 1000  // This is the longest Duration, about 36,000
 pub type Span = Int where 1 <= it <= max_span
 pub type Copies = Int where 1 <= it <= max_tasks
 
-pub type Step = run(Span) | sleep(Span)
+// A service is named by its position in the workload's list.
+pub type Step = run(Span) | sleep(Span) | call(service: Int, work: Span)
+
+pub data Service { name: Text }
 
 // Some identical tasks. Each goes through the steps `rounds` times, or forever if that's none.
 pub data Job {
@@ -21,7 +24,11 @@ pub data Job {
 
 pub data Client { name: Text, backing: Tickets, jobs: List<Job> = [] }
 
-pub data Workload { quantum: TurnLength = 10, clients: List<Client> = [] }
+pub data Workload {
+  quantum: TurnLength = 10,
+  services: List<Service> = [],
+  clients: List<Client> = [],
+}
 
 // Returns none unless the duration is a whole number of milliseconds, and at least one.
 pub fn span_of(duration: Duration) -> Span? {
@@ -30,7 +37,7 @@ pub fn span_of(duration: Duration) -> Span? {
 
 pub fn Step.is_work(self) -> Bool {
   match self {
-    :run(_) => true
+    :run(_) | :call(_, _) => true
     :sleep(_) => false
   }
 }

@@ -12,10 +12,15 @@ pub data Task {
   rounds_done: Int = 0,
   work_left: Int = 0,  // in the current step
   turns: Int = 0,
-  actual: Int = 0,  // the time that its tickets have won
+  actual: Int = 0,   // the time that its tickets have won
+  on_loan: Int = 0,  // the part of that in which a service ran
 }
 
-pub data Turn { start: Int, length: Int, ticket: Ticket, winner: TaskId }
+// What a service has done so far.
+pub data Server { calls_done: Int = 0, time: Int = 0 }
+
+// If the winner's tickets were on loan, `service` is the one that ran.
+pub data Turn { start: Int, length: Int, ticket: Ticket, winner: TaskId, service: Int? }
 
 data Alarm { time: Int, task: TaskId }
 
@@ -23,6 +28,7 @@ pub type Workstation {
   pub readonly workload: Workload,
   pub readonly kernel: Kernel,
   pub readonly tasks: List<List<Task>>,  // by client, and then by slot
+  pub readonly servers: List<Server>,
   pub readonly now: Int = 0,
   pub readonly idle: Int = 0,
   end: Span,
@@ -34,10 +40,12 @@ pub type Workstation {
 pub fn Workstation.new(take workload: Workload, end: Span, seed: u64) -> Workstation {
   tasks = workload.clients.map(tasks_of)
   funding = workload.clients.map(funding_of)
+  servers = List.filled(workload.services.size, Server {})
   var station = Workstation {
     workload,
     kernel: Kernel.new(funding, workload.quantum),
     tasks,
+    servers,
     end,
     fair_share: FairShare.new(funding),
     rng: random.new(seed),
@@ -87,16 +95,41 @@ pub fn Workstation.next_turn(edit self) -> Turn? {
 
 fn Workstation.run_turn(edit self, ticket: Ticket) -> Turn {
   winner = @kernel.holder_of(ticket)
+  service: Int? = match @kernel.holder(winner).standing {
+    :ready => none
+    :lent(borrower) => borrower
+    :asleep | :finished => panic("only active tickets win")
+  }
+
   edit task = @tasks[winner.client][winner.slot]
   length = min(min(@workload.quantum, task.work_left), @end - @now)
-  turn = Turn { start: @now, length, ticket, winner }
-  @now += length
-  @kernel.record_turn(winner, length)
-  task.turns += 1
-  task.actual += length
   task.work_left -= length
-  if task.work_left == 0 { @begin_next_step(winner, @now) }
+  is_step_done = task.work_left == 0
+  turn = Turn { start: @now, length, ticket, winner, service }
+  @charge(turn)
+  if is_step_done {
+    if service is some(called) { @end_call(winner, called) }
+    @begin_next_step(winner, @now)
+  }
+
   turn
+}
+
+fn Workstation.charge(edit self, turn: Turn) {
+  @now += turn.length
+  @kernel.record_turn(turn.winner, turn.length)
+  edit task = @tasks[turn.winner.client][turn.winner.slot]
+  task.turns += 1
+  task.actual += turn.length
+  if turn.service is some(service) {
+    task.on_loan += turn.length
+    @servers[service].time += turn.length
+  }
+}
+
+fn Workstation.end_call(edit self, caller: TaskId, service: Int) {
+  @kernel.repay(caller)
+  @servers[service].calls_done += 1
 }
 
 fn Workstation.launch(edit self, id: TaskId) {
@@ -119,6 +152,11 @@ fn Workstation.begin_next_step(edit self, id: TaskId, time: Int) {
     :run(work) => {
       task.work_left = work
       @set_standing(id, :ready)
+    }
+    :call(service, work) => {
+      task.work_left = work
+      @set_standing(id, :ready)
+      @kernel.lend(id, service)
     }
     :sleep(length) => @sleep_until(id, time + length)
   }

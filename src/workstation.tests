@@ -68,3 +68,23 @@ test "a task that sleeps after each short turn gets the time that it expects" {
   station = finished("client a 1; task t: run 1h; client b 1; task t: run 2ms, sleep 20ms", 600_000)
   expect (actual_time(station, 1) - station.expected_by_client(1)).abs() < 2000
 }
+
+test "a service runs on its caller's tickets until the call ends" {
+  var station = started("service s; client a 1; task t tickets 70: call s 15ms, run 5ms", 100)
+  caller = TaskId { client: 0, slot: 0 }
+  expect station.next_turn()?.service == 0 and station.kernel.holder(caller).standing == :lent(0)
+  expect station.next_turn()?.service == 0 and station.kernel.holder(caller).standing == :ready
+  expect station.kernel.holder(caller).tickets == 70
+  expect station.next_turn() is some(turn) and turn.service is none
+  expect station.servers == [Server { calls_done: 1, time: 15 }]
+}
+
+test "a swarm of calls leaves the other client its share of a service" {
+  station = finished(
+    "service s; client calm 1; task t: call s 25ms; client busy 1; task t copies 500: call s 25ms",
+    200_000,
+  )
+
+  expect (station.tasks[0][0].on_loan - 100_000).abs() < 3000
+  expect station.servers[0].time == 200_000
+}
