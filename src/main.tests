@@ -23,9 +23,9 @@ test "the report sets actual time beside expected time" with scenarios {
   report = """
     Simulated 2.500s in 200 turns, and was idle for 0.500s.
 
-    client  backing  tasks  turns  expected  actual  off by  share  on loan
-    acme        300      1    150    1.500s  1.500s    0.0%  75.0%   0.000s
-    birch       100      2     50    0.500s  0.500s    0.0%  25.0%   0.100s
+    client  backing  tasks  turns  expected  actual  off by  share  on loan  for others
+    acme        300      1    150    1.500s  1.500s    0.0%  75.0%   0.000s      0.000s
+    birch       100      2     50    0.500s  0.500s    0.0%  25.0%   0.100s      0.000s
 
     service  calls    time  share
     cache        2  0.100s   5.0%

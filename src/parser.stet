@@ -38,7 +38,9 @@ fn Parser.add_line(edit self, line: Str) {
     (["quantum", length], none) => @set_quantum(length)
     (["quantum", ..], _) => fail expected("quantum TIME")
     (["service", name], none) => @add_service(Service { name: parse_name(name) })
-    (["service", ..], _) => fail expected("service NAME")
+    (["service", name, "serial"], none) =>
+      @add_service(Service { name: parse_name(name), is_serial: true })
+    (["service", ..], _) => fail expected("service NAME, or service NAME serial")
     (["client", name, backing], none) => @add_client(parse_name(name), parse_tickets(backing))
     (["client", ..], _) => fail expected("client NAME BASE_TICKETS")
     (["task", _, ..], some(list)) =>

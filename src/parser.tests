@@ -7,7 +7,7 @@ const every_part = """
   # A comment: anything goes.
   quantum 20ms
   service cache
-  service signer
+  service signer serial
 
   client acme 300  # the largest
     task build copies 4 tickets 50 start 1.5s rounds 3: run 40ms, sleep 1m
@@ -27,7 +27,7 @@ test "every part of the format is read" {
 
   expect parse(every_part) == Workload {
     quantum: 20,
-    services: [Service { name: "cache" }, Service { name: "signer" }],
+    services: [Service { name: "cache" }, Service { name: "signer", is_serial: true }],
     clients: [
       Client { name: "acme", backing: 300, jobs: [build] },
       Client { name: "zoë", backing: 1, jobs: [Job { name: "build", steps: [:call(1, 1)] }] },
@@ -44,7 +44,7 @@ test "a mistake is reported with its line" {
   expect problem_in("quantum") == "1: expected quantum TIME"
   expect problem_in("quantum 1001ms") == "1: the quantum can't be longer than 1s"
   expect problem_in("quantum 1s\nquantum 1s") == "2: the quantum is already set"
-  expect problem_in("service") == "1: expected service NAME"
+  expect problem_in("service") == "1: expected service NAME, or service NAME serial"
   expect problem_in("service s\nservice s") == "2: there's already a service named 's'"
   expect problem_in("client a") == "1: expected client NAME BASE_TICKETS"
   expect problem_in("client a 1\nclient a 2") == "2: there's already a client named 'a'"

@@ -10,7 +10,10 @@ pub fn summary(station: Workstation) -> Text {
 
 pub fn clients(station: Workstation) -> Text {
   var rows: List<List<Text>> = [
-    ["client", "backing", "tasks", "turns", "expected", "actual", "off by", "share", "on loan"],
+    [
+      "client", "backing", "tasks", "turns", "expected", "actual", "off by", "share", "on loan",
+      "for others",
+    ],
   ]
   for index, client in station.workload.clients {
     tasks = station.tasks[index]
@@ -26,6 +29,7 @@ pub fn clients(station: Workstation) -> Text {
       difference(actual, expected),
       percent(actual, station.busy()),
       seconds(tasks.sum(task => task.on_loan)),
+      seconds(tasks.sum(task => task.for_others)),
     ])
   }
 

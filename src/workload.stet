@@ -10,7 +10,8 @@ pub type Copies = Int where 1 <= it <= max_tasks
 // A service is named by its position in the workload's list.
 pub type Step = run(Span) | sleep(Span) | call(service: Int, work: Span)
 
-pub data Service { name: Text }
+// A serial service finishes one call before it begins another.
+pub data Service { name: Text, is_serial: Bool = false }
 
 // Some identical tasks. Each goes through the steps `rounds` times, or forever if that's none.
 pub data Job {

@@ -12,15 +12,23 @@ pub data Task {
   rounds_done: Int = 0,
   work_left: Int = 0,  // in the current step
   turns: Int = 0,
-  actual: Int = 0,   // the time that its tickets have won
-  on_loan: Int = 0,  // the part of that in which a service ran
+  actual: Int = 0,      // the time that its tickets have won
+  on_loan: Int = 0,     // the part of that in which a service ran
+  for_others: Int = 0,  // the part of that in which it worked for another client
 }
 
-// What a service has done so far.
-pub data Server { calls_done: Int = 0, time: Int = 0 }
+// What a service has done so far. Only a serial one is ever `busy_with` a caller.
+pub data Server { calls_done: Int = 0, time: Int = 0, busy_with: TaskId? = none }
 
 // If the winner's tickets were on loan, `service` is the one that ran.
-pub data Turn { start: Int, length: Int, ticket: Ticket, winner: TaskId, service: Int? }
+pub data Turn {
+  start: Int,
+  length: Int,
+  ticket: Ticket,
+  winner: TaskId,
+  service: Int?,
+  worked_for: TaskId,
+}
 
 data Alarm { time: Int, task: TaskId }
 
@@ -101,18 +109,29 @@ fn Workstation.run_turn(edit self, ticket: Ticket) -> Turn {
     :asleep | :finished => panic("only active tickets win")
   }
 
-  edit task = @tasks[winner.client][winner.slot]
+  worked_for = if service is some(called) { @choose_call(called, winner) } else { winner }
+  edit task = @tasks[worked_for.client][worked_for.slot]
   length = min(min(@workload.quantum, task.work_left), @end - @now)
   task.work_left -= length
   is_step_done = task.work_left == 0
-  turn = Turn { start: @now, length, ticket, winner, service }
+  turn = Turn { start: @now, length, ticket, winner, service, worked_for }
   @charge(turn)
   if is_step_done {
-    if service is some(called) { @end_call(winner, called) }
-    @begin_next_step(winner, @now)
+    if service is some(called) { @end_call(worked_for, called) }
+    @begin_next_step(worked_for, @now)
   }
 
   turn
+}
+
+// Returns the caller that a service works for in a turn that this lender's tickets have won. A
+// serial service that's free takes the lender's call, so its callers go in by lottery, and a swarm
+// can't build a queue in front of anyone.
+fn Workstation.choose_call(edit self, service: Int, lender: TaskId) -> TaskId {
+  if not @workload.services[service].is_serial { return lender }
+  caller = @servers[service].busy_with else lender
+  @servers[service].busy_with = caller
+  caller
 }
 
 fn Workstation.charge(edit self, turn: Turn) {
@@ -121,6 +140,7 @@ fn Workstation.charge(edit self, turn: Turn) {
   edit task = @tasks[turn.winner.client][turn.winner.slot]
   task.turns += 1
   task.actual += turn.length
+  if turn.worked_for.client != turn.winner.client { task.for_others += turn.length }
   if turn.service is some(service) {
     task.on_loan += turn.length
     @servers[service].time += turn.length
@@ -130,6 +150,7 @@ fn Workstation.charge(edit self, turn: Turn) {
 fn Workstation.end_call(edit self, caller: TaskId, service: Int) {
   @kernel.repay(caller)
   @servers[service].calls_done += 1
+  @servers[service].busy_with = none
 }
 
 fn Workstation.launch(edit self, id: TaskId) {

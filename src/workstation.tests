@@ -88,3 +88,27 @@ test "a swarm of calls leaves the other client its share of a service" {
   expect (station.tasks[0][0].on_loan - 100_000).abs() < 3000
   expect station.servers[0].time == 200_000
 }
+
+// On its own ticket, the poor client's call would take some 1,000 seconds.
+test "a rich client that waits for a serial service hurries the call in its way" {
+  station = finished(
+    "service s serial; client poor 1; task t rounds 1: call s 1s;"
+      + "client rich 1000; task t start 10ms rounds 1: call s 50ms;"
+      + "client hog 1000; task t start 10ms: run 1h",
+    3000,
+  )
+
+  expect station.servers[0].calls_done == 2 and station.servers[0].time == 1050
+  rich = station.tasks[1][0]
+  expect rich.for_others > 950 and rich.actual == rich.for_others + 50
+}
+
+test "a swarm can't build a queue in front of a serial service" {
+  station = finished(
+    "service s serial; client busy 1; task t copies 500: call s 10ms;"
+      + "client calm 1; task t start 50ms rounds 1: call s 10ms",
+    200,
+  )
+
+  expect station.kernel.holder(TaskId { client: 1, slot: 0 }).standing == :finished
+}
