@@ -128,12 +128,13 @@ fn parse_step(text: Str, services: Map<Text, Int>) -> Step {
   match text.words().list() {
     ["run", length] => :run(parse_span(length))
     ["sleep", length] => :sleep(parse_span(length))
+    ["tickets", count] => :hold(parse_tickets(count))
     ["call", name, work] => {
       service = services.get(name)
         else fail Problem { message: "there's no service named '{name}' above this line" }
       :call(service, parse_span(work))
     }
-    else => fail expected("run TIME, sleep TIME or call SERVICE TIME", text.trim())
+    else => fail expected("run TIME, sleep TIME, call SERVICE TIME or tickets N", text.trim())
   }
 }
 

@@ -10,7 +10,7 @@ const every_part = """
   service signer serial
 
   client acme 300  # the largest
-    task build copies 4 tickets 50 start 1.5s rounds 3: run 40ms, sleep 1m
+    task build copies 4 tickets 50 start 1.5s rounds 3: run 40ms, sleep 1m, tickets 7
   client zoë 1
     task build: call signer 1ms
   """
@@ -22,7 +22,7 @@ test "every part of the format is read" {
     tickets: 50,
     start: 1500,
     rounds: 3,
-    steps: [:run(40), :sleep(60_000)],
+    steps: [:run(40), :sleep(60_000), :hold(7)],
   }
 
   expect parse(every_part) == Workload {
@@ -61,7 +61,7 @@ test "a mistake in a task is named" {
   expect task_problem("task t run 1ms") == "expected task NAME: STEP, STEP"
   expect task_problem("task t: sleep 1ms") == "a task needs a step that uses the processor"
   expect task_problem("task t: run 1ms, walk 2ms")
-    == "expected run TIME, sleep TIME or call SERVICE TIME, but found 'walk 2ms'"
+    == "expected run TIME, sleep TIME, call SERVICE TIME or tickets N, but found 'walk 2ms'"
   expect task_problem("task t: call s 1ms") == "there's no service named 's' above this line"
   expect task_problem("task t copies: run 1ms")
     == "expected copies N, tickets N, start TIME or rounds N, but found 'copies'"
@@ -88,6 +88,8 @@ test "totals can reach their limits, and can't pass them" {
     == "4: there can't be more than 1,000,000 tasks"
   expect problem_in(full + "task u tickets 1: run 1ms")
     == "3: there can't be more than 1,000,000,000 tickets in one currency"
+  expect task_problem("task t copies 1001: run 1ms, tickets 1000000")
+    == "there can't be more than 1,000,000,000 tickets in one currency"
   expect problem_in(List.filled_by(1001, n => "client c{n} 1000000").join("\n"))
     == "1001: there can't be more than 1,000,000,000 base tickets"
 }

@@ -8,7 +8,7 @@ pub type Span = Int where 1 <= it <= max_span
 pub type Copies = Int where 1 <= it <= max_tasks
 
 // A service is named by its position in the workload's list.
-pub type Step = run(Span) | sleep(Span) | call(service: Int, work: Span)
+pub type Step = run(Span) | sleep(Span) | call(service: Int, work: Span) | hold(Tickets)
 
 // A serial service finishes one call before it begins another.
 pub data Service { name: Text, is_serial: Bool = false }
@@ -39,9 +39,16 @@ pub fn span_of(duration: Duration) -> Span? {
 pub fn Step.is_work(self) -> Bool {
   match self {
     :run(_) | :call(_, _) => true
-    :sleep(_) => false
+    :sleep(_) | :hold(_) => false
   }
 }
 
 // The most tickets that the job's tasks can hold at once.
-pub fn Job.most_tickets(self) -> Int { @copies * @tickets }
+pub fn Job.most_tickets(self) -> Int {
+  var most: Int = @tickets
+  for step in @steps {
+    if step is :hold(tickets) { most = max(most, tickets) }
+  }
+
+  @copies * most
+}

@@ -4,7 +4,7 @@ import random
 import ./currency { Standing }
 import ./fair_share { FairShare }
 import ./kernel { Funding, Kernel, TaskId, Ticket }
-import ./workload { Client, Job, Span, Workload }
+import ./workload { Client, Job, Span, Step, Workload }
 
 pub data Task {
   job: Int,  // This is a position among its client's jobs.
@@ -159,28 +159,39 @@ fn Workstation.launch(edit self, id: TaskId) {
 
 // The last step ended at `time`, which is before now if it was a sleep that ended during a turn.
 fn Workstation.begin_next_step(edit self, id: TaskId, time: Int) {
+  while @take_step(id) is some(step) {
+    match step {
+      :run(work) => return @begin_work(id, work)
+      :call(service, work) => {
+        @begin_work(id, work)
+        return @kernel.lend(id, service)
+      }
+      :sleep(length) => return @sleep_until(id, time + length)
+      // This takes no time. The step that follows it brings the fair share up to date.
+      :hold(tickets) => @kernel.set_tickets(id, tickets)
+    }
+  }
+
+  @set_standing(id, :finished)
+}
+
+// Returns none after the task's last round.
+fn Workstation.take_step(edit self, id: TaskId) -> Step? {
   edit task = @tasks[id.client][id.slot]
   job = @workload.clients[id.client].jobs[task.job]
   if task.next_step == job.steps.size {
     task.next_step = 0
     task.rounds_done += 1
-    if task.rounds_done == job.rounds { return @set_standing(id, :finished) }
+    if task.rounds_done == job.rounds { return none }
   }
 
-  step = job.steps[task.next_step]
   task.next_step += 1
-  match step {
-    :run(work) => {
-      task.work_left = work
-      @set_standing(id, :ready)
-    }
-    :call(service, work) => {
-      task.work_left = work
-      @set_standing(id, :ready)
-      @kernel.lend(id, service)
-    }
-    :sleep(length) => @sleep_until(id, time + length)
-  }
+  job.steps[task.next_step - 1]
+}
+
+fn Workstation.begin_work(edit self, id: TaskId, work: Span) {
+  @tasks[id.client][id.slot].work_left = work
+  @set_standing(id, :ready)
 }
 
 fn Workstation.set_standing(edit self, id: TaskId, standing: Standing) {

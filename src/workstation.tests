@@ -112,3 +112,12 @@ test "a swarm can't build a queue in front of a serial service" {
 
   expect station.kernel.holder(TaskId { client: 1, slot: 0 }).standing == :finished
 }
+
+test "a task that issues itself tickets only takes time from its own client" {
+  others = "client a 1; task t: run 1h; client b 1; task modest: run 1h;"
+  plain = finished("{others} task greedy: run 1s, run 1h", 100_000)
+  inflated = finished("{others} task greedy: run 1s, tickets 1000000, run 1h", 100_000)
+  expect actual_time(inflated, 0) == actual_time(plain, 0)
+  expect inflated.tasks[1][0].actual < 1500 and plain.tasks[1][0].actual > 20_000
+  expect inflated.expected_by_task(TaskId { client: 1, slot: 0 }) < 1500
+}
