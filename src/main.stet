@@ -12,6 +12,8 @@ data Options {
   file: cli.FileOrDash,  // the workload, or - for standard input
   length: Length = 60s,  // how much time to simulate
   seed: u64 = 1,         // the same seed gives the same draws
+  tasks: Bool,           // also report on every task
+  trace: Bool,           // print every turn before the report
 }
 
 type Length = Duration where span_of(it) is not none, "must be a positive number of milliseconds"
@@ -20,11 +22,16 @@ Options is cli.Cli {
   file as "WORKLOAD", length as "--for TIME", seed as "--seed N"
 }
 
-fn simulate_and_print(edit station: Workstation, print: fn([u8]) fails io.Error) {
-  while station.next_turn() is not none {}
+fn simulate_and_print(edit station: Workstation, options: Options, print: fn([u8]) fails io.Error) {
+  while station.next_turn() is some(turn) {
+    if options.trace { print(report.trace_line(station, turn)) }
+  }
+
+  if options.trace { print("\n") }
   print(report.summary(station))
   print("\n{report.clients(station)}")
   if not station.servers.is_empty() { print("\n{report.services(station)}") }
+  if options.tasks { print("\n{report.every_task(station)}") }
 }
 
 fn complain(exit_code: u8, message: Str) -> u8 {
@@ -38,7 +45,7 @@ fn main() -> u8 {
   parsed = parser.parse(text) catch e { return complain(1, "line {e.number}: {e.problem}") }
   end = span_of(options.length) else panic("a Length is a whole number of milliseconds")
   var station = Workstation.new(parsed, end, options.seed)
-  io.with_stdout(print => simulate_and_print(edit station, print)) catch e {
+  io.with_stdout(print => simulate_and_print(edit station, options, print)) catch e {
     return complain(3, "the output is incomplete: {e.text()}")
   }
 

@@ -63,3 +63,33 @@ test "a reader that goes away ends the tool with 141" with scenarios {
     expect process.wait_for_exit(1m) == 141
   })
 }
+
+test "--trace prints every turn, and --tasks every task" with scenarios {
+  workload = "service s serial\nclient a 100\ntask t copies 3: call s 25ms, sleep 1s"
+  report = """
+    0.000s ticket 52.043661993885 wins 10ms for a/t#2, lent to s
+    0.010s ticket 39.132860204190 wins 10ms for a/t#2, lent to s
+    0.020s ticket 14.357203674443 wins 5ms for a/t#1, lent to s, which is busy with a/t#2
+    0.025s ticket 38.118444669061 wins 10ms for a/t#1, lent to s
+    0.035s ticket 55.170986341058 wins 5ms for a/t#3, lent to s, which is busy with a/t#1
+
+    Simulated 0.040s in 5 turns, and was idle for 0.000s.
+
+    client  backing  tasks  turns  expected  actual  off by   share  on loan  for others
+    a           100      3      5    0.040s  0.040s    0.0%  100.0%   0.040s      0.000s
+
+    service  calls    time   share
+    s            1  0.040s  100.0%
+
+    task   state      tickets            worth  turns  expected  actual   off by
+    a/t#1  lent to s      100  33.333333333333      2    0.016s  0.015s    -6.3%
+    a/t#2  asleep         100   0.000000000000      2    0.008s  0.020s  +150.0%
+    a/t#3  lent to s      100  66.666666666667      1    0.016s  0.005s   -68.8%
+
+    """
+
+  with_tool(() => {
+    expect run_command("- --trace --tasks --for 40ms", input: workload)
+      == CommandResult { stdout: report }
+  })
+}

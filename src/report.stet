@@ -1,6 +1,8 @@
 // Puts a simulation into words and tables.
 import unicode
-import ./workstation { Workstation }
+import ./currency { Standing }
+import ./kernel { TaskId, parts_per_ticket }
+import ./workstation { Turn, Workstation }
 
 pub fn summary(station: Workstation) -> Text {
   turns = station.tasks.sum(tasks => tasks.sum(task => task.turns))
@@ -50,6 +52,58 @@ pub fn services(station: Workstation) -> Text {
   format_table(rows, 1)
 }
 
+// The state, the tickets and their worth are as they were when the simulation ended.
+pub fn every_task(station: Workstation) -> Text {
+  var rows: List<List<Text>> = [
+    ["task", "state", "tickets", "worth", "turns", "expected", "actual", "off by"],
+  ]
+  for client, tasks in station.tasks {
+    for slot, task in tasks {
+      id = TaskId { client, slot }
+      holder = station.kernel.holder(id)
+      expected = station.expected_by_task(id)
+      rows.push([
+        task_name(station, id),
+        state(station, holder.standing),
+        holder.tickets.with_commas(),
+        base_tickets(station.kernel.worth(id)),
+        task.turns.with_commas(),
+        seconds(expected),
+        seconds(task.actual),
+        difference(task.actual, expected),
+      ])
+    }
+  }
+
+  format_table(rows, 2)
+}
+
+pub fn trace_line(station: Workstation, turn: Turn) -> Text {
+  var line = "{seconds(turn.start)} ticket {base_tickets(turn.ticket.part)} "
+    + "wins {turn.length}ms for {task_name(station, turn.winner)}"
+  if turn.service is some(service) { line.add(", {state(station, :lent(service))}") }
+  if turn.worked_for != turn.winner {
+    line.add(", which is busy with {task_name(station, turn.worked_for)}")
+  }
+
+  line + "\n"
+}
+
+fn task_name(station: Workstation, id: TaskId) -> Text {
+  job = station.job(id)
+  name = "{station.workload.clients[id.client].name}/{job.name}"
+  if job.copies == 1 { name } else { "{name}#{station.tasks[id.client][id.slot].number}" }
+}
+
+fn state(station: Workstation, standing: Standing) -> Text {
+  match standing {
+    :ready => "ready"
+    :lent(service) => "lent to {station.workload.services[service].name}"
+    :asleep => "asleep"
+    :finished => "finished"
+  }
+}
+
 // The first columns hold words, and the rest hold numbers.
 fn format_table(rows: [List<Text>], word_columns: Int) -> Text {
   alignments =
@@ -58,6 +112,11 @@ fn format_table(rows: [List<Text>], word_columns: Int) -> Text {
 }
 
 fn seconds(ms: Int) -> Text { "{(ms / 1000).with_commas()}.{(ms % 1000).zero_pad(3)}s" }
+
+// Every digit is shown, so that a client's tasks can be seen to add up to its backing.
+fn base_tickets(parts: Int) -> Text {
+  "{(parts / parts_per_ticket).with_commas()}.{(parts % parts_per_ticket).zero_pad(12)}"
+}
 
 fn percent(part: Int, whole: Int) -> Text {
   if whole == 0 { "-" } else { "{(100.0 * F64(part) / F64(whole)).to_fixed(1)}%" }

@@ -7,7 +7,8 @@ import ./kernel { Funding, Kernel, TaskId, Ticket }
 import ./workload { Client, Job, Span, Step, Workload }
 
 pub data Task {
-  job: Int,  // This is a position among its client's jobs.
+  job: Int,     // This is a position among its client's jobs.
+  number: Int,  // This tells a job's copies apart, and starts at 1.
   next_step: Int = 0,
   rounds_done: Int = 0,
   work_left: Int = 0,  // in the current step
@@ -68,7 +69,10 @@ pub fn Workstation.new(take workload: Workload, end: Span, seed: u64) -> Worksta
 
 fn tasks_of(client: Client) -> List<Task> {
   var tasks = List<Task>()
-  for index, job in client.jobs { tasks.grow_by(job.copies, Task { job: index }) }
+  for index, job in client.jobs {
+    for number in 1..=job.copies { tasks.push(Task { job: index, number }) }
+  }
+
   tasks
 }
 
