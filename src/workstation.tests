@@ -1,4 +1,8 @@
 import ./helpers { actual_time, finished, started }
+import ./currency { Tickets }
+import ./model
+import ./parser
+import ./workload { Service }
 
 // Returns when each turn began and ended.
 fn timeline(workload: Str, end: Span) -> List<(Int, Int)> {
@@ -120,4 +124,89 @@ test "a task that issues itself tickets only takes time from its own client" {
   expect actual_time(inflated, 0) == actual_time(plain, 0)
   expect inflated.tasks[1][0].actual < 1500 and plain.tasks[1][0].actual > 20_000
   expect inflated.expected_by_task(TaskId { client: 1, slot: 0 }) < 1500
+}
+
+// Runs a workload here and in the model, and compares every turn and every total.
+fn expect_same_as_model(workload: Workload, end: Span, seed: u64) {
+  plain = model.simulate_plainly(workload, end, seed)
+  var station = Workstation.new(workload, end, seed), ids = List<TaskId>()
+  for client, tasks in station.tasks {
+    ids.append(List.filled_by(tasks.size, slot => TaskId { client, slot }))
+  }
+
+  for wanted in plain.turns {
+    turn = station.next_turn() else panic("the simulation ended early")
+    expect (turn.start, turn.length, turn.service) == (wanted.start, wanted.length, wanted.service)
+    expect turn.winner == ids[wanted.winner] and turn.worked_for == ids[wanted.worked_for]
+  }
+
+  expect station.next_turn() is none and station.now == plain.now
+  expect station.idle + plain.tasks.sum(task => task.actual) == station.now
+  for at, id in ids {
+    task = station.tasks[id.client][id.slot]
+    wanted = plain.tasks[at]
+    expect (task.actual, task.on_loan, task.for_others)
+      == (wanted.actual, wanted.on_loan, wanted.for_others)
+    expect station.kernel.holder(id).tickets == wanted.tickets
+    expect station.kernel.worth(id) == plain.worths(id.client)[at]
+    expect rounds_to(wanted.expected, station.expected_by_task(id))
+  }
+
+  for client in 0..workload.clients.size {
+    var expected = 0.0
+    for task in plain.tasks {
+      if task.client == client { expected += task.expected }
+    }
+
+    expect rounds_to(expected, station.expected_by_client(client))
+  }
+}
+
+fn rounds_to(exact: F64, ms: Int) -> Bool { (exact - F64(ms)).abs() < 0.500001 }
+
+type Few = Int where 1 <= it <= 3
+type Short = Int where 1 <= it <= 25
+type SmallStep = run(Short) | sleep(Short) | call(Few, Short) | hold(Tickets)
+
+data SmallJob {
+  client: Few,
+  copies: Few,
+  tickets: Tickets,
+  start: Short?,
+  rounds: Few?,
+  steps: [SmallStep; 3],
+}
+
+fn SmallJob.job(self) -> Job {
+  var steps = List<Step>()
+  for step in @steps {
+    steps.push(match step {
+      :run(work) => :run(work)
+      :sleep(length) => :sleep(length)
+      :call(service, work) => :call(service - 1, work)
+      :hold(tickets) => :hold(tickets)
+    })
+  }
+
+  if not steps.any(step => step.is_work()) { steps.push(:run(1)) }  // The parser insists on some.
+  Job { name: "t", copies: @copies, tickets: @tickets, start: @start, rounds: @rounds, steps }
+}
+
+test "every turn of a generated workload is the model's" (
+  quantum: Short,
+  backings: [Tickets; 3],
+  jobs: List<SmallJob>,
+  seed: u64,
+) {
+  services = [false, true, true].map(is_serial => Service { name: "s", is_serial })
+  var clients = backings.map(backing => Client { name: "c", backing })
+  for job in jobs { clients[job.client - 1].jobs.push(job.job()) }
+  expect_same_as_model(Workload { quantum, services, clients }, 400, seed)
+}
+
+const example: [u8] = embed "../examples/freelancer.txt"
+
+test "every turn of the example, with a smaller and earlier swarm, is the model's" {
+  text = example.utf8_lossy().replace("copies 2000", "copies 80").replace("start 1m", "start 9s")
+  expect_same_as_model(parser.parse(text), 30_000, 1)
 }

@@ -1,0 +1,188 @@
+// A slow, plain simulator, written from the rules. It has no tree, heap or ledger, and works out
+// every weight again for each turn. It shares only the random numbers with the real one.
+import random
+import ./workload { Job, Step, Workload }
+
+pub data Task {
+  client: Int,
+  job: Job,
+  tickets: Int,
+  last_turn: Int,
+  steps_begun: Int = 0,
+  wakes_at: Int? = none,
+  work_left: Int = 0,
+  calling: Int? = none,
+  has_service: Bool = false,  // whether its service has begun the call
+  is_finished: Bool = false,
+  actual: Int = 0,
+  on_loan: Int = 0,
+  for_others: Int = 0,
+  expected: F64 = 0.0,
+}
+
+// The winner, and the task whose work was done, are positions in the model's list.
+pub data Turn { start: Int, length: Int, winner: Int, service: Int?, worked_for: Int }
+
+pub data Model {
+  workload: Workload,
+  tasks: List<Task>,
+  client_last_turns: List<Int>,
+  turns: List<Turn> = [],
+  now: Int = 0,
+}
+
+pub fn simulate_plainly(workload: Workload, end: Int, seed: u64) -> Model {
+  quantum = workload.quantum
+  var tasks = List<Task>(), rng = random.new(seed)
+  for client, each_client in workload.clients {
+    for job in each_client.jobs {
+      task = Task {
+        client,
+        job,
+        tickets: job.tickets,
+        last_turn: quantum,
+        wakes_at: job.start else 0,
+      }
+
+      tasks.grow_by(job.copies, task)
+    }
+  }
+
+  var model = Model {
+    workload,
+    tasks,
+    client_last_turns: List.filled(workload.clients.size, quantum),
+  }
+
+  loop {
+    for edit task in model.tasks {
+      while task.wakes_at is some(time) and time <= model.now { task.advance(time) }
+    }
+
+    if model.now == end or model.tasks.all(task => task.is_finished) { return model }
+    if model.tasks.any(task => task.is_awake()) {
+      model.run_turn(model.draw(edit rng), end)
+    } else {
+      model.now += 1
+    }
+  }
+}
+
+fn Task.is_awake(self) -> Bool { @wakes_at is none and not @is_finished }
+
+fn Task.advance(edit self, time: Int) {
+  @wakes_at = none
+  @calling = none
+  @has_service = false
+  while @work_left == 0 and @wakes_at is none {
+    if @job.rounds is some(rounds) and @steps_begun == rounds * @job.steps.size {
+      @is_finished = true
+      return
+    }
+
+    step: Step = @job.steps[@steps_begun % @job.steps.size]
+    @steps_begun += 1
+    match step {
+      :run(work) => @work_left = work
+      :call(service, work) => {
+        @work_left = work
+        @calling = service
+      }
+      :sleep(length) => @wakes_at = time + length
+      :hold(tickets) => @tickets = tickets
+    }
+  }
+}
+
+fn Model.compensated(self, tickets: Int, last_turn: Int) -> Int {
+  tickets * 1_000_000 * @workload.quantum / last_turn
+}
+
+fn Model.active_backings(self) -> List<Int> {
+  List.filled_by(@workload.clients.size, client => {
+    if @tasks.any(task => task.client == client and task.is_awake()) {
+      @workload.clients[client].backing
+    } else {
+      0
+    }
+  })
+}
+
+// Returns every task's part of this client's backing. Each passes its remainder on to the next.
+pub fn Model.worths(self, client: Int) -> List<Int> {
+  weights = @tasks.map(task => {
+    if task.client == client and task.is_awake() {
+      @compensated(task.tickets, task.last_turn)
+    } else {
+      0
+    }
+  })
+
+  total = weights.sum()
+  if total == 0 { return weights }
+  var worths = List<Int>(), carried: i128 = 0
+  for weight in weights {
+    due = i128(@workload.clients[client].backing) * 1_000_000_000_000 * weight + carried
+    worths.push(Int(due / total))
+    carried = due % total
+  }
+
+  worths
+}
+
+fn pick(weights: [Int], edit rng: random.Rng) -> Int {
+  var number = rng.below(weights.sum()), at = 0
+  while number >= weights[at] {
+    number -= weights[at]
+    at += 1
+  }
+
+  at
+}
+
+fn Model.draw(self, edit rng: random.Rng) -> Int {
+  var weights = List<Int>()
+  for client, backing in @active_backings() {
+    weights.push(@compensated(backing, @client_last_turns[client]))
+  }
+
+  client = pick(weights, edit rng)
+  pick(@worths(client), edit rng)
+}
+
+fn Model.run_turn(edit self, winner: Int, end: Int) {
+  service = @tasks[winner].calling
+  var worked_for = winner
+  if service is some(called) and @workload.services[called].is_serial {
+    worked_for = @tasks.find_where(task => task.calling == service and task.has_service) else winner
+    @tasks[worked_for].has_service = true
+  }
+
+  length = min(min(@workload.quantum, @tasks[worked_for].work_left), end - @now)
+  @turns.push(Turn { start: @now, length, winner, service, worked_for })
+  @share_out(length)
+  @now += length
+  is_for_others = @tasks[worked_for].client != @tasks[winner].client
+  edit payer = @tasks[winner]
+  payer.actual += length
+  if service is not none { payer.on_loan += length }
+  if is_for_others { payer.for_others += length }
+  payer.last_turn = length
+  @client_last_turns[payer.client] = length
+  @tasks[worked_for].work_left -= length
+  if @tasks[worked_for].work_left == 0 { @tasks[worked_for].advance(@now) }
+}
+
+fn Model.share_out(edit self, length: Int) {
+  backings = @active_backings()
+  var active_tickets = List.filled(backings.size, 0)
+  for task in @tasks {
+    if task.is_awake() { active_tickets[task.client] += task.tickets }
+  }
+
+  for edit task in @tasks {
+    if not task.is_awake() { continue }
+    client_time = F64(length) * F64(backings[task.client]) / F64(backings.sum())
+    task.expected += client_time * F64(task.tickets) / F64(active_tickets[task.client])
+  }
+}
