@@ -12,37 +12,110 @@ pub type Weight = Int where it >= 0
 // The first level holds the weights. Each later one holds the sums of groups in the level before,
 // and the last holds only the total. The others are padded with zeros to whole groups.
 pub type PrefixTree { levels: List<List<Weight>> }
+  claim @levels.size >= 1 and @levels[@levels.size - 1].size == 1
+  claim every depth in 1..@levels.size { sums_up(@levels[depth - 1], @levels[depth]) }
+
+spec fn sums_up(below: [Weight], above: [Weight]) -> Bool {
+  below.size % fanout == 0 and below.size <= above.size * fanout and every at in 0..above.size {
+    above[at]
+      == if at * fanout < below.size { below[at * fanout..at * fanout + fanout].sum() } else { 0 }
+  }
+}
+
+// The weights, and then any padding.
+pub spec fn PrefixTree.weights(self) -> [Weight] { @levels[0] }
 
 // Makes a tree whose weights are all zero.
 pub fn PrefixTree.new(slots: Size) -> PrefixTree {
+  claim result.weights().size >= slots and every weight in result.weights() { weight == 0 }
+
   var levels = List<List<Weight>>(), size = slots
   while size > 1 {
+    invariant every level in levels {
+      level.size % fanout == 0 and every weight in level { weight == 0 }
+    }
+
+    invariant every depth in 1..levels.size {
+      levels[depth - 1].size <= levels[depth].size * fanout
+    }
+
+    invariant if levels.size == 0 {
+      size == slots
+    } else {
+      levels[0].size >= slots and levels[levels.size - 1].size == size * fanout
+    }
+
     size = size.ceil_div(fanout)
     levels.push(List<Weight>.filled(size * fanout, 0))
   }
 
   levels.push([0])
+  prove every depth in 1..levels.size { sums_up(levels[depth - 1], levels[depth]) } by {
+    zeros_sum_up(levels[depth - 1], levels[depth])
+  }
+
   PrefixTree { levels }
 }
 
 pub fn PrefixTree.weight(self, slot: Int) -> Weight { @levels[0][slot] }
 
-pub fn PrefixTree.total(self) -> Weight { @levels[@levels.size - 1][0] }
+pub fn PrefixTree.total(self) -> Weight {
+  claim result == @weights().sum()
+
+  proof same_totals(@levels, @levels.size - 1)
+  @levels[@levels.size - 1][0]
+}
 
 pub fn PrefixTree.set(edit self, slot: Int, weight: Weight) {
+  claim 0 <= slot < (old self).weights().size
+  claim @weights() == (old self).weights().with_item_at(slot, weight)
+
   change = weight - @weight(slot)
+  spec before = @levels
+  spec var child = slot
   var at = slot
-  for edit level in @levels {
-    level[at] += change
+  for depth in 0..@levels.size {
+    invariant @levels.size == before.size and at >= 0
+    invariant every later in depth..before.size { @levels[later] == before[later] }
+    invariant every done in 1..depth { sums_up(@levels[done - 1], @levels[done]) }
+    invariant if depth == 0 {
+      at == slot
+    } else {
+      at == child / fanout
+        and 0 <= child < before[depth - 1].size
+        and is_changed_at(before[depth - 1], @levels[depth - 1], child, change)
+        and is_changed_at(before[0], @levels[0], slot, change)
+    }
+
+    @levels[depth][at] += change
+    prove if depth > 0 { sums_up(@levels[depth - 1], @levels[depth]) } by {
+      change_sums_up(
+        before[depth - 1],
+        before[depth],
+        @levels[depth - 1],
+        @levels[depth],
+        child,
+        change,
+      )
+    }
+
+    spec child = at
     at /= fanout
   }
 }
 
 // Adds up the weights of the slots that come before this one.
 pub fn PrefixTree.sum_before(self, slot: Int) -> Weight {
+  require 0 <= slot < @levels[0].size
+  claim result == @weights()[..slot].sum()
+
   var sum = 0, at = slot
-  for level in @levels {
-    sum += level[at - at % fanout..at].sum()
+  for depth in 0..@levels.size - 1 {
+    invariant 0 <= at < @levels[depth].size
+    invariant sum + @levels[depth][..at].sum() == @weights()[..slot].sum()
+
+    proof same_prefixes(@levels[depth], @levels[depth + 1], at / fanout)
+    sum += @levels[depth][at - at % fanout..at].sum()
     at /= fanout
   }
 
@@ -52,9 +125,15 @@ pub fn PrefixTree.sum_before(self, slot: Int) -> Weight {
 // Returns the slot whose run has this number in it.
 pub fn PrefixTree.find(self, number: Int) -> Int {
   require 0 <= number < @total()
+  claim 0 <= result < @weights().size
+  claim 0 <= number - @weights()[..result].sum() < @weights()[result]
 
   var at = 0, rest = number
   for depth in reverse 0..@levels.size - 1 {
+    invariant 0 <= at < @levels[depth].size and 0 <= rest < @levels[depth][at]
+    invariant @levels[depth][..at].sum() + rest == number
+
+    proof same_prefixes(@levels[depth], @levels[depth + 1], at)
     first = at * fanout
     (child, skipped) = find_in_group(@levels[depth][first..first + fanout], rest)
     at = first + child
@@ -67,8 +146,16 @@ pub fn PrefixTree.find(self, number: Int) -> Int {
 // Returns the owner's position, and the sum before it. The number is random, so a branch on it
 // would often be mispredicted, and this loop has none.
 fn find_in_group(group: [Weight], number: Int) -> (Int, Int) {
+  proved require group.size == fanout and 0 <= number < group.sum()
+  claim 0 <= result.0 < fanout and result.1 == group[..result.0].sum()
+  claim 0 <= number - result.1 < group[result.0]
+
   var running = 0, child = 0, skipped = 0
   for at in 0..fanout - 1 {
+    invariant running == group[..at].sum() and 0 <= child <= at
+    invariant skipped == group[..child].sum() and skipped <= number
+    invariant child == at or number < skipped + group[child] <= running
+
     running += group[at]
     is_passed = Int(running <= number)
     child += is_passed
@@ -76,4 +163,48 @@ fn find_in_group(group: [Weight], number: Int) -> (Int, Int) {
   }
 
   (child, skipped)
+}
+
+spec fn is_changed_at(before: [Weight], after: [Weight], at: Int, change: Int) -> Bool {
+  after.size == before.size and every i in 0..after.size {
+    after[i] == before[i] + if i == at { change } else { 0 }
+  }
+}
+
+proof fn zeros_sum_up(below: [Weight], above: [Weight]) {
+  require below.size % fanout == 0, below.size <= above.size * fanout
+  require every weight in below { weight == 0 }, every weight in above { weight == 0 }
+  claim sums_up(below, above)
+}
+
+proof fn change_sums_up(
+  below: [Weight],
+  above: [Weight],
+  new_below: [Weight],
+  new_above: [Weight],
+  at: Int,
+  change: Int,
+) {
+  require sums_up(below, above), 0 <= at < below.size
+  require is_changed_at(below, new_below, at, change),
+    is_changed_at(above, new_above, at / fanout, change)
+  claim sums_up(new_below, new_above)
+}
+
+proof fn same_prefixes(below: [Weight], above: [Weight], count: Int) {
+  require sums_up(below, above), 0 <= count <= above.size
+  claim above[..count].sum() == below[..min(count * fanout, below.size)].sum()
+
+  if count > 0 { same_prefixes(below, above, count - 1) }
+}
+
+proof fn same_totals(levels: [List<Weight>], depth: Int) {
+  require 0 <= depth < levels.size
+  require every at in 1..levels.size { sums_up(levels[at - 1], levels[at]) }
+  claim levels[depth].sum() == levels[0].sum()
+
+  if depth > 0 {
+    same_totals(levels, depth - 1)
+    same_prefixes(levels[depth - 1], levels[depth], levels[depth].size)
+  }
 }
