@@ -27,17 +27,43 @@ pub type Currency {
   pub readonly holders: List<Holder>,
   tree: PrefixTree,
 }
+  claim every holder in @holders { holder.last_turn <= @quantum }
+  claim @holders.size <= @tree.weights().size
+  claim every slot, weight in @tree.weights() {
+    weight == if slot < @holders.size { @holders[slot].weight(@quantum) } else { 0 }
+  }
+
+// The sum of the weights in the slots before this one.
+pub spec fn Currency.weight_before(self, slot: Int) -> Int {
+  @holders.first_items(max(slot, 0)).sum(holder => holder.weight(@quantum))
+}
+
+// A holder has the parts of the backing from its own first part up to the next holder's.
+pub spec fn Currency.first_part(self, slot: Int, parts: Int) -> Int {
+  total = @weight_before(@holders.size)
+  if total == 0 { 0 } else { @weight_before(slot) * parts / total }
+}
+
+pub spec fn Currency.parts_held(self, slot: Int, parts: Int) -> Int {
+  @first_part(slot + 1, parts) - @first_part(slot, parts)
+}
 
 pub fn Holder.is_active(self) -> Bool { @standing is :ready | :lent(_) }
 
 // A holder whose last turn was a fifth of the quantum has five times the weight until it next wins.
 // It keeps that through a sleep, or a task that sleeps after each short turn would never use it.
 pub fn Holder.weight(self, quantum: TurnLength) -> Int {
+  claim (result > 0) == @is_active() and result >= 0
+
   if @is_active() { @tickets * weight_per_ticket * quantum / @last_turn } else { 0 }
 }
 
 // Every holder starts out asleep.
 pub fn Currency.new(holdings: [Tickets], quantum: TurnLength) -> Currency {
+  claim result.quantum == quantum
+  claim result.holders
+    == holdings.map(tickets => Holder { tickets, standing: :asleep, last_turn: quantum })
+
   Currency {
     quantum,
     holders: holdings.map(tickets => Holder { tickets, last_turn: quantum }),
@@ -45,9 +71,18 @@ pub fn Currency.new(holdings: [Tickets], quantum: TurnLength) -> Currency {
   }
 }
 
-pub fn Currency.total_weight(self) -> Int { @tree.total() }
+pub fn Currency.total_weight(self) -> Int {
+  claim result == @weight_before(@holders.size)
 
-pub fn Currency.is_active(self) -> Bool { @total_weight() > 0 }
+  proof tree_agrees(self, @tree.weights().size)
+  @tree.total()
+}
+
+pub fn Currency.is_active(self) -> Bool {
+  claim result == any holder in @holders { holder.is_active() }
+
+  @total_weight() > 0
+}
 
 pub fn Currency.set_standing(edit self, slot: Int, standing: Standing) {
   @replace_holder(slot, Holder { ..@holders[slot], standing })
@@ -66,6 +101,9 @@ pub fn Currency.record_turn(edit self, slot: Int, length: TurnLength) {
 }
 
 fn Currency.replace_holder(edit self, slot: Int, holder: Holder) {
+  proved require 0 <= slot < @holders.size and holder.last_turn <= @quantum
+  claim @holders == (old @holders).with_item_at(slot, holder)
+
   if holder == @holders[slot] { return }
   @holders[slot] = holder
   @tree.set(slot, holder.weight(@quantum))
@@ -74,14 +112,22 @@ fn Currency.replace_holder(edit self, slot: Int, holder: Holder) {
 // Returns the holder of a position in the active weights, when they're laid end to end.
 pub fn Currency.holder_at(self, position: Int) -> Int {
   require 0 <= position < @total_weight()
+  claim 0 <= result < @holders.size and @holders[result].is_active()
+  claim @weight_before(result) <= position < @weight_before(result + 1)
 
-  @tree.find(position)
+  slot = @tree.find(position)
+  proof tree_agrees(self, slot)
+  proof tree_agrees(self, slot + 1)
+  slot
 }
 
 // Returns how many parts of the currency's backing this holder's tickets are worth.
 pub fn Currency.worth(self, slot: Int, parts: Int) -> Int {
-  require parts > 0
+  require 0 <= slot < @holders.size, parts > 0
+  claim result == @parts_held(slot, parts)
 
+  proof tree_agrees(self, slot)
+  proof tree_agrees(self, slot + 1)
   if not @is_active() { return 0 }
   division = Division { parts, total_weight: @total_weight() }
   division.share(@tree.sum_before(slot), @tree.weight(slot))
@@ -90,6 +136,44 @@ pub fn Currency.worth(self, slot: Int, parts: Int) -> Int {
 // Returns the holder of one part of the currency's backing.
 pub fn Currency.holder_of_part(self, part: Int, parts: Int) -> Int {
   require 0 <= part < parts, @is_active()
+  claim 0 <= result < @holders.size and @holders[result].is_active()
+  claim @first_part(result, parts) <= part < @first_part(result + 1, parts)
 
   @holder_at(Division { parts, total_weight: @total_weight() }.position_of(part))
+}
+
+// The active tickets share all of the backing, with nothing left over.
+pub proof fn backing_is_divided_exactly(currency: Currency, parts: Int) {
+  require any holder in currency.holders { holder.is_active() }
+  claim range_list(0, currency.holders.size).sum(slot => currency.parts_held(slot, parts)) == parts
+
+  shares_add_up(currency, currency.holders.size, parts)
+}
+
+// Rounding moves a share by less than one part, and gives none to a holder that isn't active.
+pub proof fn shares_are_proportional(currency: Currency, slot: Int, parts: Int) {
+  require 0 <= slot < currency.holders.size, parts > 0
+
+  spec total = currency.weight_before(currency.holders.size)
+  spec held = currency.parts_held(slot, parts)
+  spec weight = currency.holders[slot].weight(currency.quantum)
+  claim if total > 0 { (held - 1) * total < weight * parts < (held + 1) * total }
+  claim if not currency.holders[slot].is_active() { held == 0 }
+
+  prove currency.weight_before(slot + 1) == currency.weight_before(slot) + weight
+}
+
+proof fn shares_add_up(currency: Currency, count: Int, parts: Int) {
+  require count >= 0
+  claim range_list(0, count).sum(slot => currency.parts_held(slot, parts))
+    == currency.first_part(count, parts)
+
+  if count > 0 { shares_add_up(currency, count - 1, parts) }
+}
+
+proof fn tree_agrees(currency: Currency, count: Int) {
+  require 0 <= count <= currency.tree.weights().size
+  claim currency.tree.weights()[..count].sum() == currency.weight_before(count)
+
+  if count > 0 { tree_agrees(currency, count - 1) }
 }

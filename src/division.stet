@@ -9,6 +9,7 @@ pub data Division { parts: Int, total_weight: Int } where parts > 0 and total_we
 // Returns how many parts the first `weight` of the total gets.
 pub fn Division.boundary(self, weight: Int) -> Int {
   require 0 <= weight <= @total_weight
+  claim result == weight * @parts / @total_weight
 
   Int(i128(weight) * @parts / @total_weight)
 }
@@ -23,6 +24,8 @@ pub fn Division.share(self, before: Int, weight: Int) -> Int {
 // Returns the position, among the weights, that this part belongs to.
 pub fn Division.position_of(self, part: Int) -> Int {
   require 0 <= part < @parts
+  claim 0 <= result < @total_weight
+  claim result * @parts / @total_weight <= part < (result + 1) * @parts / @total_weight
 
   Int((i128(part + 1) * @total_weight - 1) / @parts)
 }
