@@ -33,6 +33,10 @@ pub type Currency {
     weight == if slot < @holders.size { @holders[slot].weight(@quantum) } else { 0 }
   }
 
+pub spec fn Currency.has_active_holder(self) -> Bool {
+  any holder in @holders { holder.is_active() }
+}
+
 // The sum of the weights in the slots before this one.
 pub spec fn Currency.weight_before(self, slot: Int) -> Int {
   @holders.first_items(max(slot, 0)).sum(holder => holder.weight(@quantum))
@@ -79,7 +83,7 @@ pub fn Currency.total_weight(self) -> Int {
 }
 
 pub fn Currency.is_active(self) -> Bool {
-  claim result == any holder in @holders { holder.is_active() }
+  claim result == @has_active_holder()
 
   @total_weight() > 0
 }
@@ -144,8 +148,8 @@ pub fn Currency.holder_of_part(self, part: Int, parts: Int) -> Int {
 
 // The active tickets share all of the backing, with nothing left over.
 pub proof fn backing_is_divided_exactly(currency: Currency, parts: Int) {
-  require any holder in currency.holders { holder.is_active() }
-  claim range_list(0, currency.holders.size).sum(slot => currency.parts_held(slot, parts)) == parts
+  claim range_list(0, currency.holders.size).sum(slot => currency.parts_held(slot, parts))
+    == if currency.has_active_holder() { parts } else { 0 }
 
   shares_add_up(currency, currency.holders.size, parts)
 }
@@ -161,6 +165,28 @@ pub proof fn shares_are_proportional(currency: Currency, slot: Int, parts: Int) 
   claim if not currency.holders[slot].is_active() { held == 0 }
 
   prove currency.weight_before(slot + 1) == currency.weight_before(slot) + weight
+}
+
+pub proof fn active_holder_has_a_part(currency: Currency, slot: Int, parts: Int) {
+  require 0 <= slot < currency.holders.size, currency.holders[slot].is_active()
+  require parts >= max_quantum * currency.holders.sum(holder => holder.tickets)
+  claim currency.parts_held(slot, parts) >= 1
+
+  spec total = currency.weight_before(currency.holders.size)
+  spec weight = currency.holders[slot].weight(currency.quantum)
+  weights_are_bounded(currency, currency.holders.size)
+  prove weight >= weight_per_ticket
+  prove 0 < total <= weight_per_ticket * parts
+  prove total <= weight * parts
+  shares_are_proportional(currency, slot, parts)
+}
+
+proof fn weights_are_bounded(currency: Currency, count: Int) {
+  require 0 <= count <= currency.holders.size
+  claim currency.weight_before(count)
+    <= weight_per_ticket * max_quantum * currency.holders[..count].sum(holder => holder.tickets)
+
+  if count > 0 { weights_are_bounded(currency, count - 1) }
 }
 
 proof fn shares_add_up(currency: Currency, count: Int, parts: Int) {

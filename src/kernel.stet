@@ -4,7 +4,7 @@
 // holder wins. A client's own tickets only matter in the second half, so no number of them can take
 // a turn from another client.
 import random
-import ./currency { Currency, Holder, Standing, Tickets, TurnLength }
+import ./currency { Currency, Holder, Standing, Tickets, TurnLength, max_issued }
 
 // A base ticket is divided this finely so that the smallest holding in the largest swarm is still
 // worth at least one part.
@@ -19,9 +19,41 @@ pub data TaskId { client: Int, slot: Int }
 pub data Ticket { client: Int, part: Int }
 
 pub type Kernel { pub readonly base: Currency, pub readonly currencies: List<Currency> }
+  // A client's base tickets are in the draw for just as long as any of its own tickets are.
+  claim @base.holders.size == @currencies.size
+  claim every client, own in @currencies {
+    @base.holders[client].is_active() == own.has_active_holder()
+  }
+
+  // Nothing that a task does can change any client's base tickets.
+  claim every method {
+    @base.holders.size == (old @base.holders).size and every client, holder in @base.holders {
+      holder.tickets == (old @base.holders)[client].tickets
+    }
+  }
+
+pub spec fn Kernel.has(self, task: TaskId) -> Bool {
+  0 <= task.client < @currencies.size and 0 <= task.slot < @currencies[task.client].holders.size
+}
+
+// Whether every task but this one has the same tickets, standing and compensation as before.
+spec fn Kernel.has_others_as_in(self, before: Kernel, task: TaskId) -> Bool {
+  every other: TaskId {
+    @has(other) == before.has(other)
+      and if @has(other) and other != task { @holder(other) == before.holder(other) }
+  }
+}
+
+// What all of a client's tasks are worth together, in parts.
+spec fn Kernel.total_worth(self, client: Int) -> Int {
+  own = @currencies[client]
+  range_list(0, own.holders.size).sum(slot => own.parts_held(slot, @backing(client)))
+}
 
 // Every task starts out asleep.
 pub fn Kernel.new(clients: [Funding], quantum: TurnLength) -> Kernel {
+  claim result.base.holders.map(holder => holder.tickets) == clients.map(client => client.backing)
+
   Kernel {
     base: Currency.new(clients.map(client => client.backing), quantum),
     currencies: clients.map(client => Currency.new(client.holdings, quantum)),
@@ -31,15 +63,23 @@ pub fn Kernel.new(clients: [Funding], quantum: TurnLength) -> Kernel {
 pub fn Kernel.holder(self, task: TaskId) -> Holder { @currencies[task.client].holders[task.slot] }
 
 // Returns a client's backing, in parts.
-pub fn Kernel.backing(self, client: Int) -> Int { @base.holders[client].tickets * parts_per_ticket }
+pub fn Kernel.backing(self, client: Int) -> Int {
+  require 0 <= client < @base.holders.size
+
+  @base.holders[client].tickets * parts_per_ticket
+}
 
 // Returns how many parts of its client's backing a task's tickets are worth.
 pub fn Kernel.worth(self, task: TaskId) -> Int {
+  claim result == @currencies[task.client].parts_held(task.slot, @backing(task.client))
+
   @currencies[task.client].worth(task.slot, @backing(task.client))
 }
 
-// A client's base tickets are in the draw for just as long as any of its own tickets are.
 pub fn Kernel.set_standing(edit self, task: TaskId, standing: Standing) {
+  claim @holder(task) == Holder { ..(old self).holder(task), standing }
+  claim @has_others_as_in(old self, task)
+
   edit own = @currencies[task.client]
   own.set_standing(task.slot, standing)
   @base.set_standing(task.client, if own.is_active() { :ready } else { :asleep })
@@ -48,36 +88,94 @@ pub fn Kernel.set_standing(edit self, task: TaskId, standing: Standing) {
 // Lends all of a task's tickets, and its compensation, to the service that it calls.
 pub fn Kernel.lend(edit self, task: TaskId, service: Int) {
   require @holder(task).standing is :ready
+  claim @holder(task) == Holder { ..(old self).holder(task), standing: :lent(service) }
+  claim @has_others_as_in(old self, task)
 
   @currencies[task.client].set_standing(task.slot, :lent(service))
 }
 
 pub fn Kernel.repay(edit self, task: TaskId) {
   require @holder(task).standing is :lent(_)
+  claim @holder(task) == Holder { ..(old self).holder(task), standing: :ready }
+  claim @has_others_as_in(old self, task)
 
   @currencies[task.client].set_standing(task.slot, :ready)
 }
 
 // Issues or destroys tickets in a client's currency, so that the task holds this many.
 pub fn Kernel.set_tickets(edit self, task: TaskId, tickets: Tickets) {
+  claim @holder(task) == Holder { ..(old self).holder(task), tickets }
+  claim @has_others_as_in(old self, task)
+
+  // No client's odds change, and nor does what its tasks are worth together.
+  claim identical(@base, old @base)
+  claim every client in 0..@currencies.size {
+    @total_worth(client) == (old self).total_worth(client)
+  } by {
+    tasks_are_worth_the_backing(self, client)
+    tasks_are_worth_the_backing(old self, client)
+  }
+
   @currencies[task.client].set_tickets(task.slot, tickets)
 }
 
 // The task is compensated in its client's currency, and the client in the base currency. With only
 // the first, the time that the task left unused would go to other clients.
 pub fn Kernel.record_turn(edit self, winner: TaskId, length: TurnLength) {
+  claim @holder(winner) == Holder { ..(old self).holder(winner), last_turn: length }
+  claim @has_others_as_in(old self, winner)
+  claim @base.holders == (old @base.holders).with_item_at(winner.client, Holder {
+    ..(old @base.holders)[winner.client],
+    last_turn: length,
+  })
+
   @currencies[winner.client].record_turn(winner.slot, length)
   @base.record_turn(winner.client, length)
 }
 
 // Returns none if no tickets are active.
 pub fn Kernel.draw(self, edit rng: random.Rng) -> Ticket? {
+  claim (result is none) == every own in @currencies { not own.has_active_holder() }
+  claim if result is some(ticket) {
+    @currencies[ticket.client].has_active_holder() and 0 <= ticket.part < @backing(ticket.client)
+  }
+
   if not @base.is_active() { return none }
   client = @base.holder_at(rng.below(@base.total_weight()))
   Ticket { client, part: rng.below(@backing(client)) }
 }
 
 pub fn Kernel.holder_of(self, ticket: Ticket) -> TaskId {
+  // A task that's asleep or finished never wins.
+  claim result.client == ticket.client and @holder(result).standing is :ready | :lent(_)
+  claim @currencies[result.client].first_part(result.slot, @backing(result.client))
+    <= ticket.part
+    < @currencies[result.client].first_part(result.slot + 1, @backing(result.client))
+
   slot = @currencies[ticket.client].holder_of_part(ticket.part, @backing(ticket.client))
   TaskId { client: ticket.client, slot }
+}
+
+// However many tickets a client has issued, its tasks are worth exactly its backing, or nothing if
+// none is active.
+pub proof fn tasks_are_worth_the_backing(kernel: Kernel, client: Int) {
+  require 0 <= client < kernel.currencies.size
+  claim kernel.total_worth(client)
+    == if kernel.currencies[client].has_active_holder() { kernel.backing(client) } else { 0 }
+
+  currency.backing_is_divided_exactly(kernel.currencies[client], kernel.backing(client))
+}
+
+// Rounding never leaves an active task without a part that could win. The parser keeps each
+// currency within this limit.
+pub proof fn active_task_has_a_chance(kernel: Kernel, task: TaskId) {
+  require kernel.has(task), kernel.holder(task).is_active()
+  require kernel.currencies[task.client].holders.sum(holder => holder.tickets) <= max_issued
+  claim kernel.currencies[task.client].parts_held(task.slot, kernel.backing(task.client)) >= 1
+
+  currency.active_holder_has_a_part(
+    kernel.currencies[task.client],
+    task.slot,
+    kernel.backing(task.client),
+  )
 }
