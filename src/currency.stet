@@ -121,7 +121,6 @@ pub fn Currency.holder_at(self, position: Int) -> Int {
 
   slot = @tree.find(position)
   proof tree_agrees(self, slot)
-  proof tree_agrees(self, slot + 1)
   slot
 }
 
@@ -130,7 +129,6 @@ pub fn Currency.worth(self, slot: Int, parts: Int) -> Int {
   require 0 <= slot < @holders.size, parts > 0
   claim result == @parts_held(slot, parts)
 
-  proof tree_agrees(self, slot)
   proof tree_agrees(self, slot + 1)
   if not @is_active() { return 0 }
   division = Division { parts, total_weight: @total_weight() }
@@ -163,8 +161,6 @@ pub proof fn shares_are_proportional(currency: Currency, slot: Int, parts: Int) 
   spec weight = currency.holders[slot].weight(currency.quantum)
   claim if total > 0 { (held - 1) * total < weight * parts < (held + 1) * total }
   claim if not currency.holders[slot].is_active() { held == 0 }
-
-  prove currency.weight_before(slot + 1) == currency.weight_before(slot) + weight
 }
 
 pub proof fn active_holder_has_a_part(currency: Currency, slot: Int, parts: Int) {
@@ -177,8 +173,6 @@ pub proof fn active_holder_has_a_part(currency: Currency, slot: Int, parts: Int)
   weights_are_bounded(currency, currency.holders.size)
   prove weight >= weight_per_ticket
   prove 0 < total <= weight_per_ticket * parts
-  prove total <= weight * parts
-  shares_are_proportional(currency, slot, parts)
 }
 
 proof fn weights_are_bounded(currency: Currency, count: Int) {

@@ -112,8 +112,9 @@ pub fn Kernel.set_tickets(edit self, task: TaskId, tickets: Tickets) {
   claim every client in 0..@currencies.size {
     @total_worth(client) == (old self).total_worth(client)
   } by {
-    tasks_are_worth_the_backing(self, client)
+    // Before and after, they're worth the same backing.
     tasks_are_worth_the_backing(old self, client)
+    tasks_are_worth_the_backing(self, client)
   }
 
   @currencies[task.client].set_tickets(task.slot, tickets)

@@ -50,9 +50,6 @@ pub fn PrefixTree.new(slots: Size) -> PrefixTree {
   }
 
   levels.push([0])
-  prove every depth in 1..levels.size { sums_up(levels[depth - 1], levels[depth]) } by {
-    zeros_sum_up(levels[depth - 1], levels[depth])
-  }
 
   PrefixTree { levels }
 }
@@ -75,9 +72,6 @@ pub fn PrefixTree.set(edit self, slot: Int, weight: Weight) {
   spec var child = slot
   var at = slot
   for depth in 0..@levels.size {
-    invariant @levels.size == before.size and at >= 0
-    invariant every later in depth..before.size { @levels[later] == before[later] }
-    invariant every done in 1..depth { sums_up(@levels[done - 1], @levels[done]) }
     invariant if depth == 0 {
       at == slot
     } else {
@@ -88,16 +82,7 @@ pub fn PrefixTree.set(edit self, slot: Int, weight: Weight) {
     }
 
     @levels[depth][at] += change
-    prove if depth > 0 { sums_up(@levels[depth - 1], @levels[depth]) } by {
-      change_sums_up(
-        before[depth - 1],
-        before[depth],
-        @levels[depth - 1],
-        @levels[depth],
-        child,
-        change,
-      )
-    }
+    prove if depth > 0 { sums_up(@levels[depth - 1], @levels[depth]) }
 
     spec child = at
     at /= fanout
@@ -169,26 +154,6 @@ spec fn is_changed_at(before: [Weight], after: [Weight], at: Int, change: Int) -
   after.size == before.size and every i in 0..after.size {
     after[i] == before[i] + if i == at { change } else { 0 }
   }
-}
-
-proof fn zeros_sum_up(below: [Weight], above: [Weight]) {
-  require below.size % fanout == 0, below.size <= above.size * fanout
-  require every weight in below { weight == 0 }, every weight in above { weight == 0 }
-  claim sums_up(below, above)
-}
-
-proof fn change_sums_up(
-  below: [Weight],
-  above: [Weight],
-  new_below: [Weight],
-  new_above: [Weight],
-  at: Int,
-  change: Int,
-) {
-  require sums_up(below, above), 0 <= at < below.size
-  require is_changed_at(below, new_below, at, change),
-    is_changed_at(above, new_above, at / fanout, change)
-  claim sums_up(new_below, new_above)
 }
 
 proof fn same_prefixes(below: [Weight], above: [Weight], count: Int) {
