@@ -5,7 +5,7 @@ SPEC.md is a brief, so these were decided here.
 
 - **Whose work does a loan pay for?** By default, the lender's own call, so that a swarm can't spend other clients' tickets by filling a service's queue. A service that's marked `serial` works on one call at a time, and there a waiting task's loan pays for the call in its way, even another client's. The report shows that time.
 - **Does compensation count as backing?** No. A short turn raises the odds of the task within its currency, and of the client among the clients, until each next wins. That gives back the time that was left unused, and doesn't change the backing.
-- **What is expected time?** The time that a perfectly smooth scheduler would have given: each turn is split among the clients in that draw by their backing, and among a client's tasks by their tickets. It doesn't look at compensation, so it shows whether compensation works.
+- **What is expected time?** The time that a perfectly smooth scheduler would have given: each turn is split among the clients in that draw by their backing, and among a client's tasks by their tickets. It doesn't look at compensation, so it shows whether compensation works. Clients that stay awake get time in proportion to their backing in the long run. But compensation is paid after a turn, so one that sleeps between very short turns can stay above or below its expected time, by as much as 27% in the cases that were tried. Removing that gap would take a kernel that knew each turn's length beforehand.
 - **Does a service have tickets or work of its own?** No. It runs only on loans, and doesn't call other services.
 
 ## Rules that must always hold
@@ -14,5 +14,16 @@ SPEC.md is a brief, so these were decided here.
 3. A loan returns in full when its call ends.
 4. A sleeping task never wins a draw.
 5. Every task that's awake has a chance in every draw.
-6. Nobody gains or loses time by taking short turns.
+6. A client that stays awake neither gains nor loses time, in the long run, by taking short turns.
 7. The report accounts for every millisecond, and the same workload and seed give the same report.
+
+## Other rules
+- A turn is never interrupted. A task that wakes during one joins the next draw, and expects time from then on.
+- A turn ends with its step, even if the next step is another `run`. The last turn is cut short when the time is up.
+- A task and a client keep their compensation through a sleep. A loan carries the task's compensation, and a service's short turn compensates the lender.
+- A task's worth includes its compensation. A client whose tasks are all asleep is worth nothing, and isn't owed that time later.
+- A task that hasn't started is shown as asleep.
+- Every task needs a `run` or a `call` step. A client may have no tasks.
+- Names are single words, without `/`, `,`, `:`, `#` or control characters. Services' names have to differ, as do clients', and those of one client's tasks.
+- A task counts toward its currency's limit with the most tickets that it can ever hold.
+- The report's `share` is of the time that wasn't idle, and its `calls` are those that ended. Each expected time is rounded to the nearest millisecond by itself.
