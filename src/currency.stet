@@ -57,7 +57,13 @@ pub fn Holder.is_active(self) -> Bool { @standing is :ready | :lent(_) }
 // A holder whose last turn was a fifth of the quantum has five times the weight until it next wins.
 // It keeps that through a sleep, or a task that sleeps after each short turn would never use it.
 pub fn Holder.weight(self, quantum: TurnLength) -> Int {
-  claim (result > 0) == @is_active() and result >= 0
+  claim (result > 0) == (@standing is :ready | :lent(_)) and result >= 0
+
+  // At this weight, turns as long as the last one earn what the tickets would with full turns, to
+  // within a millionth of a ticket.
+  claim if @is_active() {
+    result * @last_turn <= @tickets * 1_000_000 * quantum < (result + 1) * @last_turn
+  }
 
   if @is_active() { @tickets * weight_per_ticket * quantum / @last_turn } else { 0 }
 }
@@ -161,6 +167,14 @@ pub proof fn shares_are_proportional(currency: Currency, slot: Int, parts: Int) 
   spec weight = currency.holders[slot].weight(currency.quantum)
   claim if total > 0 { (held - 1) * total < weight * parts < (held + 1) * total }
   claim if not currency.holders[slot].is_active() { held == 0 }
+}
+
+// No holder is the worse for holding more tickets or for taking a shorter turn, and a loan neither
+// adds to its weight nor takes from it.
+pub proof fn weight_is_fair(more: Holder, less: Holder, quantum: TurnLength) {
+  require more.is_active(), less.is_active(), more.last_turn <= less.last_turn <= quantum
+  claim if more.tickets >= less.tickets { more.weight(quantum) >= less.weight(quantum) }
+  claim if more.tickets > less.tickets { more.weight(quantum) > less.weight(quantum) }
 }
 
 pub proof fn active_holder_has_a_part(currency: Currency, slot: Int, parts: Int) {

@@ -55,3 +55,11 @@ test "each holder wins exactly as many parts as it's worth" (
   expect currency.worths(parts) == wins
   for slot, (_, is_awake) in holders { expect is_awake or wins[slot] == 0 }
 }
+
+test "a weight is the tickets, times the compensation, rounded down" {
+  standing = each(Standing.ready, :lent(3))
+  expect Holder { tickets: 7, standing, last_turn: 10 }.weight(10) == 7_000_000
+  expect Holder { tickets: 7, standing, last_turn: 2 }.weight(10) == 35_000_000
+  expect Holder { tickets: 2, standing, last_turn: 3 }.weight(10) == 6_666_666
+  expect Holder { tickets: 1_000_000, standing, last_turn: 1 }.weight(1000) == 1_000_000_000_000_000
+}
