@@ -50,6 +50,19 @@ spec fn Kernel.total_worth(self, client: Int) -> Int {
   range_list(0, own.holders.size).sum(slot => own.parts_held(slot, @backing(client)))
 }
 
+// A random number below some limit, and the generator after it.
+data Roll { number: Int, rng: random.Rng }
+
+// This is for claims, which can't make a call that edits its argument.
+fn roll(take rng: random.Rng, limit: Int) -> Roll {
+  require limit >= 1
+  claim never panics
+  claim terminates
+
+  number = rng.below(limit)
+  Roll { number, rng }
+}
+
 // Every task starts out asleep.
 pub fn Kernel.new(clients: [Funding], quantum: TurnLength) -> Kernel {
   claim result.base.holders.map(holder => holder.tickets) == clients.map(client => client.backing)
@@ -80,6 +93,12 @@ pub fn Kernel.set_standing(edit self, task: TaskId, standing: Standing) {
   claim @holder(task) == Holder { ..(old self).holder(task), standing }
   claim @has_others_as_in(old self, task)
 
+  // The base currency only learns whether the client has a task awake.
+  claim @base.holders == (old @base.holders).with_item_at(task.client, Holder {
+    ..(old @base.holders)[task.client],
+    standing: if @currencies[task.client].has_active_holder() { :ready } else { :asleep },
+  })
+
   edit own = @currencies[task.client]
   own.set_standing(task.slot, standing)
   @base.set_standing(task.client, if own.is_active() { :ready } else { :asleep })
@@ -89,7 +108,7 @@ pub fn Kernel.set_standing(edit self, task: TaskId, standing: Standing) {
 pub fn Kernel.lend(edit self, task: TaskId, service: Int) {
   require @holder(task).standing is :ready
   claim @holder(task) == Holder { ..(old self).holder(task), standing: :lent(service) }
-  claim @has_others_as_in(old self, task)
+  claim @has_others_as_in(old self, task) and identical(@base, old @base)
 
   @currencies[task.client].set_standing(task.slot, :lent(service))
 }
@@ -97,7 +116,7 @@ pub fn Kernel.lend(edit self, task: TaskId, service: Int) {
 pub fn Kernel.repay(edit self, task: TaskId) {
   require @holder(task).standing is :lent(_)
   claim @holder(task) == Holder { ..(old self).holder(task), standing: :ready }
-  claim @has_others_as_in(old self, task)
+  claim @has_others_as_in(old self, task) and identical(@base, old @base)
 
   @currencies[task.client].set_standing(task.slot, :ready)
 }
@@ -141,6 +160,18 @@ pub fn Kernel.draw(self, edit rng: random.Rng) -> Ticket? {
     @currencies[ticket.client].has_active_holder() and 0 <= ticket.part < @backing(ticket.client)
   }
 
+  // The first random number picks the client, and the base currency alone says who has it. Each
+  // client has as many of the numbers as its weight. The second picks any part of its backing.
+  claim if result is some(ticket) {
+    first = roll(old rng, @base.total_weight())
+    second = roll(first.rng, @base.holders[ticket.client].tickets * 1_000_000_000_000)
+    @base.weight_before(ticket.client) <= first.number < @base.weight_before(ticket.client + 1)
+      and ticket.part == second.number
+      and identical(rng, second.rng)
+  }
+
+  claim if result is none { identical(rng, old rng) }
+
   if not @base.is_active() { return none }
   client = @base.holder_at(rng.below(@base.total_weight()))
   Ticket { client, part: rng.below(@backing(client)) }
@@ -155,6 +186,17 @@ pub fn Kernel.holder_of(self, ticket: Ticket) -> TaskId {
 
   slot = @currencies[ticket.client].holder_of_part(ticket.part, @backing(ticket.client))
   TaskId { client: ticket.client, slot }
+}
+
+// Draws from two kernels with the same random numbers. If their base currencies are the same, then
+// whatever tasks and tickets the clients have, the same client wins, and later draws get the same
+// numbers too. So a swarm can't take a turn from another client.
+pub fn swarm_takes_no_draw(calm: Kernel, swarmed: Kernel, rng: random.Rng) -> Bool {
+  claim if identical(calm.base, swarmed.base) { result }
+
+  var calm_rng = copy rng, swarmed_rng = copy rng
+  calm.draw(edit calm_rng)?.client == swarmed.draw(edit swarmed_rng)?.client
+    and calm_rng.stand_in() == swarmed_rng.stand_in()
 }
 
 // However many tickets a client has issued, its tasks are worth exactly its backing, or nothing if
