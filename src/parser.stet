@@ -19,8 +19,12 @@ type Parser {
   job_names: Set<Text> = Set(),
   client_tickets: Int = 0,
 }
+  claim @workload.is_valid()
+  claim if @workload.clients.last() is some(client) { @client_tickets == client.most_issued() }
 
 pub fn parse(text: Str) -> Workload fails InvalidLine {
+  claim if succeeds { result.is_valid() }
+
   var parser = Parser {}
   for index, line in text.trim_prefix("\u{feff}").lines() {
     parser.add_line(line.cut('#').0) catch problem {
@@ -72,6 +76,8 @@ fn Parser.add_client(edit self, name: Str, backing: Tickets) {
 }
 
 fn Parser.add_job(edit self, take job: Job) {
+  proved require job.has_work()
+
   if @workload.clients.is_empty() { fail Problem { message: "a task needs a client above it" } }
   claim_name(edit @job_names, "task", job.name)
   add_within(edit @task_count, job.copies, max_tasks, "tasks")
@@ -100,6 +106,7 @@ fn add_within(edit count: Int, more: Int, limit: Int, things: Str) {
 // The words are the task's name, and then pairs of an option and its value.
 fn parse_job(words: [Str], step_list: Str, services: Map<Text, Int>) -> Job {
   require words.size >= 1
+  claim if succeeds { result.has_work() }
 
   steps = step_list.split(',').map(step => parse_step(step, services))
   var job = Job { name: parse_name(words[0]), steps }

@@ -1,5 +1,5 @@
 // What the simulated workstation is asked to do. Every time is a whole number of milliseconds.
-import ./currency { Tickets, TurnLength }
+import ./currency { Tickets, TurnLength, max_issued }
 
 pub const max_tasks = 1_000_000
 const max_span = (1 << 60) / 1000  // This is the longest Duration, about 36,000 years.
@@ -31,6 +31,34 @@ pub data Workload {
   clients: List<Client> = [],
 }
 
+// What the parser promises, and the workstation relies on.
+pub spec fn Workload.is_valid(self) -> Bool {
+  every client in @clients {
+    client.most_issued() <= max_issued and every job in client.jobs { job.has_work() }
+  }
+}
+
+// The most tickets that there can ever be in the client's currency.
+pub spec fn Client.most_issued(self) -> Int { @jobs.sum(job => job.copies * job.most_held()) }
+
+// The most tickets that one of the job's tasks can ever hold.
+pub spec fn Job.most_held(self) -> Int { most_held_in(@steps, @tickets) }
+
+spec fn most_held_in(steps: [Step], at_first: Int) -> Int {
+  claim result >= at_first
+  claim every step in steps {
+    if step is :hold(tickets) { tickets <= result }
+  }
+
+  last = steps.last() else return at_first
+  before = most_held_in(steps[..steps.size - 1], at_first)
+  if last is :hold(tickets) { max(before, tickets) } else { before }
+}
+
+pub spec fn Job.has_work(self) -> Bool {
+  any step in @steps { step is :run(_) | :call(_, _) }
+}
+
 // Returns none unless the duration is a whole number of milliseconds, and at least one.
 pub fn span_of(duration: Duration) -> Span? {
   if duration.micros() % 1000 == 0 { Span.of(duration.ms()) } else { none }
@@ -45,8 +73,12 @@ pub fn Step.is_work(self) -> Bool {
 
 // The most tickets that the job's tasks can hold at once.
 pub fn Job.most_tickets(self) -> Int {
+  claim result == @copies * @most_held()
+
   var most: Int = @tickets
-  for step in @steps {
+  for at, step in @steps {
+    invariant most == most_held_in(@steps[..at], @tickets)
+
     if step is :hold(tickets) { most = max(most, tickets) }
   }
 
