@@ -44,6 +44,12 @@ spec fn Kernel.has_others_as_in(self, before: Kernel, task: TaskId) -> Bool {
   }
 }
 
+// Whether some pair of random numbers would make this task win a draw.
+pub spec fn Kernel.has_a_chance(self, task: TaskId) -> Bool {
+  @base.weight_before(task.client) < @base.weight_before(task.client + 1)
+    and @currencies[task.client].parts_held(task.slot, @backing(task.client)) >= 1
+}
+
 // What all of a client's tasks are worth together, in parts.
 spec fn Kernel.total_worth(self, client: Int) -> Int {
   own = @currencies[client]
@@ -209,12 +215,12 @@ pub proof fn tasks_are_worth_the_backing(kernel: Kernel, client: Int) {
   currency.backing_is_divided_exactly(kernel.currencies[client], kernel.backing(client))
 }
 
-// Rounding never leaves an active task without a part that could win. The parser keeps each
-// currency within this limit.
+// Rounding never leaves an active task without a part that could win. Every workstation keeps
+// within this limit, as its `awake_task_has_a_chance` shows.
 pub proof fn active_task_has_a_chance(kernel: Kernel, task: TaskId) {
   require kernel.has(task), kernel.holder(task).is_active()
   require kernel.currencies[task.client].holders.sum(holder => holder.tickets) <= max_issued
-  claim kernel.currencies[task.client].parts_held(task.slot, kernel.backing(task.client)) >= 1
+  claim kernel.has_a_chance(task)
 
   currency.active_holder_has_a_part(
     kernel.currencies[task.client],

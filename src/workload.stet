@@ -41,6 +41,14 @@ pub spec fn Workload.is_valid(self) -> Bool {
 // The most tickets that there can ever be in the client's currency.
 pub spec fn Client.most_issued(self) -> Int { @jobs.sum(job => job.copies * job.most_held()) }
 
+// For each task of these jobs, in order, the position of its job.
+pub spec fn job_positions(jobs: [Job]) -> [Int] {
+  claim every position in result { 0 <= position < jobs.size }
+
+  last = jobs.last() else return []
+  job_positions(jobs[..jobs.size - 1]) + range_list(0, last.copies).map(_ => jobs.size - 1)
+}
+
 // The most tickets that one of the job's tasks can ever hold.
 pub spec fn Job.most_held(self) -> Int { most_held_in(@steps, @tickets) }
 

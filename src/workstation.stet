@@ -1,10 +1,10 @@
 // The simulated workstation: one processor and a clock. It takes each task through its steps, and
 // asks the kernel who gets every turn.
 import random
-import ./currency { Standing }
+import ./currency { Holder, Standing }
 import ./fair_share { FairShare }
 import ./kernel { Funding, Kernel, TaskId, Ticket }
-import ./workload { Client, Job, Span, Step, Workload }
+import ./workload { Client, Job, Span, Step, Workload, job_positions }
 
 pub data Task {
   job: Int,     // This is a position among its client's jobs.
@@ -45,10 +45,37 @@ pub type Workstation {
   alarms: Heap<Alarm> = Heap(),
   rng: random.Rng,
 }
+  claim @workload.is_valid() and @kernel.base.quantum == @workload.quantum
+  claim @tasks.size == @workload.clients.size == @kernel.currencies.size
+  claim @servers.size == @workload.services.size
+
+  // Every client has the tasks and the backing that the workload gives it, for the whole run.
+  claim every index, client in @workload.clients {
+    @kernel.base.holders[index].tickets == client.backing
+      and @kernel.currencies[index].quantum == @workload.quantum
+      and @kernel.currencies[index].holders.size == @tasks[index].size
+      and are_tasks_of(client, @tasks[index])
+  }
+
+  // No task ever holds more tickets than the parser counted for it.
+  claim every id: TaskId {
+    if @kernel.has(id) {
+      @kernel.currencies[id.client].holders[id.slot].tickets
+        <= @workload.clients[id.client].jobs[@tasks[id.client][id.slot].job].most_held()
+    }
+  }
+
+spec fn are_tasks_of(client: Client, tasks: [Task]) -> Bool {
+  tasks.size == job_positions(client.jobs).size and every slot, task in tasks {
+    task.job == job_positions(client.jobs)[slot] and 0 <= task.job < client.jobs.size
+  }
+}
 
 pub fn Workstation.new(take workload: Workload, end: Span, seed: u64) -> Workstation {
+  proved require workload.is_valid()
+
   tasks = workload.clients.map(tasks_of)
-  funding = workload.clients.map(funding_of)
+  funding = List.filled_by(tasks.size, at => funding_of(workload.clients[at], tasks[at]))
   servers = List.filled(workload.services.size, Server {})
   var station = Workstation {
     workload,
@@ -68,17 +95,20 @@ pub fn Workstation.new(take workload: Workload, end: Span, seed: u64) -> Worksta
 }
 
 fn tasks_of(client: Client) -> List<Task> {
+  claim are_tasks_of(client, result)
+
   var tasks = List<Task>()
   for index, job in client.jobs {
-    for number in 1..=job.copies { tasks.push(Task { job: index, number }) }
+    invariant tasks.map(task => task.job) == job_positions(client.jobs[..index])
+
+    tasks.append(List.filled_by(job.copies, at => Task { job: index, number: at + 1 }))
   }
 
   tasks
 }
 
-fn funding_of(client: Client) -> Funding {
-  holdings = client.jobs.flat_map(job => List.filled(job.copies, job.tickets))
-  Funding { backing: client.backing, holdings }
+fn funding_of(client: Client, tasks: [Task]) -> Funding {
+  Funding { backing: client.backing, holdings: tasks.map(task => client.jobs[task.job].tickets) }
 }
 
 pub fn Workstation.job(self, id: TaskId) -> read Job {
@@ -181,6 +211,8 @@ fn Workstation.begin_next_step(edit self, id: TaskId, time: Int) {
 
 // Returns none after the task's last round.
 fn Workstation.take_step(edit self, id: TaskId) -> Step? {
+  claim if result is some(:hold(tickets)) { tickets <= @job(id).most_held() }
+
   edit task = @tasks[id.client][id.slot]
   job = @workload.clients[id.client].jobs[task.job]
   if task.next_step == job.steps.size {
@@ -218,3 +250,43 @@ fn Workstation.wake_sleepers(edit self) {
 }
 
 fn rings_first(a: Alarm, b: Alarm) -> Bool { a.time < b.time }
+
+// At any point in a run, a task that's awake holds at least one part of its client's backing, and
+// its client holds some of the base currency's weight.
+pub proof fn awake_task_has_a_chance(station: Workstation, id: TaskId) {
+  require station.kernel.has(id), station.kernel.holder(id).is_active()
+  claim station.kernel.has_a_chance(id)
+
+  client = station.workload.clients[id.client]
+  holders = station.kernel.currencies[id.client].holders
+  prove are_tasks_of(client, station.tasks[id.client])
+  prove every slot, holder in holders {
+    holder.tickets <= client.jobs[job_positions(client.jobs)[slot]].most_held()
+  } by {
+    prove station.kernel.holder(TaskId { client: id.client, slot }) == holder
+    prove station.kernel.has(TaskId { client: id.client, slot })
+    prove station.tasks[id.client][slot].job == job_positions(client.jobs)[slot]
+    prove holder.tickets <= client.jobs[station.tasks[id.client][slot].job].most_held()
+  }
+
+  holdings_are_bounded(client.jobs, client.jobs.size, holders)
+  kernel.active_task_has_a_chance(station.kernel, id)
+}
+
+proof fn holdings_are_bounded(jobs: [Job], count: Int, holders: [Holder]) {
+  require 0 <= count <= jobs.size, holders.size == job_positions(jobs[..count]).size
+  require every slot, holder in holders {
+    holder.tickets <= jobs[job_positions(jobs[..count])[slot]].most_held()
+  }
+
+  claim holders.sum(holder => holder.tickets)
+    <= jobs[..count].sum(job => job.copies * job.most_held())
+
+  if count > 0 {
+    first = holders.size - jobs[count - 1].copies
+    holdings_are_bounded(jobs, count - 1, holders[..first])
+    prove every holder in holders[first..] { holder.tickets <= jobs[count - 1].most_held() }
+    prove holders[first..].sum(holder => holder.tickets)
+      <= jobs[count - 1].copies * jobs[count - 1].most_held()
+  }
+}

@@ -210,3 +210,18 @@ test "every turn of the example, with a smaller and earlier swarm, is the model'
   text = example.utf8_lossy().replace("copies 2000", "copies 80").replace("start 1m", "start 9s")
   expect_same_as_model(parser.parse(text), 30_000, 1)
 }
+
+test "one ticket keeps a part while the others grow to the currency's limit" {
+  var station = started(
+    "quantum 1s; client a 1; task small tickets 1: run 1h;"
+      + "task large copies 999 tickets 1: tickets 1000000, run 1ms;"
+      + "task rest tickets 1: tickets 999999, run 1ms",
+    5000,
+  )
+
+  while station.next_turn() is not none {
+    expect station.kernel.worth(TaskId { client: 0, slot: 0 }) >= 1
+  }
+
+  expect station.kernel.currencies[0].holders.sum(holder => holder.tickets) == 1_000_000_000
+}
