@@ -4,6 +4,28 @@ import ./currency { Standing }
 import ./kernel { TaskId, parts_per_ticket }
 import ./workstation { Turn, Workstation }
 
+// What a client's tickets have won.
+data Usage { turns: Int, actual: Int, on_loan: Int, for_others: Int }
+
+fn usage_by_client(station: Workstation) -> List<Usage> {
+  claim result.size == station.workload.clients.size
+  claim every index, usage in result {
+    usage.actual == station.tasks[index].sum(task => task.actual)
+      and 0 <= usage.for_others <= usage.on_loan <= usage.actual
+  }
+
+  // The clients' rows account for all the time that wasn't idle, and for all the services' time.
+  claim result.sum(usage => usage.actual) + station.idle == station.now
+  claim result.sum(usage => usage.on_loan) == station.servers.sum(server => server.time)
+
+  station.tasks.map(tasks => Usage {
+    turns: tasks.sum(task => task.turns),
+    actual: tasks.sum(task => task.actual),
+    on_loan: tasks.sum(task => task.on_loan),
+    for_others: tasks.sum(task => task.for_others),
+  })
+}
+
 pub fn summary(station: Workstation) -> Text {
   turns = station.tasks.sum(tasks => tasks.sum(task => task.turns))
   "Simulated {seconds(station.now)} in {turns.with_noun("turn", "turns")}, "
@@ -17,21 +39,20 @@ pub fn clients(station: Workstation) -> Text {
       "for others",
     ],
   ]
-  for index, client in station.workload.clients {
-    tasks = station.tasks[index]
-    actual = tasks.sum(task => task.actual)
+  for index, usage in usage_by_client(station) {
+    client = station.workload.clients[index]
     expected = station.expected_by_client(index)
     rows.push([
       client.name,
       client.backing.with_commas(),
-      tasks.size.with_commas(),
-      tasks.sum(task => task.turns).with_commas(),
+      station.tasks[index].size.with_commas(),
+      usage.turns.with_commas(),
       seconds(expected),
-      seconds(actual),
-      difference(actual, expected),
-      percent(actual, station.busy()),
-      seconds(tasks.sum(task => task.on_loan)),
-      seconds(tasks.sum(task => task.for_others)),
+      seconds(usage.actual),
+      difference(usage.actual, expected),
+      percent(usage.actual, station.busy()),
+      seconds(usage.on_loan),
+      seconds(usage.for_others),
     ])
   }
 

@@ -65,6 +65,19 @@ pub type Workstation {
     }
   }
 
+  // Every millisecond was idle, or is charged to one task. The services ran on loans alone.
+  claim 0 <= @idle <= @now <= @end
+  claim @now == @idle + @tasks.sum(tasks => tasks.sum(task => task.actual))
+  claim @servers.sum(server => server.time) == @tasks.sum(tasks => tasks.sum(task => task.on_loan))
+  claim every tasks in @tasks {
+    every task in tasks { 0 <= task.for_others <= task.on_loan <= task.actual }
+  }
+
+  // No turn goes on past the end of its step.
+  claim every tasks in @tasks {
+    every task in tasks { task.work_left >= 0 }
+  }
+
 spec fn are_tasks_of(client: Client, tasks: [Task]) -> Bool {
   tasks.size == job_positions(client.jobs).size and every slot, task in tasks {
     task.job == job_positions(client.jobs)[slot] and 0 <= task.job < client.jobs.size
@@ -96,6 +109,7 @@ pub fn Workstation.new(take workload: Workload, end: Span, seed: u64) -> Worksta
 
 fn tasks_of(client: Client) -> List<Task> {
   claim are_tasks_of(client, result)
+  claim every task in result { task == Task { job: task.job, number: task.number } }
 
   var tasks = List<Task>()
   for index, job in client.jobs {
@@ -169,6 +183,9 @@ fn Workstation.choose_call(edit self, service: Int, lender: TaskId) -> TaskId {
 }
 
 fn Workstation.charge(edit self, turn: Turn) {
+  proved require 0 <= turn.length <= @end - @now
+  proved require turn.service is not none or turn.worked_for == turn.winner
+
   @now += turn.length
   @kernel.record_turn(turn.winner, turn.length)
   edit task = @tasks[turn.winner.client][turn.winner.slot]
@@ -242,6 +259,8 @@ fn Workstation.sleep_until(edit self, id: TaskId, time: Int) {
 }
 
 fn Workstation.wake_sleepers(edit self) {
+  claim if @alarms.items().first() is some(first) { first.time > @now }
+
   while @alarms.peek() is some(first) and first.time <= @now {
     Alarm { time, task } = first
     @alarms.pop(rings_first)
