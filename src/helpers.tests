@@ -1,5 +1,6 @@
+import ./currency { Tickets }
 import ./parser
-import ./workload { Span }
+import ./workload { Client, Job, Service, Span, Step, Workload }
 import ./workstation { Workstation }
 
 // In these tests' workloads, a semicolon stands for a new line.
@@ -15,4 +16,42 @@ pub fn finished(workload: Str, end: Span) -> Workstation {
 
 pub fn actual_time(station: Workstation, client: Int) -> Int {
   station.tasks[client].sum(task => task.actual)
+}
+
+type Few = Int where 1 <= it <= 3
+type Short = Int where 1 <= it <= 25
+type SmallStep = run(Short) | sleep(Short) | call(Few, Short) | hold(Tickets)
+
+data SmallJob {
+  client: Few,
+  copies: Few,
+  tickets: Tickets,
+  start: Short?,
+  rounds: Few?,
+  steps: [SmallStep; 3],
+}
+
+fn SmallJob.job(self) -> Job {
+  var steps = List<Step>()
+  for step in @steps {
+    steps.push(match step {
+      :run(work) => :run(work)
+      :sleep(length) => :sleep(length)
+      :call(service, work) => :call(service - 1, work)
+      :hold(tickets) => :hold(tickets)
+    })
+  }
+
+  if not steps.any(step => step.is_work()) { steps.push(:run(1)) }  // The parser insists on some.
+  Job { name: "t", copies: @copies, tickets: @tickets, start: @start, rounds: @rounds, steps }
+}
+
+// Three clients and three services, two of them serial, for a test to generate.
+pub data SmallWorkload { quantum: Short, backings: [Tickets; 3], jobs: List<SmallJob> }
+
+pub fn SmallWorkload.workload(self) -> Workload {
+  services = [false, true, true].map(is_serial => Service { name: "s", is_serial })
+  var clients = @backings.map(backing => Client { name: "c", backing })
+  for job in @jobs { clients[job.client - 1].jobs.push(job.job()) }
+  Workload { quantum: @quantum, services, clients }
 }

@@ -1,8 +1,6 @@
-import ./helpers { actual_time, finished, started }
-import ./currency { Tickets }
+import ./helpers { SmallWorkload, actual_time, finished, started }
 import ./model
 import ./parser
-import ./workload { Service }
 
 // Returns when each turn began and ended.
 fn timeline(workload: Str, end: Span) -> List<(Int, Int)> {
@@ -164,44 +162,8 @@ fn expect_same_as_model(workload: Workload, end: Span, seed: u64) {
 
 fn rounds_to(exact: F64, ms: Int) -> Bool { (exact - F64(ms)).abs() < 0.500001 }
 
-type Few = Int where 1 <= it <= 3
-type Short = Int where 1 <= it <= 25
-type SmallStep = run(Short) | sleep(Short) | call(Few, Short) | hold(Tickets)
-
-data SmallJob {
-  client: Few,
-  copies: Few,
-  tickets: Tickets,
-  start: Short?,
-  rounds: Few?,
-  steps: [SmallStep; 3],
-}
-
-fn SmallJob.job(self) -> Job {
-  var steps = List<Step>()
-  for step in @steps {
-    steps.push(match step {
-      :run(work) => :run(work)
-      :sleep(length) => :sleep(length)
-      :call(service, work) => :call(service - 1, work)
-      :hold(tickets) => :hold(tickets)
-    })
-  }
-
-  if not steps.any(step => step.is_work()) { steps.push(:run(1)) }  // The parser insists on some.
-  Job { name: "t", copies: @copies, tickets: @tickets, start: @start, rounds: @rounds, steps }
-}
-
-test "every turn of a generated workload is the model's" (
-  quantum: Short,
-  backings: [Tickets; 3],
-  jobs: List<SmallJob>,
-  seed: u64,
-) {
-  services = [false, true, true].map(is_serial => Service { name: "s", is_serial })
-  var clients = backings.map(backing => Client { name: "c", backing })
-  for job in jobs { clients[job.client - 1].jobs.push(job.job()) }
-  expect_same_as_model(Workload { quantum, services, clients }, 400, seed)
+test "every turn of a generated workload is the model's" (small: SmallWorkload, seed: u64) {
+  expect_same_as_model(small.workload(), 400, seed)
 }
 
 const example: [u8] = embed "../examples/freelancer.txt"

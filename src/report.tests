@@ -1,0 +1,73 @@
+import ./helpers { SmallWorkload, finished }
+
+// Reads back the times, in milliseconds, that a line of the report shows.
+fn times_in(line: Str) -> List<Int> {
+  digits = line.replace(",", "").replace(".", "")
+  digits.words().filter_map(word => (word.strip_suffix("s") else "").to_int())
+}
+
+// Returns one column of a table's times. The first is column 0, whatever comes before it.
+fn times_in_column(text: Str, column: Int) -> List<Int> {
+  text.lines()[1..].map(line => times_in(line)[column])
+}
+
+test "the printed times of a generated workload add up" (small: SmallWorkload, seed: u64) {
+  var station = Workstation.new(small.workload(), 1500, seed), traced = 0
+  while station.next_turn() is some(turn) {
+    (before, some(after)) = trace_line(station, turn).cut_text(" wins ") else panic("no winner")
+    expect times_in(before) == [turn.start]
+    traced += after.cut_text("ms").0.to_int() else panic("no length")
+  }
+
+  [simulated, idle] = times_in(summary(station)) else panic("a summary has two times")
+  expect simulated == station.now and traced + idle == simulated
+
+  (by_client, by_task) = (clients(station), every_task(station))
+  expect times_in_column(by_client, 1).sum() + idle == simulated
+  expect times_in_column(by_task, 1).sum() + idle == simulated
+  expect times_in_column(by_client, 2).sum() == times_in_column(services(station), 0).sum()
+  for (column, wanted) in [
+    (1, station.tasks.map(tasks => tasks.sum(task => task.actual))),
+    (2, station.tasks.map(tasks => tasks.sum(task => task.on_loan))),
+    (3, station.tasks.map(tasks => tasks.sum(task => task.for_others))),
+  ] {
+    expect times_in_column(by_client, column) == wanted
+  }
+
+  // Each expected time is rounded by itself, so it can be off by half a millisecond.
+  for text in [by_client, by_task] {
+    expected = times_in_column(text, 0)
+    expect 2 * (expected.sum() + idle - simulated).abs() <= expected.size
+  }
+}
+
+test "a time reads back as the milliseconds that it was" (ms: Size) {
+  expect times_in(seconds(ms)) == [ms]
+}
+
+test "each state has its word, and a task with no copies has no number" {
+  station = finished(
+    "service s; client a 3; task done rounds 1: run 5ms; task late start 1h: run 1ms;"
+      + "task busy start 10ms: run 1h; task caller tickets 200 start 10ms: call s 1h",
+    10,
+  )
+
+  expect every_task(station) == """
+    task      state      tickets           worth  turns  expected  actual  off by
+    a/done    finished       100  0.000000000000      1    0.005s  0.005s    0.0%
+    a/late    asleep         100  0.000000000000      0    0.000s  0.000s       -
+    a/busy    ready          100  1.000000000000      0    0.000s  0.000s       -
+    a/caller  lent to s      200  2.000000000000      0    0.000s  0.000s       -
+
+    """
+}
+
+test "a run that was all idle has no shares" {
+  station = finished("client a 1; task t start 1h: run 1ms", 2000)
+  expect summary(station) == "Simulated 2.000s in 0 turns, and was idle for 2.000s.\n"
+  expect clients(station) == """
+    client  backing  tasks  turns  expected  actual  off by  share  on loan  for others
+    a             1      1      0    0.000s  0.000s       -      -   0.000s      0.000s
+
+    """
+}
