@@ -1,6 +1,7 @@
 // The simulated workstation: one processor and a clock. It takes each task through its steps, and
 // asks the kernel who gets every turn.
 import random
+import ./alarms { Alarms }
 import ./currency { Holder, Standing }
 import ./fair_share { FairShare }
 import ./kernel { Funding, Kernel, TaskId, Ticket }
@@ -31,8 +32,6 @@ pub data Turn {
   worked_for: TaskId,
 }
 
-data Alarm { time: Int, task: TaskId }
-
 pub type Workstation {
   pub readonly workload: Workload,
   pub readonly kernel: Kernel,
@@ -42,7 +41,7 @@ pub type Workstation {
   pub readonly idle: Int = 0,
   end: Span,
   fair_share: FairShare,
-  alarms: Heap<Alarm> = Heap(),
+  alarms: Alarms,
   rng: random.Rng,
 }
   claim @workload.is_valid() and @kernel.base.quantum == @workload.quantum
@@ -78,6 +77,47 @@ pub type Workstation {
     every task in tasks { task.work_left >= 0 }
   }
 
+  // Only a sleeping task has an alarm.
+  claim every id: TaskId {
+    if @alarms.time_of(id) is not none {
+      @kernel.has(id) and @kernel.currencies[id.client].holders[id.slot].standing is :asleep
+    }
+  }
+
+  // A serial service is only ever busy with a task whose tickets it has.
+  claim every service, server in @servers {
+    if server.busy_with is some(id) {
+      @kernel.has(id) and @kernel.currencies[id.client].holders[id.slot].standing == :lent(service)
+    }
+  }
+
+spec fn Workstation.is_calling(self, id: TaskId, service: Int) -> Bool {
+  @kernel.has(id) and @kernel.currencies[id.client].holders[id.slot].standing == :lent(service)
+}
+
+// Whether the task has no sleep or call in progress.
+spec fn Workstation.is_free(self, id: TaskId) -> Bool {
+  @kernel.has(id)
+    and @alarms.time_of(id) is none
+    and @kernel.currencies[id.client].holders[id.slot].standing is not :lent(_)
+}
+
+// Whether nothing has changed for any task but this one, and no time has passed.
+spec fn Workstation.has_others_as_in(self, before: Workstation, id: TaskId) -> Bool {
+  identical(@workload, before.workload)
+    and identical(@servers, before.servers)
+    and (@now, @idle, @end) == (before.now, before.idle, before.end)
+    and every other: TaskId {
+      @kernel.has(other) == before.kernel.has(other)
+        and if @kernel.has(other) and other != id {
+          @tasks[other.client][other.slot] == before.tasks[other.client][other.slot]
+            and @kernel.currencies[other.client].holders[other.slot]
+              == before.kernel.currencies[other.client].holders[other.slot]
+            and @alarms.time_of(other) == before.alarms.time_of(other)
+        }
+    }
+}
+
 spec fn are_tasks_of(client: Client, tasks: [Task]) -> Bool {
   tasks.size == job_positions(client.jobs).size and every slot, task in tasks {
     task.job == job_positions(client.jobs)[slot] and 0 <= task.job < client.jobs.size
@@ -97,11 +137,25 @@ pub fn Workstation.new(take workload: Workload, end: Span, seed: u64) -> Worksta
     servers,
     end,
     fair_share: FairShare.new(funding),
+    alarms: Alarms.new(),
     rng: random.new(seed),
   }
 
   for client in 0..station.tasks.size {
-    for slot in 0..station.tasks[client].size { station.launch(TaskId { client, slot }) }
+    invariant every id: TaskId {
+      if station.kernel.has(id) and id.client >= client { station.is_free(id) }
+    }
+
+    for slot in 0..station.tasks[client].size {
+      invariant every id: TaskId {
+        if station.kernel.has(id)
+            and (id.client > client or id.client == client and id.slot >= slot) {
+          station.is_free(id)
+        }
+      }
+
+      station.launch(TaskId { client, slot })
+    }
   }
 
   station
@@ -143,7 +197,7 @@ pub fn Workstation.next_turn(edit self) -> Turn? {
     @wake_sleepers()
     if @now >= @end { return none }
     if @kernel.draw(edit @rng) is some(ticket) { return @run_turn(ticket) }
-    until = min((try @alarms.peek()).time, @end)
+    until = min((try @alarms.first()).time, @end)
     @idle += until - @now
     @now = until
   }
@@ -176,6 +230,9 @@ fn Workstation.run_turn(edit self, ticket: Ticket) -> Turn {
 // serial service that's free takes the lender's call, so its callers go in by lottery, and a swarm
 // can't build a queue in front of anyone.
 fn Workstation.choose_call(edit self, service: Int, lender: TaskId) -> TaskId {
+  proved require @is_calling(lender, service)
+  claim @is_calling(result, service)
+
   if not @workload.services[service].is_serial { return lender }
   caller = @servers[service].busy_with else lender
   @servers[service].busy_with = caller
@@ -199,17 +256,26 @@ fn Workstation.charge(edit self, turn: Turn) {
 }
 
 fn Workstation.end_call(edit self, caller: TaskId, service: Int) {
+  proved require @is_calling(caller, service)
+  claim @is_free(caller)
+
   @kernel.repay(caller)
   @servers[service].calls_done += 1
   @servers[service].busy_with = none
 }
 
 fn Workstation.launch(edit self, id: TaskId) {
+  proved require @is_free(id)
+  claim @has_others_as_in(old self, id)
+
   if @job(id).start is some(start) { @sleep_until(id, start) } else { @begin_next_step(id, 0) }
 }
 
 // The last step ended at `time`, which is before now if it was a sleep that ended during a turn.
 fn Workstation.begin_next_step(edit self, id: TaskId, time: Int) {
+  proved require @is_free(id)
+  claim @has_others_as_in(old self, id)
+
   while @take_step(id) is some(step) {
     match step {
       :run(work) => return @begin_work(id, work)
@@ -243,32 +309,37 @@ fn Workstation.take_step(edit self, id: TaskId) -> Step? {
 }
 
 fn Workstation.begin_work(edit self, id: TaskId, work: Span) {
+  proved require @is_free(id)
+  claim @has_others_as_in(old self, id)
+
   @tasks[id.client][id.slot].work_left = work
   @set_standing(id, :ready)
 }
 
 fn Workstation.set_standing(edit self, id: TaskId, standing: Standing) {
+  proved require @is_free(id)
+  claim @has_others_as_in(old self, id)
+
   @kernel.set_standing(id, standing)
   holder = @kernel.holder(id)
   @fair_share.set_active_tickets(id, if holder.is_active() { holder.tickets } else { 0 }, @busy())
 }
 
 fn Workstation.sleep_until(edit self, id: TaskId, time: Int) {
+  proved require @is_free(id)
+  claim @has_others_as_in(old self, id)
+
   @set_standing(id, :asleep)
-  @alarms.push(Alarm { time, task: id }, rings_first)
+  @alarms.set(id, time)
 }
 
 fn Workstation.wake_sleepers(edit self) {
-  claim if @alarms.items().first() is some(first) { first.time > @now }
-
-  while @alarms.peek() is some(first) and first.time <= @now {
-    Alarm { time, task } = first
-    @alarms.pop(rings_first)
-    @begin_next_step(task, time)
+  claim every id: TaskId {
+    if @alarms.time_of(id) is some(time) { time > @now }
   }
-}
 
-fn rings_first(a: Alarm, b: Alarm) -> Bool { a.time < b.time }
+  while @alarms.take_due(@now) is some(alarm) { @begin_next_step(alarm.task, alarm.time) }
+}
 
 // At any point in a run, a task that's awake holds at least one part of its client's backing, and
 // its client holds some of the base currency's weight.
