@@ -5,7 +5,10 @@ import ./alarms { Alarms }
 import ./currency { Holder, Standing }
 import ./fair_share { FairShare }
 import ./kernel { Funding, Kernel, TaskId, Ticket }
+import ./schedule { Stage, first_stage, next_stage }
 import ./workload { Client, Job, Span, Step, Workload, job_positions }
+
+part proofs/workstation
 
 pub data Task {
   job: Int,     // This is a position among its client's jobs.
@@ -13,6 +16,8 @@ pub data Task {
   next_step: Int = 0,
   rounds_done: Int = 0,
   work_left: Int = 0,  // in the current step
+  // This is when its sleep ends if it's asleep, and otherwise when its last step ended.
+  since: ProofOnly<Int> = proof_only(0),
   turns: Int = 0,
   actual: Int = 0,      // the time that its tickets have won
   on_loan: Int = 0,     // the part of that in which a service ran
@@ -64,6 +69,15 @@ pub type Workstation {
     }
   }
 
+  // No loan, sleep or turn costs a task any tickets. Only its own `tickets` steps change them.
+  claim every id: TaskId {
+    if @kernel.has(id) {
+      job = @workload.clients[id.client].jobs[@tasks[id.client][id.slot].job]
+      tickets = @kernel.currencies[id.client].holders[id.slot].tickets
+      tickets == job.tickets or job.steps.has(:hold(tickets))
+    }
+  }
+
   // Every millisecond was idle, or is charged to one task. The services ran on loans alone.
   claim 0 <= @idle <= @now <= @end
   claim @now == @idle + @tasks.sum(tasks => tasks.sum(task => task.actual))
@@ -72,9 +86,11 @@ pub type Workstation {
     every task in tasks { 0 <= task.for_others <= task.on_loan <= task.actual }
   }
 
-  // No turn goes on past the end of its step.
-  claim every tasks in @tasks {
-    every task in tasks { task.work_left >= 0 }
+  // No turn goes on past the end of its step, and no task past the end of its steps.
+  claim every index, client in @workload.clients {
+    every task in @tasks[index] {
+      task.work_left >= 0 and 0 <= task.next_step <= client.jobs[task.job].steps.size
+    }
   }
 
   // Only a sleeping task has an alarm.
@@ -91,31 +107,52 @@ pub type Workstation {
     }
   }
 
-spec fn Workstation.is_calling(self, id: TaskId, service: Int) -> Bool {
-  @kernel.has(id) and @kernel.currencies[id.client].holders[id.slot].standing == :lent(service)
+spec fn Workstation.task(self, id: TaskId) -> Task { @tasks[id.client][id.slot] }
+
+spec fn Workstation.holder(self, id: TaskId) -> Holder {
+  @kernel.currencies[id.client].holders[id.slot]
 }
 
-// Whether the task has no sleep or call in progress.
-spec fn Workstation.is_free(self, id: TaskId) -> Bool {
-  @kernel.has(id)
-    and @alarms.time_of(id) is none
-    and @kernel.currencies[id.client].holders[id.slot].standing is not :lent(_)
+spec fn Workstation.job_of(self, id: TaskId) -> Job {
+  @workload.clients[id.client].jobs[@task(id).job]
 }
 
-// Whether nothing has changed for any task but this one, and no time has passed.
-spec fn Workstation.has_others_as_in(self, before: Workstation, id: TaskId) -> Bool {
-  identical(@workload, before.workload)
-    and identical(@servers, before.servers)
-    and (@now, @idle, @end) == (before.now, before.idle, before.end)
-    and every other: TaskId {
-      @kernel.has(other) == before.kernel.has(other)
-        and if @kernel.has(other) and other != id {
-          @tasks[other.client][other.slot] == before.tasks[other.client][other.slot]
-            and @kernel.currencies[other.client].holders[other.slot]
-              == before.kernel.currencies[other.client].holders[other.slot]
-            and @alarms.time_of(other) == before.alarms.time_of(other)
-        }
-    }
+// The work that a task is doing, or that it will do when its sleeps are over. Waking the task
+// doesn't change this.
+pub spec fn Workstation.stage(self, id: TaskId) -> Stage {
+  task = @task(id)
+  Holder { tickets, standing, .. } = @holder(id)
+  if standing is :asleep { return @stage_after(id, task.since) }
+  Stage {
+    time: task.since,
+    rounds_done: task.rounds_done,
+    next_step: task.next_step,
+    tickets,
+    standing,
+    work_left: if standing is :finished { 0 } else { task.work_left },
+  }
+}
+
+// What a task's stage will be, if its current step ends at this time.
+spec fn Workstation.stage_after(self, id: TaskId, time: Int) -> Stage {
+  next_stage(@job_of(id), time, @task(id).rounds_done, @task(id).next_step, @holder(id).tickets)
+}
+
+// Whether every task is in the middle of a step, or has finished. That's so between turns, but not
+// while a turn or an alarm is moving one on.
+pub spec fn Workstation.is_settled(self) -> Bool {
+  every id: TaskId {
+    if @kernel.has(id) { @has_settled(id) }
+  }
+}
+
+spec fn Workstation.has_settled(self, id: TaskId) -> Bool {
+  task = @task(id)
+  match @holder(id).standing {
+    :ready | :lent(_) => task.since <= @now and task.work_left > 0
+    :asleep => @alarms.time_of(id) == task.since
+    :finished => task.since <= @now
+  }
 }
 
 spec fn are_tasks_of(client: Client, tasks: [Task]) -> Bool {
@@ -126,6 +163,11 @@ spec fn are_tasks_of(client: Client, tasks: [Task]) -> Bool {
 
 pub fn Workstation.new(take workload: Workload, end: Span, seed: u64) -> Workstation {
   proved require workload.is_valid()
+  claim identical(result.workload, workload) and (result.now, result.end) == (0, end)
+  claim result.is_settled()
+  claim every id: TaskId {
+    if result.kernel.has(id) { result.stage(id) == first_stage(result.job_of(id)) }
+  }
 
   tasks = workload.clients.map(tasks_of)
   funding = List.filled_by(tasks.size, at => funding_of(workload.clients[at], tasks[at]))
@@ -142,17 +184,10 @@ pub fn Workstation.new(take workload: Workload, end: Span, seed: u64) -> Worksta
   }
 
   for client in 0..station.tasks.size {
-    invariant every id: TaskId {
-      if station.kernel.has(id) and id.client >= client { station.is_free(id) }
-    }
+    invariant station.is_launched_up_to(client, 0)
 
     for slot in 0..station.tasks[client].size {
-      invariant every id: TaskId {
-        if station.kernel.has(id)
-            and (id.client > client or id.client == client and id.slot >= slot) {
-          station.is_free(id)
-        }
-      }
+      invariant station.is_launched_up_to(client, slot)
 
       station.launch(TaskId { client, slot })
     }
@@ -193,7 +228,64 @@ pub fn Workstation.expected_by_task(self, id: TaskId) -> Int { @fair_share.of_ta
 
 // Runs one turn. Returns none if the time is up, or every task has finished.
 pub fn Workstation.next_turn(edit self) -> Turn? {
+  proved require @is_settled()
+  claim @is_settled() and identical(@workload, old @workload) and @end == old @end
+
+  // The winner's sleeps were over, and so were those of the task that was worked for. A service ran
+  // just if the winner's step was a call of it, and then it worked on one of its own calls.
+  claim if result is some(turn) {
+    @kernel.has(turn.winner)
+      and @kernel.has(turn.worked_for)
+      and (old self).stage(turn.winner).can_run(turn.start, turn.service)
+      and (old self).stage(turn.worked_for).can_run(turn.start, turn.service)
+  }
+
+  // No task wins before the alarm that it had.
+  claim if result is some(turn) and (old @alarms).time_of(turn.winner) is some(time) {
+    time <= turn.start
+  }
+
+  // The turn did as much of that work as it could. If that was the last of it, the task's next
+  // sleep or work is timed from the end of the turn. No other task moves on.
+  claim if result is some(turn) {
+    stage = (old self).stage(turn.worked_for)
+    turn.length == min(min(@workload.quantum, stage.work_left), @end - turn.start)
+      and @now == turn.start + turn.length
+      and @stage(turn.worked_for) == stage.after_turn(@job_of(turn.worked_for), turn.length, @now)
+  }
+
+  claim every id: TaskId {
+    if @kernel.has(id) and result?.worked_for != id { @stage(id) == (old self).stage(id) }
+  }
+
+  // Each task is asleep until its sleeps are over, and then lent for just as long as its call has
+  // work left. One whose sleep ended during this turn wakes before the next.
+  claim every id: TaskId {
+    time = if result is some(turn) and turn.worked_for != id { turn.start } else { @now }
+    if @kernel.has(id) { @holder(id).standing == @stage(id).standing_at(time) }
+  }
+
+  // The processor is only idle while no task is awake, and the run never ends early.
+  claim @idle >= old @idle and @now - @idle == old @now - old @idle + (result?.length else 0)
+  claim every id: TaskId {
+    if @kernel.has(id) and @idle > old @idle {
+      not (old self).stage(id).is_awake_at(old @now + @idle - old @idle - 1)
+    }
+  }
+
+  claim if result is none and @now < @end {
+    every id: TaskId {
+      if @kernel.has(id) { @holder(id).standing is :finished }
+    }
+  }
+
   loop {
+    invariant @is_settled() and @has_stages_of(old self) and identical(@servers, old @servers)
+    invariant @now >= old @now and @idle == old @idle + @now - old @now
+    invariant every id: TaskId {
+      if @kernel.has(id) and @now > old @now { not @stage(id).is_awake_at(@now - 1) }
+    }
+
     @wake_sleepers()
     if @now >= @end { return none }
     if @kernel.draw(edit @rng) is some(ticket) { return @run_turn(ticket) }
@@ -204,6 +296,26 @@ pub fn Workstation.next_turn(edit self) -> Turn? {
 }
 
 fn Workstation.run_turn(edit self, ticket: Ticket) -> Turn {
+  proved require @is_settled() and @now < @end
+  claim @is_settled() and identical(@workload, old @workload)
+  claim (@now, @idle, @end) == (old @now + result.length, old @idle, old @end)
+  claim result.start == old @now and result.ticket == ticket
+  claim every id: TaskId { @kernel.has(id) == (old @kernel).has(id) }
+  claim @kernel.has(result.winner) and @kernel.has(result.worked_for)
+  claim (old self).stage(result.winner).can_run(result.start, result.service)
+  claim (old self).stage(result.worked_for).can_run(result.start, result.service)
+
+  spec stage = (old self).stage(result.worked_for)
+  claim result.length == min(min(@workload.quantum, stage.work_left), @end - result.start)
+  claim @stage(result.worked_for)
+    == stage.after_turn(@job_of(result.worked_for), result.length, @now)
+  claim @holder(result.worked_for).standing == @stage(result.worked_for).standing_at(@now)
+  claim every id: TaskId {
+    if @kernel.has(id) and id != result.worked_for {
+      @stage(id) == (old self).stage(id) and @holder(id).standing == (old self).holder(id).standing
+    }
+  }
+
   winner = @kernel.holder_of(ticket)
   service: Int? = match @kernel.holder(winner).standing {
     :ready => none
@@ -265,18 +377,30 @@ fn Workstation.end_call(edit self, caller: TaskId, service: Int) {
 }
 
 fn Workstation.launch(edit self, id: TaskId) {
-  proved require @is_free(id)
-  claim @has_others_as_in(old self, id)
+  proved require @is_new(id) and @now == 0
+  claim @has_others_as_in(old self, id) and @task(id).job == (old self).task(id).job
+  claim @has_settled(id) and @stage(id) == first_stage(@job_of(id))
 
   if @job(id).start is some(start) { @sleep_until(id, start) } else { @begin_next_step(id, 0) }
 }
 
 // The last step ended at `time`, which is before now if it was a sleep that ended during a turn.
 fn Workstation.begin_next_step(edit self, id: TaskId, time: Int) {
-  proved require @is_free(id)
-  claim @has_others_as_in(old self, id)
+  proved require @is_free(id) and time <= @now
+  claim @has_others_as_in(old self, id) and @task(id).job == (old self).task(id).job
+  claim @has_settled(id) and @stage(id) == (old self).stage_after(id, time)
+  claim if @holder(id).standing is :asleep {
+    @task(id).since > time
+  } else {
+    @task(id).since == time
+  }
 
+  @tasks[id.client][id.slot].since = proof_only(time)
   while @take_step(id) is some(step) {
+    invariant @is_free(id) and @has_others_as_in(old self, id)
+    invariant @task(id).job == (old self).task(id).job and @task(id).since == time
+    invariant @stage_after(id, time) == (old self).stage_after(id, time)
+
     match step {
       :run(work) => return @begin_work(id, work)
       :call(service, work) => {
@@ -294,7 +418,22 @@ fn Workstation.begin_next_step(edit self, id: TaskId, time: Int) {
 
 // Returns none after the task's last round.
 fn Workstation.take_step(edit self, id: TaskId) -> Step? {
-  claim if result is some(:hold(tickets)) { tickets <= @job(id).most_held() }
+  proved require @kernel.has(id)
+  claim @has_others_as_in(old self, id)
+  claim identical(@kernel, old @kernel) and identical(@alarms, old @alarms)
+
+  spec before = (old self).task(id)
+  spec planned = (old self).job_of(id)
+  spec is_round_over = before.next_step == planned.steps.size
+  spec at = if is_round_over { 0 } else { before.next_step }
+  claim @task(id)
+    == Task { ..before, next_step: @task(id).next_step, rounds_done: @task(id).rounds_done }
+  claim @task(id).rounds_done == before.rounds_done + if is_round_over { 1 } else { 0 }
+  claim if is_round_over and planned.rounds == @task(id).rounds_done {
+    result is none and @task(id).next_step == 0
+  } else {
+    result == planned.steps[at] and @task(id).next_step == at + 1
+  }
 
   edit task = @tasks[id.client][id.slot]
   job = @workload.clients[id.client].jobs[task.job]
@@ -311,6 +450,8 @@ fn Workstation.take_step(edit self, id: TaskId) -> Step? {
 fn Workstation.begin_work(edit self, id: TaskId, work: Span) {
   proved require @is_free(id)
   claim @has_others_as_in(old self, id)
+  claim @task(id) == Task { ..(old self).task(id), work_left: work }
+  claim @holder(id) == Holder { ..(old self).holder(id), standing: :ready }
 
   @tasks[id.client][id.slot].work_left = work
   @set_standing(id, :ready)
@@ -319,6 +460,8 @@ fn Workstation.begin_work(edit self, id: TaskId, work: Span) {
 fn Workstation.set_standing(edit self, id: TaskId, standing: Standing) {
   proved require @is_free(id)
   claim @has_others_as_in(old self, id)
+  claim identical(@tasks, old @tasks) and identical(@alarms, old @alarms)
+  claim @holder(id) == Holder { ..(old self).holder(id), standing }
 
   @kernel.set_standing(id, standing)
   holder = @kernel.holder(id)
@@ -328,17 +471,26 @@ fn Workstation.set_standing(edit self, id: TaskId, standing: Standing) {
 fn Workstation.sleep_until(edit self, id: TaskId, time: Int) {
   proved require @is_free(id)
   claim @has_others_as_in(old self, id)
+  claim @task(id) == Task { ..(old self).task(id), since: proof_only(time) }
+  claim @holder(id) == Holder { ..(old self).holder(id), standing: :asleep }
+  claim @alarms.time_of(id) == time
 
   @set_standing(id, :asleep)
   @alarms.set(id, time)
+  @tasks[id.client][id.slot].since = proof_only(time)
 }
 
 fn Workstation.wake_sleepers(edit self) {
-  claim every id: TaskId {
-    if @alarms.time_of(id) is some(time) { time > @now }
-  }
+  proved require @is_settled()
+  claim @is_settled() and @is_punctual() and @has_stages_of(old self)
+  claim (@now, @idle) == (old @now, old @idle) and identical(@servers, old @servers)
 
-  while @alarms.take_due(@now) is some(alarm) { @begin_next_step(alarm.task, alarm.time) }
+  while @alarms.take_due(@now) is some(alarm) {
+    invariant @is_settled() and @has_stages_of(old self)
+    invariant (@now, @idle) == (old @now, old @idle) and identical(@servers, old @servers)
+
+    @begin_next_step(alarm.task, alarm.time)
+  }
 }
 
 // At any point in a run, a task that's awake holds at least one part of its client's backing, and
@@ -361,22 +513,4 @@ pub proof fn awake_task_has_a_chance(station: Workstation, id: TaskId) {
 
   holdings_are_bounded(client.jobs, client.jobs.size, holders)
   kernel.active_task_has_a_chance(station.kernel, id)
-}
-
-proof fn holdings_are_bounded(jobs: [Job], count: Int, holders: [Holder]) {
-  require 0 <= count <= jobs.size, holders.size == job_positions(jobs[..count]).size
-  require every slot, holder in holders {
-    holder.tickets <= jobs[job_positions(jobs[..count])[slot]].most_held()
-  }
-
-  claim holders.sum(holder => holder.tickets)
-    <= jobs[..count].sum(job => job.copies * job.most_held())
-
-  if count > 0 {
-    first = holders.size - jobs[count - 1].copies
-    holdings_are_bounded(jobs, count - 1, holders[..first])
-    prove every holder in holders[first..] { holder.tickets <= jobs[count - 1].most_held() }
-    prove holders[first..].sum(holder => holder.tickets)
-      <= jobs[count - 1].copies * jobs[count - 1].most_held()
-  }
 }

@@ -1,0 +1,78 @@
+// The terms and lemmas that the workstation's helpers are proved with.
+part of workstation
+
+// Whether no alarm is overdue.
+spec fn Workstation.is_punctual(self) -> Bool {
+  every id: TaskId {
+    if @alarms.time_of(id) is some(time) { time > @now }
+  }
+}
+
+spec fn Workstation.has_stages_of(self, before: Workstation) -> Bool {
+  identical(@workload, before.workload) and @end == before.end and every id: TaskId {
+    @kernel.has(id) == before.kernel.has(id)
+      and if @kernel.has(id) {
+        @stage(id) == before.stage(id) and @task(id).job == before.task(id).job
+      }
+  }
+}
+
+spec fn Workstation.is_calling(self, id: TaskId, service: Int) -> Bool {
+  @kernel.has(id) and @holder(id).standing == :lent(service)
+}
+
+// Whether the task has no sleep or call in progress.
+spec fn Workstation.is_free(self, id: TaskId) -> Bool {
+  @kernel.has(id) and @alarms.time_of(id) is none and @holder(id).standing is not :lent(_)
+}
+
+// Whether nothing has changed for any task but this one, and no time has passed.
+spec fn Workstation.has_others_as_in(self, before: Workstation, id: TaskId) -> Bool {
+  identical(@workload, before.workload)
+    and identical(@servers, before.servers)
+    and (@now, @idle, @end) == (before.now, before.idle, before.end)
+    and every other: TaskId {
+      @kernel.has(other) == before.kernel.has(other)
+        and if @kernel.has(other) and other != id {
+          @task(other) == before.task(other)
+            and @holder(other) == before.holder(other)
+            and @alarms.time_of(other) == before.alarms.time_of(other)
+        }
+    }
+}
+
+spec fn Workstation.is_launched_up_to(self, client: Int, slot: Int) -> Bool {
+  @now == 0 and every id: TaskId {
+    if @kernel.has(id) {
+      if id.client < client or (id.client == client and id.slot < slot) {
+        @has_settled(id) and @stage(id) == first_stage(@job_of(id))
+      } else {
+        @is_new(id)
+      }
+    }
+  }
+}
+
+spec fn Workstation.is_new(self, id: TaskId) -> Bool {
+  @is_free(id)
+    and (@task(id).rounds_done, @task(id).next_step) == (0, 0)
+    and @holder(id).tickets == @job_of(id).tickets
+}
+
+proof fn holdings_are_bounded(jobs: [Job], count: Int, holders: [Holder]) {
+  require 0 <= count <= jobs.size, holders.size == job_positions(jobs[..count]).size
+  require every slot, holder in holders {
+    holder.tickets <= jobs[job_positions(jobs[..count])[slot]].most_held()
+  }
+
+  claim holders.sum(holder => holder.tickets)
+    <= jobs[..count].sum(job => job.copies * job.most_held())
+
+  if count > 0 {
+    first = holders.size - jobs[count - 1].copies
+    holdings_are_bounded(jobs, count - 1, holders[..first])
+    prove every holder in holders[first..] { holder.tickets <= jobs[count - 1].most_held() }
+    prove holders[first..].sum(holder => holder.tickets)
+      <= jobs[count - 1].copies * jobs[count - 1].most_held()
+  }
+}

@@ -1,0 +1,91 @@
+// What a workload asks of each task, as README.md describes it. Only claims use this, and it shares
+// no code with the workstation that they compare it with.
+import ./currency { Standing }
+import ./workload { Job, Step }
+
+// The step that a task is working on, or the next one that it will work on if it's asleep. With no
+// work left, it stands for the task's end.
+pub spec data Stage {
+  time: Int,  // when the sleeps before it are over
+  rounds_done: Int,
+  next_step: Int,
+  tickets: Int,
+  standing: Standing = :finished,
+  work_left: Int = 0,
+}
+
+pub spec fn Stage.standing_at(self, time: Int) -> Standing {
+  if time < @time { :asleep } else { @standing }
+}
+
+// Whether the task has work that it could do at this time.
+pub spec fn Stage.is_awake_at(self, time: Int) -> Bool { @time <= time and @work_left > 0 }
+
+// Whether a turn that starts at this time can work on the stage, in this service or in none.
+pub spec fn Stage.can_run(self, time: Int, service: Int?) -> Bool {
+  @is_awake_at(time) and @standing == if service is some(called) { :lent(called) } else { :ready }
+}
+
+pub spec fn first_stage(job: Job) -> Stage { next_stage(job, job.start else 0, 0, 0, job.tickets) }
+
+// The stage after a turn of this length, which ended at `time`, has worked on this one.
+pub spec fn Stage.after_turn(self, job: Job, length: Int, time: Int) -> Stage {
+  if length < @work_left {
+    Stage { ..self, work_left: @work_left - length }
+  } else {
+    next_stage(job, time, @rounds_done, @next_step, @tickets)
+  }
+}
+
+// Goes through the steps from position `at`, as far as the next one that needs the processor.
+pub spec fn next_stage(job: Job, time: Int, rounds_done: Int, at: Int, tickets: Int) -> Stage {
+  decreases (if has_work_from(job.steps, at) { 0 } else { 1 }, max(job.steps.size - at, 0))
+  claim result.time >= time
+
+  if not 0 <= at < job.steps.size {
+    if job.rounds is some(rounds) and rounds_done + 1 == rounds or not has_work_from(job.steps, 0) {
+      return Stage { time, rounds_done: rounds_done + 1, next_step: 0, tickets }
+    }
+
+    if at < 0 { return Stage { time, rounds_done, next_step: 0, tickets } }
+    return next_stage(job, time, rounds_done + 1, 0, tickets)
+  }
+
+  here = Stage { time, rounds_done, next_step: at + 1, tickets }
+  match job.steps[at] {
+    :run(work) => Stage { ..here, standing: :ready, work_left: work }
+    :call(service, work) => Stage { ..here, standing: :lent(service), work_left: work }
+    :sleep(length) => next_stage(job, time + length, rounds_done, at + 1, tickets)
+    :hold(held) => next_stage(job, time, rounds_done, at + 1, held)
+  }
+}
+
+spec fn has_work_from(steps: [Step], at: Int) -> Bool {
+  any later in max(at, 0)..steps.size { steps[later] is :run(_) | :call(_, _) }
+}
+
+// A task's work never comes before the end of a sleep that's ahead of it in the round, or before
+// its start.
+pub proof fn no_sleep_is_skipped(
+  job: Job,
+  time: Int,
+  rounds_done: Int,
+  at: Int,
+  tickets: Int,
+  count: Int,
+) {
+  require 0 <= at, 0 <= count, at + count <= job.steps.size
+  require every step in job.steps[at..at + count] { step is :sleep(_) | :hold(_) }
+  claim next_stage(job, time, rounds_done, at, tickets).time
+    >= time + job.steps[at..at + count].sum(step => if step is :sleep(length) { length } else { 0 })
+  claim if job.start is some(start) { first_stage(job).time >= start }
+
+  if count > 0 {
+    match job.steps[at] {
+      :sleep(length) =>
+        no_sleep_is_skipped(job, time + length, rounds_done, at + 1, tickets, count - 1)
+      :hold(held) => no_sleep_is_skipped(job, time, rounds_done, at + 1, held, count - 1)
+      :run(_) | :call(_, _) => {}
+    }
+  }
+}
