@@ -155,6 +155,50 @@ spec fn Workstation.has_settled(self, id: TaskId) -> Bool {
   }
 }
 
+// What a task's tickets have won, and the length of the turn that it's being compensated for.
+spec data Winnings { turns: Int, actual: Int, on_loan: Int, for_others: Int, last_turn: Int }
+
+spec fn Workstation.winnings(self, id: TaskId) -> Winnings {
+  Task { turns, actual, on_loan, for_others, .. } = @task(id)
+  Winnings { turns, actual, on_loan, for_others, last_turn: @holder(id).last_turn }
+}
+
+spec fn Winnings.after_winning(self, turn: Turn) -> Winnings {
+  Winnings {
+    turns: @turns + 1,
+    actual: @actual + turn.length,
+    on_loan: @on_loan + if turn.service is none { 0 } else { turn.length },
+    for_others: @for_others
+      + if turn.worked_for.client == turn.winner.client { 0 } else { turn.length },
+    last_turn: turn.length,
+  }
+}
+
+// Whether the turn's winner and its client have been charged and compensated for it, and nobody
+// else has. With no turn, nobody has.
+spec fn Workstation.has_charged(self, before: Workstation, turn: Turn?) -> Bool {
+  @kernel.base.holders.size == before.kernel.base.holders.size
+    and (every client, holder in @kernel.base.holders {
+      holder.last_turn
+        == if turn is some(won) and won.winner.client == client {
+          won.length
+        } else {
+          before.kernel.base.holders[client].last_turn
+        }
+    })
+    and every id: TaskId {
+      @kernel.has(id) == before.kernel.has(id)
+        and if @kernel.has(id) {
+          @winnings(id)
+            == if turn is some(won) and won.winner == id {
+              before.winnings(id).after_winning(won)
+            } else {
+              before.winnings(id)
+            }
+        }
+    }
+}
+
 spec fn are_tasks_of(client: Client, tasks: [Task]) -> Bool {
   tasks.size == job_positions(client.jobs).size and every slot, task in tasks {
     task.job == job_positions(client.jobs)[slot] and 0 <= task.job < client.jobs.size
@@ -165,8 +209,12 @@ pub fn Workstation.new(take workload: Workload, end: Span, seed: u64) -> Worksta
   proved require workload.is_valid()
   claim identical(result.workload, workload) and (result.now, result.end) == (0, end)
   claim result.is_settled()
+  claim every holder in result.kernel.base.holders { holder.last_turn == workload.quantum }
   claim every id: TaskId {
-    if result.kernel.has(id) { result.stage(id) == first_stage(result.job_of(id)) }
+    if result.kernel.has(id) {
+      result.stage(id) == first_stage(result.job_of(id))
+        and result.holder(id).last_turn == workload.quantum
+    }
   }
 
   tasks = workload.clients.map(tasks_of)
@@ -265,6 +313,8 @@ pub fn Workstation.next_turn(edit self) -> Turn? {
     if @kernel.has(id) { @holder(id).standing == @stage(id).standing_at(time) }
   }
 
+  claim @has_charged(old self, result)
+
   // The processor is only idle while no task is awake, and the run never ends early.
   claim @idle >= old @idle and @now - @idle == old @now - old @idle + (result?.length else 0)
   claim every id: TaskId {
@@ -281,6 +331,7 @@ pub fn Workstation.next_turn(edit self) -> Turn? {
 
   loop {
     invariant @is_settled() and @has_stages_of(old self) and identical(@servers, old @servers)
+    invariant @has_charged(old self, none)
     invariant @now >= old @now and @idle == old @idle + @now - old @now
     invariant every id: TaskId {
       if @kernel.has(id) and @now > old @now { not @stage(id).is_awake_at(@now - 1) }
@@ -299,6 +350,7 @@ fn Workstation.run_turn(edit self, ticket: Ticket) -> Turn {
   proved require @is_settled() and @now < @end
   claim @is_settled() and identical(@workload, old @workload)
   claim (@now, @idle, @end) == (old @now + result.length, old @idle, old @end)
+  claim @has_charged(old self, result)
   claim result.start == old @now and result.ticket == ticket
   claim every id: TaskId { @kernel.has(id) == (old @kernel).has(id) }
   claim @kernel.has(result.winner) and @kernel.has(result.worked_for)
@@ -344,6 +396,7 @@ fn Workstation.run_turn(edit self, ticket: Ticket) -> Turn {
 fn Workstation.choose_call(edit self, service: Int, lender: TaskId) -> TaskId {
   proved require @is_calling(lender, service)
   claim @is_calling(result, service)
+  claim identical(self, Workstation { ..old self, servers: @servers })
 
   if not @workload.services[service].is_serial { return lender }
   caller = @servers[service].busy_with else lender
@@ -354,6 +407,9 @@ fn Workstation.choose_call(edit self, service: Int, lender: TaskId) -> TaskId {
 fn Workstation.charge(edit self, turn: Turn) {
   proved require 0 <= turn.length <= @end - @now
   proved require turn.service is not none or turn.worked_for == turn.winner
+  proved require @kernel.has(turn.winner)
+  claim @has_charged(old self, turn) and @has_progress_of(old self)
+  claim (@now, @idle) == (old @now + turn.length, old @idle)
 
   @now += turn.length
   @kernel.record_turn(turn.winner, turn.length)
@@ -369,7 +425,9 @@ fn Workstation.charge(edit self, turn: Turn) {
 
 fn Workstation.end_call(edit self, caller: TaskId, service: Int) {
   proved require @is_calling(caller, service)
-  claim @is_free(caller)
+  claim @is_free(caller) and @has_others_as_in(old self, caller)
+  claim identical(@tasks, old @tasks)
+  claim @holder(caller) == Holder { ..(old self).holder(caller), standing: :ready }
 
   @kernel.repay(caller)
   @servers[service].calls_done += 1
@@ -378,7 +436,7 @@ fn Workstation.end_call(edit self, caller: TaskId, service: Int) {
 
 fn Workstation.launch(edit self, id: TaskId) {
   proved require @is_new(id) and @now == 0
-  claim @has_others_as_in(old self, id) and @task(id).job == (old self).task(id).job
+  claim @has_others_as_in(old self, id) and identical(@servers, old @servers)
   claim @has_settled(id) and @stage(id) == first_stage(@job_of(id))
 
   if @job(id).start is some(start) { @sleep_until(id, start) } else { @begin_next_step(id, 0) }
@@ -387,7 +445,7 @@ fn Workstation.launch(edit self, id: TaskId) {
 // The last step ended at `time`, which is before now if it was a sleep that ended during a turn.
 fn Workstation.begin_next_step(edit self, id: TaskId, time: Int) {
   proved require @is_free(id) and time <= @now
-  claim @has_others_as_in(old self, id) and @task(id).job == (old self).task(id).job
+  claim @has_others_as_in(old self, id) and identical(@servers, old @servers)
   claim @has_settled(id) and @stage(id) == (old self).stage_after(id, time)
   claim if @holder(id).standing is :asleep {
     @task(id).since > time
@@ -397,8 +455,8 @@ fn Workstation.begin_next_step(edit self, id: TaskId, time: Int) {
 
   @tasks[id.client][id.slot].since = proof_only(time)
   while @take_step(id) is some(step) {
-    invariant @is_free(id) and @has_others_as_in(old self, id)
-    invariant @task(id).job == (old self).task(id).job and @task(id).since == time
+    invariant @has_others_as_in(old self, id) and identical(@servers, old @servers)
+    invariant @is_free(id) and @task(id).since == time
     invariant @stage_after(id, time) == (old self).stage_after(id, time)
 
     match step {
@@ -419,20 +477,22 @@ fn Workstation.begin_next_step(edit self, id: TaskId, time: Int) {
 // Returns none after the task's last round.
 fn Workstation.take_step(edit self, id: TaskId) -> Step? {
   proved require @kernel.has(id)
-  claim @has_others_as_in(old self, id)
+  claim @has_others_as_in(old self, id) and identical(@servers, old @servers)
   claim identical(@kernel, old @kernel) and identical(@alarms, old @alarms)
+  claim @task(id).since == (old self).task(id).since
+  claim if result is some(step) {
+    @task(id).next_step >= 1 and step == @job_of(id).steps[@task(id).next_step - 1]
+  }
 
-  spec before = (old self).task(id)
-  spec planned = (old self).job_of(id)
-  spec is_round_over = before.next_step == planned.steps.size
-  spec at = if is_round_over { 0 } else { before.next_step }
-  claim @task(id)
-    == Task { ..before, next_step: @task(id).next_step, rounds_done: @task(id).rounds_done }
-  claim @task(id).rounds_done == before.rounds_done + if is_round_over { 1 } else { 0 }
-  claim if is_round_over and planned.rounds == @task(id).rounds_done {
-    result is none and @task(id).next_step == 0
-  } else {
-    result == planned.steps[at] and @task(id).next_step == at + 1
+  claim every time: Int {
+    Task { rounds_done, next_step, .. } = @task(id)
+    tickets = @holder(id).tickets
+    if result is not none {
+      (old self).stage_after(id, time)
+        == next_stage(@job_of(id), time, rounds_done, next_step - 1, tickets)
+    } else {
+      (old self).stage_after(id, time) == Stage { time, rounds_done, next_step, tickets }
+    }
   }
 
   edit task = @tasks[id.client][id.slot]
@@ -449,7 +509,7 @@ fn Workstation.take_step(edit self, id: TaskId) -> Step? {
 
 fn Workstation.begin_work(edit self, id: TaskId, work: Span) {
   proved require @is_free(id)
-  claim @has_others_as_in(old self, id)
+  claim @has_others_as_in(old self, id) and identical(@servers, old @servers)
   claim @task(id) == Task { ..(old self).task(id), work_left: work }
   claim @holder(id) == Holder { ..(old self).holder(id), standing: :ready }
 
@@ -459,7 +519,7 @@ fn Workstation.begin_work(edit self, id: TaskId, work: Span) {
 
 fn Workstation.set_standing(edit self, id: TaskId, standing: Standing) {
   proved require @is_free(id)
-  claim @has_others_as_in(old self, id)
+  claim @has_others_as_in(old self, id) and identical(@servers, old @servers)
   claim identical(@tasks, old @tasks) and identical(@alarms, old @alarms)
   claim @holder(id) == Holder { ..(old self).holder(id), standing }
 
@@ -470,7 +530,7 @@ fn Workstation.set_standing(edit self, id: TaskId, standing: Standing) {
 
 fn Workstation.sleep_until(edit self, id: TaskId, time: Int) {
   proved require @is_free(id)
-  claim @has_others_as_in(old self, id)
+  claim @has_others_as_in(old self, id) and identical(@servers, old @servers)
   claim @task(id) == Task { ..(old self).task(id), since: proof_only(time) }
   claim @holder(id) == Holder { ..(old self).holder(id), standing: :asleep }
   claim @alarms.time_of(id) == time
@@ -483,10 +543,11 @@ fn Workstation.sleep_until(edit self, id: TaskId, time: Int) {
 fn Workstation.wake_sleepers(edit self) {
   proved require @is_settled()
   claim @is_settled() and @is_punctual() and @has_stages_of(old self)
+  claim @has_charged(old self, none)
   claim (@now, @idle) == (old @now, old @idle) and identical(@servers, old @servers)
 
   while @alarms.take_due(@now) is some(alarm) {
-    invariant @is_settled() and @has_stages_of(old self)
+    invariant @is_settled() and @has_stages_of(old self) and @has_charged(old self, none)
     invariant (@now, @idle) == (old @now, old @idle) and identical(@servers, old @servers)
 
     @begin_next_step(alarm.task, alarm.time)

@@ -17,6 +17,22 @@ spec fn Workstation.has_stages_of(self, before: Workstation) -> Bool {
   }
 }
 
+// Whether every task is just where it was in its steps.
+spec fn Workstation.has_progress_of(self, before: Workstation) -> Bool {
+  identical(@workload, before.workload)
+    and identical(@alarms, before.alarms)
+    and @end == before.end
+    and every id: TaskId {
+      @kernel.has(id) == before.kernel.has(id)
+        and if @kernel.has(id) {
+          Task { job, next_step, rounds_done, work_left, since, .. } = before.task(id)
+          @task(id) == Task { ..@task(id), job, next_step, rounds_done, work_left, since }
+            and @holder(id).standing == before.holder(id).standing
+            and @holder(id).tickets == before.holder(id).tickets
+        }
+    }
+}
+
 spec fn Workstation.is_calling(self, id: TaskId, service: Int) -> Bool {
   @kernel.has(id) and @holder(id).standing == :lent(service)
 }
@@ -26,10 +42,13 @@ spec fn Workstation.is_free(self, id: TaskId) -> Bool {
   @kernel.has(id) and @alarms.time_of(id) is none and @holder(id).standing is not :lent(_)
 }
 
-// Whether nothing has changed for any task but this one, and no time has passed.
+// Whether nothing has changed for any task but this one, no time has passed and none was charged.
 spec fn Workstation.has_others_as_in(self, before: Workstation, id: TaskId) -> Bool {
-  identical(@workload, before.workload)
-    and identical(@servers, before.servers)
+  @kernel.has(id)
+    and before.kernel.has(id)
+    and identical(@workload, before.workload)
+    and @has_charged(before, none)
+    and @task(id).job == before.task(id).job
     and (@now, @idle, @end) == (before.now, before.idle, before.end)
     and every other: TaskId {
       @kernel.has(other) == before.kernel.has(other)
@@ -42,15 +61,18 @@ spec fn Workstation.has_others_as_in(self, before: Workstation, id: TaskId) -> B
 }
 
 spec fn Workstation.is_launched_up_to(self, client: Int, slot: Int) -> Bool {
-  @now == 0 and every id: TaskId {
-    if @kernel.has(id) {
-      if id.client < client or (id.client == client and id.slot < slot) {
-        @has_settled(id) and @stage(id) == first_stage(@job_of(id))
-      } else {
-        @is_new(id)
+  @now == 0
+    and (every holder in @kernel.base.holders { holder.last_turn == @workload.quantum })
+    and every id: TaskId {
+      if @kernel.has(id) {
+        @holder(id).last_turn == @workload.quantum
+          and if id.client < client or (id.client == client and id.slot < slot) {
+            @has_settled(id) and @stage(id) == first_stage(@job_of(id))
+          } else {
+            @is_new(id)
+          }
       }
     }
-  }
 }
 
 spec fn Workstation.is_new(self, id: TaskId) -> Bool {
