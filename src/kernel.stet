@@ -50,6 +50,15 @@ pub spec fn Kernel.has_a_chance(self, task: TaskId) -> Bool {
     and @currencies[task.client].parts_held(task.slot, @backing(task.client)) >= 1
 }
 
+// Whether the ticket is one of the parts that this task's worth was counted from.
+pub spec fn Kernel.is_held_by(self, ticket: Ticket, task: TaskId) -> Bool {
+  @has(task)
+    and task.client == ticket.client
+    and @currencies[task.client].first_part(task.slot, @backing(task.client))
+      <= ticket.part
+      < @currencies[task.client].first_part(task.slot + 1, @backing(task.client))
+}
+
 // What all of a client's tasks are worth together, in parts.
 spec fn Kernel.total_worth(self, client: Int) -> Int {
   own = @currencies[client]
@@ -185,10 +194,8 @@ pub fn Kernel.draw(self, edit rng: random.Rng) -> Ticket? {
 
 pub fn Kernel.holder_of(self, ticket: Ticket) -> TaskId {
   // A task that's asleep or finished never wins.
-  claim result.client == ticket.client and @holder(result).standing is :ready | :lent(_)
-  claim @currencies[result.client].first_part(result.slot, @backing(result.client))
-    <= ticket.part
-    < @currencies[result.client].first_part(result.slot + 1, @backing(result.client))
+  claim @holder(result).standing is :ready | :lent(_)
+  claim @is_held_by(ticket, result)
 
   slot = @currencies[ticket.client].holder_of_part(ticket.part, @backing(ticket.client))
   TaskId { client: ticket.client, slot }

@@ -315,6 +315,19 @@ pub fn Workstation.next_turn(edit self) -> Turn? {
 
   claim @has_charged(old self, result)
 
+  // The turn goes to the first ticket that's drawn, and every task that was awake had a chance.
+  claim before Kernel.draw(_, _) { not Kernel.draw returned some(_) }
+  claim if result is some(turn) {
+    last Kernel.draw(drawn_from, _) returned some(ticket)
+      and turn.ticket == ticket
+      and drawn_from.is_held_by(ticket, turn.winner)
+      and every id: TaskId {
+        if @kernel.has(id) and (old self).stage(id).is_awake_at(turn.start) {
+          drawn_from.has_a_chance(id)
+        }
+      }
+  }
+
   // The processor is only idle while no task is awake, and the run never ends early.
   claim @idle >= old @idle and @now - @idle == old @now - old @idle + (result?.length else 0)
   claim every id: TaskId {
@@ -339,6 +352,12 @@ pub fn Workstation.next_turn(edit self) -> Turn? {
 
     @wake_sleepers()
     if @now >= @end { return none }
+    prove every id: TaskId {
+      if @kernel.has(id) and @stage(id).is_awake_at(@now) { @kernel.has_a_chance(id) }
+    } by {
+      awake_task_has_a_chance(self, id)
+    }
+
     if @kernel.draw(edit @rng) is some(ticket) { return @run_turn(ticket) }
     until = min((try @alarms.first()).time, @end)
     @idle += until - @now
@@ -352,6 +371,7 @@ fn Workstation.run_turn(edit self, ticket: Ticket) -> Turn {
   claim (@now, @idle, @end) == (old @now + result.length, old @idle, old @end)
   claim @has_charged(old self, result)
   claim result.start == old @now and result.ticket == ticket
+  claim (old @kernel).is_held_by(ticket, result.winner)
   claim every id: TaskId { @kernel.has(id) == (old @kernel).has(id) }
   claim @kernel.has(result.winner) and @kernel.has(result.worked_for)
   claim (old self).stage(result.winner).can_run(result.start, result.service)
