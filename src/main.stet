@@ -7,6 +7,11 @@ import ./report
 import ./workload { span_of }
 import ./workstation { Workstation }
 
+// Only the workload and the options can decide what's printed.
+claim never uses Clock
+claim never uses Random
+claim never uses Env.get
+
 // Shares a simulated workstation among clients by lottery, and reports the time that each one got.
 data Options {
   file: cli.FileOrDash,  // the workload, or - for standard input

@@ -100,10 +100,13 @@ pub type Workstation {
     }
   }
 
-  // A serial service is only ever busy with a task whose tickets it has.
+  // Only a serial service is ever busy, and only with a task whose tickets it has.
   claim every service, server in @servers {
     if server.busy_with is some(id) {
-      @kernel.has(id) and @kernel.currencies[id.client].holders[id.slot].standing == :lent(service)
+      service < @workload.services.size
+        and @workload.services[service].is_serial
+        and @kernel.has(id)
+        and @kernel.currencies[id.client].holders[id.slot].standing == :lent(service)
     }
   }
 
@@ -197,6 +200,38 @@ spec fn Workstation.has_charged(self, before: Workstation, turn: Turn?) -> Bool 
             }
         }
     }
+}
+
+// Whether the service that ran in this turn, if one did, worked on the right call and counted it.
+spec fn Workstation.has_served(self, before: Workstation, turn: Turn, ends_step: Bool) -> Bool {
+  service = turn.service else return @servers == before.servers and turn.worked_for == turn.winner
+  if not 0 <= service < before.servers.size { return false }
+  is_serial = before.workload.services[service].is_serial
+  turn.worked_for
+      == (if is_serial { before.servers[service].busy_with else turn.winner } else { turn.winner })
+    and @has_advanced(
+      before,
+      service,
+      turn.length,
+      Int(ends_step),
+      if is_serial and not ends_step { turn.worked_for } else { none },
+    )
+}
+
+// Whether one service has this much more time and this many more calls, and the rest are as before.
+spec fn Workstation.has_advanced(
+  self,
+  before: Workstation,
+  service: Int,
+  time: Int,
+  calls: Int,
+  busy_with: TaskId?,
+) -> Bool {
+  0 <= service < @servers.size == before.servers.size
+    and @servers[service].time == before.servers[service].time + time
+    and @servers[service].calls_done == before.servers[service].calls_done + calls
+    and @servers[service].busy_with == busy_with
+    and every other, server in @servers { other == service or server == before.servers[other] }
 }
 
 spec fn are_tasks_of(client: Client, tasks: [Task]) -> Bool {
@@ -315,6 +350,13 @@ pub fn Workstation.next_turn(edit self) -> Turn? {
 
   claim @has_charged(old self, result)
 
+  // A loan pays for the lender's own call, unless a serial service has another one to finish.
+  claim if result is some(turn) {
+    @has_served(old self, turn, turn.length == (old self).stage(turn.worked_for).work_left)
+  } else {
+    identical(@servers, old @servers)
+  }
+
   // The turn goes to the first ticket that's drawn, and every task that was awake had a chance.
   claim before Kernel.draw(_, _) { not Kernel.draw returned some(_) }
   claim if result is some(turn) {
@@ -378,6 +420,7 @@ fn Workstation.run_turn(edit self, ticket: Ticket) -> Turn {
   claim (old self).stage(result.worked_for).can_run(result.start, result.service)
 
   spec stage = (old self).stage(result.worked_for)
+  claim @has_served(old self, result, result.length == stage.work_left)
   claim result.length == min(min(@workload.quantum, stage.work_left), @end - result.start)
   claim @stage(result.worked_for)
     == stage.after_turn(@job_of(result.worked_for), result.length, @now)
@@ -417,6 +460,13 @@ fn Workstation.choose_call(edit self, service: Int, lender: TaskId) -> TaskId {
   proved require @is_calling(lender, service)
   claim @is_calling(result, service)
   claim identical(self, Workstation { ..old self, servers: @servers })
+  claim 0 <= service < @servers.size
+    and if @workload.services[service].is_serial {
+      result == ((old @servers)[service].busy_with else lender)
+        and @has_advanced(old self, service, 0, 0, result)
+    } else {
+      result == lender and @has_advanced(old self, service, 0, 0, none)
+    }
 
   if not @workload.services[service].is_serial { return lender }
   caller = @servers[service].busy_with else lender
@@ -430,6 +480,12 @@ fn Workstation.charge(edit self, turn: Turn) {
   proved require @kernel.has(turn.winner)
   claim @has_charged(old self, turn) and @has_progress_of(old self)
   claim (@now, @idle) == (old @now + turn.length, old @idle)
+  claim if turn.service is some(service) {
+    0 <= service < @servers.size
+      and @has_advanced(old self, service, turn.length, 0, (old @servers)[service].busy_with)
+  } else {
+    identical(@servers, old @servers)
+  }
 
   @now += turn.length
   @kernel.record_turn(turn.winner, turn.length)
@@ -446,7 +502,7 @@ fn Workstation.charge(edit self, turn: Turn) {
 fn Workstation.end_call(edit self, caller: TaskId, service: Int) {
   proved require @is_calling(caller, service)
   claim @is_free(caller) and @has_others_as_in(old self, caller)
-  claim identical(@tasks, old @tasks)
+  claim identical(@tasks, old @tasks) and @has_advanced(old self, service, 0, 1, none)
   claim @holder(caller) == Holder { ..(old self).holder(caller), standing: :ready }
 
   @kernel.repay(caller)
