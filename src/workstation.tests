@@ -57,6 +57,27 @@ test "a client neither gains nor loses by short turns" {
   expect (actual_time(station, 1) - 100_000).abs() < 3000
 }
 
+// The margin is about four standard deviations.
+test "clients that stay awake get their backing's share, whatever their tasks do" {
+  tasks = each(
+    "task t copies 300 tickets 1000000: run 1ms",
+    "task t copies 3: call shared 1ms, run 19ms",
+    "task t copies 50: call queue 3ms, tickets 1000000, call queue 25ms, tickets 1",
+    "task t tickets 1: run 1h; task swarm copies 200 tickets 1000: run 1ms, sleep 7ms",
+  )
+
+  station = finished(
+    "quantum 20ms; service shared; service queue serial; client a 100; task t: run 1h;"
+      + "client b 200; task t: run 7ms, call queue 22ms; client c 500; {tasks}",
+    400_000,
+  )
+
+  for client, share in [50_000, 100_000, 250_000] {
+    expect station.expected_by_client(client) == share
+    expect (actual_time(station, client) - share).abs() < 5000
+  }
+}
+
 test "a task's short turns cost neither its neighbor nor its client" {
   station = finished(
     "client a 1; task t: run 1h; client b 1; task long: run 1h; task short: run 2ms",
