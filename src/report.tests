@@ -27,6 +27,7 @@ test "the printed times of a generated workload add up" (small: SmallWorkload, s
   expect times_in_column(by_task, 1).sum() + idle == simulated
   expect times_in_column(by_client, 2).sum() == times_in_column(services(station), 0).sum()
   for (column, wanted) in [
+    (0, List.filled_by(station.tasks.size, client => station.expected_by_client(client))),
     (1, station.tasks.map(tasks => tasks.sum(task => task.actual))),
     (2, station.tasks.map(tasks => tasks.sum(task => task.on_loan))),
     (3, station.tasks.map(tasks => tasks.sum(task => task.for_others))),
@@ -58,6 +59,16 @@ test "each state has its word, and a task with no copies has no number" {
     a/late    asleep         100  0.000000000000      0    0.000s  0.000s       -
     a/busy    ready          100  1.000000000000      0    0.000s  0.000s       -
     a/caller  lent to s      200  2.000000000000      0    0.000s  0.000s       -
+
+    """
+}
+
+test "a client's expected time is its share of the turn, whoever won it" {
+  station = finished("client a 1; task t: run 1h; client b 4; task t: run 1h", 10)
+  expect clients(station) == """
+    client  backing  tasks  turns  expected  actual   off by   share  on loan  for others
+    a             1      1      0    0.002s  0.000s  -100.0%    0.0%   0.000s      0.000s
+    b             4      1      1    0.008s  0.010s   +25.0%  100.0%   0.000s      0.000s
 
     """
 }
