@@ -27,6 +27,7 @@ pub fn Alarms.first(self) -> Alarm? {
     if @time_of(task) is some(time) { result is some(first) and first.time <= time }
   }
 
+  // Every task's alarm is in the heap, and none there comes before the root.
   proof heap_root_is_minimum(@heap.items(), rings_first)
   prove every task: TaskId {
     if @time_of(task) is some(time) { @heap.items().count_of(Alarm { time, task }) == 1 }

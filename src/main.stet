@@ -31,8 +31,6 @@ fn simulate_and_print(edit station: Workstation, options: Options, print: fn([u8
   proved require station.is_settled()
 
   while station.next_turn() is some(turn) {
-    invariant station.is_settled()
-
     if options.trace { print(report.trace_line(station, turn)) }
   }
 

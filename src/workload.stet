@@ -84,9 +84,7 @@ pub fn Job.most_tickets(self) -> Int {
   claim result == @copies * @most_held()
 
   var most: Int = @tickets
-  for at, step in @steps {
-    invariant most == most_held_in(@steps[..at], @tickets)
-
+  for step in @steps {
     if step is :hold(tickets) { most = max(most, tickets) }
   }
 

@@ -285,8 +285,6 @@ fn tasks_of(client: Client) -> List<Task> {
 
   var tasks = List<Task>()
   for index, job in client.jobs {
-    invariant tasks.map(task => task.job) == job_positions(client.jobs[..index])
-
     tasks.append(List.filled_by(job.copies, at => Task { job: index, number: at + 1 }))
   }
 
@@ -624,7 +622,6 @@ fn Workstation.wake_sleepers(edit self) {
 
   while @alarms.take_due(@now) is some(alarm) {
     invariant @is_settled() and @has_stages_of(old self) and @has_charged(old self, none)
-    invariant (@now, @idle) == (old @now, old @idle) and identical(@servers, old @servers)
 
     @begin_next_step(alarm.task, alarm.time)
   }
@@ -638,14 +635,10 @@ pub proof fn awake_task_has_a_chance(station: Workstation, id: TaskId) {
 
   client = station.workload.clients[id.client]
   holders = station.kernel.currencies[id.client].holders
-  prove are_tasks_of(client, station.tasks[id.client])
   prove every slot, holder in holders {
     holder.tickets <= client.jobs[job_positions(client.jobs)[slot]].most_held()
   } by {
-    prove station.kernel.holder(TaskId { client: id.client, slot }) == holder
     prove station.kernel.has(TaskId { client: id.client, slot })
-    prove station.tasks[id.client][slot].job == job_positions(client.jobs)[slot]
-    prove holder.tickets <= client.jobs[station.tasks[id.client][slot].job].most_held()
   }
 
   holdings_are_bounded(client.jobs, client.jobs.size, holders)

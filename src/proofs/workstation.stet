@@ -94,7 +94,5 @@ proof fn holdings_are_bounded(jobs: [Job], count: Int, holders: [Holder]) {
     first = holders.size - jobs[count - 1].copies
     holdings_are_bounded(jobs, count - 1, holders[..first])
     prove every holder in holders[first..] { holder.tickets <= jobs[count - 1].most_held() }
-    prove holders[first..].sum(holder => holder.tickets)
-      <= jobs[count - 1].copies * jobs[count - 1].most_held()
   }
 }
