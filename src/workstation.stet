@@ -69,7 +69,7 @@ pub type Workstation {
     }
   }
 
-  // No loan, sleep or turn costs a task any tickets. Only its own `tickets` steps change them.
+  // A task only ever holds a number of tickets that its job names, so no loan can have cost it any.
   claim every id: TaskId {
     if @kernel.has(id) {
       job = @workload.clients[id.client].jobs[@tasks[id.client][id.slot].job]
@@ -234,6 +234,26 @@ spec fn Workstation.has_advanced(
     and every other, server in @servers { other == service or server == before.servers[other] }
 }
 
+// Whether this kernel has just the tickets and the compensation that a draw at this time should.
+spec fn Workstation.is_entered_in(self, drawn_from: Kernel, time: Int) -> Bool {
+  drawn_from.base.quantum == @workload.quantum
+    and drawn_from.base.holders.size == @workload.clients.size
+    and (every client, holder in drawn_from.base.holders {
+      holder.tickets == @workload.clients[client].backing
+        and holder.last_turn == @kernel.base.holders[client].last_turn
+        and drawn_from.currencies[client].quantum == @workload.quantum
+    })
+    and every id: TaskId {
+      drawn_from.has(id) == @kernel.has(id)
+        and if @kernel.has(id) {
+          holder = drawn_from.currencies[id.client].holders[id.slot]
+          holder.standing == @stage(id).standing_at(time)
+            and holder.last_turn == @holder(id).last_turn
+            and (holder.standing is :asleep or holder.tickets == @stage(id).tickets)
+        }
+    }
+}
+
 spec fn are_tasks_of(client: Client, tasks: [Task]) -> Bool {
   tasks.size == job_positions(client.jobs).size and every slot, task in tasks {
     task.job == job_positions(client.jobs)[slot] and 0 <= task.job < client.jobs.size
@@ -366,6 +386,12 @@ pub fn Workstation.next_turn(edit self) -> Turn? {
           drawn_from.has_a_chance(id)
         }
       }
+  }
+
+  // That draw used every client's backing and every awake task's tickets, with the compensation
+  // from their last turns.
+  claim if result is some(turn) {
+    last Kernel.draw(drawn_from, _) returned _ and (old self).is_entered_in(drawn_from, turn.start)
   }
 
   // The processor is only idle while no task is awake, and the run never ends early.
