@@ -71,17 +71,30 @@ Both picks search a prefix-sum tree. On one core, a turn took about 70 ns in the
 
 ## What's proved
 
-These are about the kernel, for the calls that return. Indexes and overflow are checked at run time.
+These hold for every workload that the parser accepts, every seed and every turn. They're about the calls that return: indexes and overflow are checked at run time, and that a run ends isn't proved.
 
-- Issuing tickets changes no client's base tickets or odds, nor what its tasks are worth together.
+**Shares**
+- A client's backing stays what the workload gave it. Issuing tickets changes no client's base tickets or odds, nor what its tasks are worth together.
+- The winning client depends only on the random numbers and the base currency: each client's backing, whether it has a task awake, and the length of its last turn. Each client has as many of the possible numbers as its weight, however many tasks or tickets it has.
+- An active holder's weight is its tickets, times the quantum, over the length of its last turn, rounded down to a millionth of a ticket. Each turn compensates its winner and that task's client, and nobody else.
 - A client's active tasks are worth exactly its backing, and each is within one part of its proportion by weight. A part that's drawn goes to the task whose worth it was counted in.
-- An active task holds at least one part, if its currency has at most a billion tickets. That larger workloads are refused is only tested.
-- Lending and repaying change nothing about a task but who has its tickets. No operation on one task changes the tickets of another.
-- A task that the kernel has as asleep or finished never wins, and a draw comes up empty only if there's no other kind.
+- Each turn goes to the first ticket drawn, in a draw that has the current tickets and compensation. Every task that's awake when the turn starts has a chance in it. That rests on the limit of a billion tickets in a currency, which is proved from the parser through any `tickets` steps.
 - The tree's sums and searches agree with a plain list of weights.
+
+**Sleeps and loans**, against the description of a task's steps in src/schedule.stet
+- A task wins no turn before its start, before its sleeps are over, or after it has finished. It's in the first draw after its sleeps end, if it has work left.
+- A task's tickets are lent from when its call begins until the turn that does the last of the call's work. They come back in full: only a task's own `tickets` steps change how many it has.
+- A loan pays for the lender's own call, unless a serial service has another call to finish.
+- A turn lasts until the quantum, the step or the run ends. The processor is idle only while no task is awake, and a run stops early only when every task has finished.
+
+**The report's numbers**
+- The clients' actual times and the idle time add up to the time simulated, and each turn is charged to its winner alone. The clients' time on loan adds up to the services' time. Putting those numbers into text is only tested.
+- The program uses no clock, and no random numbers but the seed's.
 
 ## What's only tested
 
-- That the workstation puts a task to sleep, wakes it, and lends and repays its tickets at the right times; the size of compensation; serial services; and actual and expected time. Generated workloads are compared turn by turn with a plain model.
-- That wins follow the tickets over many draws, and that short turns neither gain nor lose time for a client that stays awake.
-- Reading workloads, the report's text, and speed at the largest sizes.
+- That wins follow the tickets over many draws, and that short turns neither gain nor lose time for a client that stays awake. The proofs say who has each random number, and not that the numbers are even, or that each draw gets fresh ones.
+- Expected time. Generated workloads are compared with a plain model, for that and for every turn.
+- The report's text, its percentages and the trace. The printed times of generated workloads are read back and added up.
+- That the parser accepts a correct workload and reads it as it's written, and that it keeps the limits on tasks and base tickets.
+- The options and exit codes, that two runs print the same report, and speed at the largest sizes.
