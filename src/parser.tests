@@ -39,6 +39,11 @@ test "a file from Windows reads the same" {
   expect parse("\u{feff}" + every_part.replace("\n", "\r\n")) == parse(every_part)
 }
 
+test "a comment can't hide the lines after a lone CR" {
+  expect problem_in("client a 1\n# The second.\rclient b 1\rtask t: run 1ms\r")
+    == "2: a line has to end with LF or CR LF, and not another kind of line break"
+}
+
 test "a mistake is reported with its line" {
   expect problem_in("\nclint a 1") == "2: a line begins with quantum, service, client or task"
   expect problem_in("quantum") == "1: expected quantum TIME"
