@@ -39,6 +39,21 @@ test "a file from Windows reads the same" {
   expect parse("\u{feff}" + every_part.replace("\n", "\r\n")) == parse(every_part)
 }
 
+// These are all the line breaks in Unicode, which an editor may show as the start of a new line.
+test "however a line ends, the next one is read or the file is refused" {
+  ending = each("\n", "\r\n", "\r", "\u{b}", "\u{c}", "\u{85}", "\u{2028}", "\u{2029}")
+  lines = every_part.lines()
+  at = each(1..lines.size)
+  comment = each("", "#", " # a comment")
+  text = "{lines[..at].join("\n")}{comment}{ending}{lines[at..].join("\n")}"
+  workload = parse(text) catch e {
+    expect not ending.ends_with("\n") and e.number == at
+    return
+  }
+
+  expect workload == parse(every_part)
+}
+
 test "a comment can't hide the lines after a lone CR" {
   expect problem_in("client a 1\n# The second.\rclient b 1\rtask t: run 1ms\r")
     == "2: a line has to end with LF or CR LF, and not another kind of line break"
