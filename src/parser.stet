@@ -1,5 +1,6 @@
 // Reads a workload file, whose format is in README.md.
 import time
+import unicode
 import ./currency { Tickets, TurnLength, max_holding, max_issued }
 import ./workload { Client, Job, Service, Span, Step, Workload, max_tasks, span_of }
 
@@ -27,13 +28,26 @@ pub fn parse(text: Str) -> Workload fails InvalidLine {
 
   var parser = Parser {}
   for index, line in text.trim_prefix("\u{feff}").lines() {
-    parser.add_line(line.cut('#').0) catch problem {
+    parser.add_line(without_comment(line)) catch problem {
       fail InvalidLine { number: index + 1, problem: problem.message }
     }
   }
 
   parser.workload
 }
+
+// An editor may show any line break as a new line, and a comment would swallow what's on that one.
+fn without_comment(line: Str) -> Str {
+  if unicode.trim(line).chars.any(is_line_break) {
+    fail Problem {
+      message: "a line has to end with LF or CR LF, and not another kind of line break",
+    }
+  }
+
+  line.cut('#').0
+}
+
+fn is_line_break(c: Char) -> Bool { c is '\n'..='\r' | '\u{85}' | '\u{2028}' | '\u{2029}' }
 
 fn Parser.add_line(edit self, line: Str) {
   (head, steps) = line.cut(':')
