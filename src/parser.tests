@@ -88,6 +88,11 @@ test "a mistake in a task is named" {
   expect task_problem("task t copies 2 copies 3: run 1ms") == "'copies' is given twice"
 }
 
+test "a no-break space can't turn a task's options into its name" {
+  expect task_problem("task t\u{a0}copies\u{a0}4: run 1ms")
+    == "a name has to be one word, but this has a special space in it, such as a no-break space"
+}
+
 test "a number that's out of range is refused" {
   word = each("0", "-1", "1000001", "99999999999999999999", "many")
   problem = "expected a number from 1 to 1,000,000, but found '{word}'"
