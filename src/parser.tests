@@ -88,6 +88,27 @@ test "a mistake in a task is named" {
   expect task_problem("task t copies 2 copies 3: run 1ms") == "'copies' is given twice"
 }
 
+// Each of Unicode's spaces is put between each run of up to five words.
+test "whatever space is between words, they're read as words or the file is refused" {
+  words = every_part.split(' ').list()
+  for code in 0..=0x10ffff {
+    space = Char.of(u32(code)) else continue
+    if not space.is_space() or space == '\n' { continue }
+    for first in 0..words.size {
+      for last in first + 1..min(first + 5, words.size) {
+        joined = words[first..=last].join("{space}")
+        text = "{words[..first].join(" ")} {joined} {words[last + 1..].join(" ")}"
+        workload = parse(text) catch _ {
+          expect space != ' ' and space != '\t'
+          continue
+        }
+
+        expect workload == parse(every_part)
+      }
+    }
+  }
+}
+
 test "a no-break space can't turn a task's options into its name" {
   expect task_problem("task t\u{a0}copies\u{a0}4: run 1ms")
     == "a name has to be one word, but this has a special space in it, such as a no-break space"
