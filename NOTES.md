@@ -25,6 +25,6 @@ SPEC.md is a brief, so these were decided here.
 - A task that hasn't started is shown as asleep.
 - Every task needs a `run` or a `call` step. A client may have no tasks.
 - A line ends with LF or CR LF. One with another kind of line break in the middle is refused, even in a comment.
-- Names are single words, without `/`, `,`, `:`, `#` or control characters. Services' names have to differ, as do clients', and those of one client's tasks.
+- Names are single words, without `/`, `,`, `:`, `#`, control characters or any kind of space. Services' names have to differ, as do clients', and those of one client's tasks. They're compared byte for byte.
 - A task counts toward its currency's limit with the most tickets that it can ever hold.
 - The report's `share` is of the time that wasn't idle, and its `calls` are those that ended. Each expected time is rounded to the nearest millisecond by itself.

@@ -165,6 +165,14 @@ fn parse_name(word: Str) -> Str {
     fail Problem { message: "a name can't have a slash, a comma or a control character" }
   }
 
+  // Words are only split at ASCII spaces, so any other would join the next word to the name.
+  if word.chars.any(c => c.is_space()) {
+    fail Problem {
+      message: "a name has to be one word, but this has a special space in it, "
+        + "such as a no-break space",
+    }
+  }
+
   word
 }
 
