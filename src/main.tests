@@ -93,3 +93,44 @@ test "--trace prints every turn, and --tasks every task" with scenarios {
       == CommandResult { stdout: report }
   })
 }
+
+// acme expects the first turn, and a quarter of the 15 ms in which birch's loan finishes its call.
+test "every name and number is its own client's or service's" with scenarios {
+  workload = """
+    service cache
+    service signer serial
+    client acme 100
+      task release rounds 1: call signer 25ms
+    client birch 300
+      task lint start 10ms: tickets 40, call signer 5ms, call cache 3ms
+    """
+
+  report = """
+    0.000s ticket 52.043661993885 wins 10ms for acme/release, lent to signer
+    0.010s ticket 117.398580612571 wins 10ms for birch/lint, lent to signer, which is busy with acme/release
+    0.020s ticket 43.071611023330 wins 5ms for birch/lint, lent to signer, which is busy with acme/release
+    0.025s ticket 114.355334007185 wins 5ms for birch/lint, lent to signer
+    0.030s ticket 165.512959023175 wins 3ms for birch/lint, lent to cache
+    0.033s ticket 287.165450065324 wins 2ms for birch/lint, lent to signer
+
+    Simulated 0.035s in 6 turns, and was idle for 0.000s.
+
+    client  backing  tasks  turns  expected  actual  off by  share  on loan  for others
+    acme        100      1      1    0.014s  0.010s  -28.6%  28.6%   0.010s      0.000s
+    birch       300      1      5    0.021s  0.025s  +19.0%  71.4%   0.025s      0.015s
+
+    service  calls    time  share
+    cache        1  0.003s   8.6%
+    signer       2  0.032s  91.4%
+
+    task          state           tickets             worth  turns  expected  actual  off by
+    acme/release  finished            100    0.000000000000      1    0.014s  0.010s  -28.6%
+    birch/lint    lent to signer       40  300.000000000000      5    0.021s  0.025s  +19.0%
+
+    """
+
+  with_tool(() => {
+    expect run_command("- --trace --tasks --for 35ms", input: workload)
+      == CommandResult { stdout: report }
+  })
+}

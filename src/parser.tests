@@ -114,6 +114,13 @@ test "a no-break space can't turn a task's options into its name" {
     == "a name has to be one word, but this has a special space in it, such as a no-break space"
 }
 
+test "a service's name and a task's are checked as a client's is" {
+  name = each("a/b", "a,b", "\u{1b}[2J")
+  problem = "a name can't have a slash, a comma or a control character"
+  expect task_problem("service {name}{each("", " serial")}") == problem
+  expect task_problem("task {name}: run 1ms") == problem
+}
+
 test "a number that's out of range is refused" {
   word = each("0", "-1", "1000001", "99999999999999999999", "many")
   problem = "expected a number from 1 to 1,000,000, but found '{word}'"
