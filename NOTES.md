@@ -1,11 +1,12 @@
 # Notes
 
 ## Open questions about the spec
-SPEC.md is a brief, so these were decided here.
+SPEC.md is a brief, so these were decided here. The first two can cost a client most of its time while the report says that it got what it expected.
 
-- **Whose work does a loan pay for?** By default, the lender's own call, so that a swarm can't spend other clients' tickets by filling a service's queue. A service that's marked `serial` works on one call at a time, and there a waiting task's loan pays for the call in its way, even another client's. The report shows that time.
+- **Should a task that wakes interrupt the turn?** It doesn't. It waits for the turn to end, and isn't owed that time. So a client that sleeps often loses time to another's long turns. With `run 1ms, sleep 1ms`, a client gets 33% of the processor beside an equal one that does `run 1ms`. It gets 8% once the other adds a swarm that does `run 1h`, or gives one such task most of its tickets. Its expected time falls too. The alternative is to end a turn whenever a task wakes, which would make more draws.
+- **Whose work does a loan pay for?** By default, the lender's own call, so that a swarm can't spend other clients' tickets by filling a service's queue. A service that's marked `serial` works on one call at a time, and there a waiting task's loan pays for the call in its way, even another client's. That's never paid back, so a swarm can use it. A client with `run 300ms, call s 40ms` gets 34% of the processor for its own work beside an equal one that does `call s 10s, run 10s`, and 12% beside 2,000 copies of that task. Its `share` reads 50% both times, and only `for others` shows the loss. The alternative is to charge that time to the client whose call it was.
 - **Does compensation count as backing?** No. A short turn raises the odds of the task within its currency, and of the client among the clients, until each next wins. That gives back the time that was left unused, and doesn't change the backing.
-- **What is expected time?** The time that a perfectly smooth scheduler would have given: each turn is split among the clients in that draw by their backing, and among a client's tasks by their tickets. It doesn't look at compensation, so it shows whether compensation works. Clients that stay awake get time in proportion to their backing in the long run. But compensation is paid after a turn, so one that sleeps between very short turns can stay above or below its expected time, by as much as 27% in the cases that were tried. Removing that gap would take a kernel that knew each turn's length beforehand.
+- **What is expected time?** The time that a perfectly smooth scheduler would have given: each turn is split among the clients in that draw by their backing, and among a client's tasks by their tickets. It doesn't look at compensation. Actual time comes close to it while the same tickets stay in the draw. But compensation is paid after a turn, so sleeps or `tickets` steps between turns of unequal length can leave a gap that no length of run closes, even for a client that stays awake. With `run 1ms, sleep 1ms` beside an equal client's `run 11ms`, they're off by -57% and +20%, and a client has been seen at +106%. The alternative is to add up each task's chance in each draw times the turn that it would take. Actual time would always approach that, but it couldn't show whether compensation works.
 - **Does a service have tickets or work of its own?** No. It runs only on loans, and doesn't call other services.
 
 ## Rules that must always hold
@@ -14,7 +15,7 @@ SPEC.md is a brief, so these were decided here.
 3. A loan returns in full when its call ends.
 4. A sleeping task never wins a draw.
 5. Every task that's awake has a chance in every draw.
-6. A client that stays awake neither gains nor loses time, in the long run, by taking short turns.
+6. In the long run, clients that stay awake get time in proportion to their backing, however short their turns are, and none gets less than its share of all the backing.
 7. The report accounts for every millisecond, and the same workload and seed give the same report.
 
 ## Other rules
@@ -27,4 +28,5 @@ SPEC.md is a brief, so these were decided here.
 - A line ends with LF or CR LF. One with another kind of line break in the middle is refused, even in a comment.
 - Names are single words, without `/`, `,`, `:`, `#`, control characters or any kind of space. Services' names have to differ, as do clients', and those of one client's tasks. They're compared byte for byte.
 - A task counts toward its currency's limit with the most tickets that it can ever hold.
-- The report's `share` is of the time that wasn't idle, and its `calls` are those that ended. Each expected time is rounded to the nearest millisecond by itself.
+- The report's `share` is of the time that wasn't idle, and its `calls` are those that ended. Each expected time is rounded to the nearest millisecond by itself, and `off by` uses the rounded time.
+- A time can't be zero, even after `start`. In a workload, any part of it that's finer than a microsecond is dropped, so `1.0005ms` reads as `1ms`.

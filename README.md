@@ -23,6 +23,8 @@ Here fjord starts 2,000 tasks after a minute, and still gets about what ember do
 
 `actual` is the time that a client's tickets won. `on loan` is the part of it that ran in services, and `for others` is the part of that which a serial service spent on another client's call. `expected` splits every turn among the clients in that draw, by their backing.
 
+A client can lose time to a swarm in two ways that `off by` doesn't show: by waiting out its turns after each short sleep, and by paying for its calls to a serial service. And where tasks sleep often, `actual` can stay far from `expected`. NOTES.md has examples of all three.
+
 | Option | What it does |
 |-|-|
 | `--for TIME` | How long to simulate, 60s by default. It stops sooner if every task finishes. |
@@ -93,7 +95,7 @@ These hold for every workload that the parser accepts, every seed and every turn
 
 ## What's only tested
 
-- That wins follow the tickets over many draws, and that short turns neither gain nor lose time for a client that stays awake. The proofs say who has each random number, and not that the numbers are even, or that each draw gets fresh ones.
+- That wins follow the tickets over many draws, and that clients that stay awake get time in proportion to their backing, however short their turns are. The proofs say who has each random number, and not that the numbers are even, or that each draw gets fresh ones.
 - Expected time. Generated workloads are compared with a plain model, for that and for every turn.
 - The report's text, its percentages and the trace. The printed times of generated workloads are read back and added up.
 - That the parser accepts a correct workload and reads it as it's written, and that it keeps the limits on tasks and base tickets.

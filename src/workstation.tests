@@ -78,6 +78,26 @@ test "clients that stay awake get their backing's share, whatever their tasks do
   }
 }
 
+// Beside a sleeper, how much time these two get depends on how long their turns are. How they split
+// it doesn't, and neither falls below its backing's share.
+test "clients that stay awake keep their share and their proportion beside one that sleeps" {
+  steps = each("run 1h", "run 1ms", "run 11ms")
+  sleeper = each(
+    "task t: run 10ms, sleep 1ms",
+    "task t: run 1ms, run 10ms, sleep 5ms",
+    "task t copies 20: run 1ms, sleep 50ms",
+  )
+
+  station = finished(
+    "client a 100; task t: run 1h; client b 200; task t: {steps}; client c 700; {sleeper}",
+    400_000,
+  )
+
+  (a, b) = (actual_time(station, 0), actual_time(station, 1))
+  expect a >= 40_000 and b >= 80_000
+  expect (a - (a + b) / 3).abs() < 3000
+}
+
 test "a task's short turns cost neither its neighbor nor its client" {
   station = finished(
     "client a 1; task t: run 1h; client b 1; task long: run 1h; task short: run 2ms",
