@@ -75,8 +75,8 @@ Both picks search a prefix-sum tree. On one core, a turn took about 70 ns in the
 
 These hold for every workload that the parser accepts, every seed and every turn. They're about the calls that return: indexes and overflow are checked at run time, and that a run ends isn't proved.
 
-**Shares**
-- A client's backing stays what the workload gave it. Issuing tickets changes no client's base tickets or odds, nor what its tasks are worth together.
+**Shares.** These are about one draw at a time, and not about the time that a client ends up with. A client's tickets decide which of its tasks runs, and so how long its turn is, and that does change later draws.
+- A client's backing stays what the workload gave it. Issuing tickets changes no client's base tickets, nor what its tasks are worth together, nor any client's odds in the next draw.
 - The winning client depends only on the random numbers and the base currency: each client's backing, whether it has a task awake, and the length of its last turn. Each client has as many of the possible numbers as its weight, however many tasks or tickets it has.
 - An active holder's weight is its tickets, times the quantum, over the length of its last turn, rounded down to a millionth of a ticket. Each turn compensates its winner and that task's client, and nobody else.
 - A client's active tasks are worth exactly its backing, and each is within one part of its proportion by weight. A part that's drawn goes to the task whose worth it was counted in.

@@ -2,7 +2,7 @@
 //
 // A draw picks a client by its base tickets, and then one part of that client's backing, whose
 // holder wins. A client's own tickets only matter in the second half, so no number of them can take
-// a turn from another client.
+// that draw from another client.
 import random
 import ./currency { Currency, Holder, Standing, Tickets, TurnLength, max_issued }
 
@@ -203,7 +203,8 @@ pub fn Kernel.holder_of(self, ticket: Ticket) -> TaskId {
 
 // Draws from two kernels with the same random numbers. If their base currencies are the same, then
 // whatever tasks and tickets the clients have, the same client wins, and later draws get the same
-// numbers too. So a swarm can't take a turn from another client.
+// numbers too. This is about one draw: a swarm can change how long its client's turns are, and the
+// base currency's compensation follows that.
 pub fn swarm_takes_no_draw(calm: Kernel, swarmed: Kernel, rng: random.Rng) -> Bool {
   claim if identical(calm.base, swarmed.base) { result }
 
