@@ -1,13 +1,7 @@
 # Notes
 
 ## Open questions about the spec
-SPEC.md is a brief, so these were decided here. The first two can cost a client most of its time while the report says that it got what it expected.
-
-- **Should a task that wakes interrupt the turn?** It doesn't. It waits for the turn to end, and isn't owed that time. So a client that sleeps often loses time to another's long turns. With `run 1ms, sleep 1ms`, a client gets 33% of the processor beside an equal one that does `run 1ms`. It gets 8% once the other adds a swarm that does `run 1h`, or gives one such task most of its tickets. Its expected time falls too. The alternative is to end a turn whenever a task wakes, which would make more draws.
 - **Whose work does a loan pay for?** By default, the lender's own call, so that a swarm can't spend other clients' tickets by filling a service's queue. A service that's marked `serial` works on one call at a time, and there a waiting task's loan pays for the call in its way, even another client's. That's never paid back, so a swarm can use it. A client with `run 300ms, call s 40ms` gets 34% of the processor for its own work beside an equal one that does `call s 10s, run 10s`, and 12% beside 2,000 copies of that task. Its `share` reads 50% both times, and only `for others` shows the loss. The alternative is to charge that time to the client whose call it was.
-- **Does compensation count as backing?** No. A short turn raises the odds of the task within its currency, and of the client among the clients, until each next wins. That gives back the time that was left unused, and doesn't change the backing.
-- **What is expected time?** The time that a perfectly smooth scheduler would have given: each turn is split among the clients in that draw by their backing, and among a client's tasks by their tickets. It doesn't look at compensation. Actual time comes close to it while the same tickets stay in the draw. But compensation is paid after a turn, so sleeps or `tickets` steps between turns of unequal length can leave a gap that no length of run closes, even for a client that stays awake. With `run 1ms, sleep 1ms` beside an equal client's `run 11ms`, they're off by -57% and +20%, and a client has been seen at +106%. The alternative is to add up each task's chance in each draw times the turn that it would take. Actual time would always approach that, but it couldn't show whether compensation works.
-- **Does a service have tickets or work of its own?** No. It runs only on loans, and doesn't call other services.
 
 ## Rules that must always hold
 1. One client's swarm of tasks leaves the others their share: issuing more tickets in a client's currency never increases that client's total backing.
@@ -19,8 +13,11 @@ SPEC.md is a brief, so these were decided here. The first two can cost a client 
 7. The report accounts for every millisecond, and the same workload and seed give the same report.
 
 ## Other rules
-- A turn is never interrupted. A task that wakes during one joins the next draw, and expects time from then on.
+- A turn is never interrupted. A task that wakes during one joins the next draw, and expects time from then on. It isn't owed the wait.
 - A turn ends with its step, even if the next step is another `run`. The last turn is cut short when the time is up.
+- Expected time is what a perfectly smooth scheduler would have given: each turn is split among the clients in that draw by their backing, and among a client's tasks by their tickets. It doesn't look at compensation.
+- Compensation isn't backing. It gives back the time that a short turn left unused.
+- A service has no tickets or work of its own. It runs only on loans, and doesn't call other services.
 - A task and a client keep their compensation through a sleep. A loan carries the task's compensation, and a service's short turn compensates the lender.
 - A task's worth includes its compensation. A client whose tasks are all asleep is worth nothing, and isn't owed that time later.
 - A task that hasn't started is shown as asleep.

@@ -23,7 +23,11 @@ Here fjord starts 2,000 tasks after a minute, and still gets about what ember do
 
 `actual` is the time that a client's tickets won. `on loan` is the part of it that ran in services, and `for others` is the part of that which a serial service spent on another client's call. `expected` splits every turn among the clients in that draw, by their backing.
 
-A client can lose time to a swarm in two ways that `off by` doesn't show: by waiting out its turns after each short sleep, and by paying for its calls to a serial service. And where tasks sleep often, `actual` can stay far from `expected`. NOTES.md has examples of all three.
+A turn is never interrupted, so a client that sleeps often loses time to another's long turns, and `off by` doesn't show it. The remedy is a shorter quantum. With `run 1ms, sleep 1ms`, a client gets 33% of the processor beside an equal one that does `run 1ms`, and 8% once that one adds a swarm that does `run 1h`. With `quantum 1ms`, it keeps its 33% beside the swarm.
+
+A client can also lose time by paying for a swarm's calls to a serial service, as NOTES.md says.
+
+Where tasks sleep or change their tickets between turns of unequal length, `actual` can stay far from `expected` however long the run is, even for a client that stays awake. With `run 1ms, sleep 1ms` beside an equal client's `run 11ms`, they're off by -57% and +20%.
 
 | Option | What it does |
 |-|-|

@@ -112,6 +112,14 @@ test "a task that sleeps after each short turn gets the time that it expects" {
   expect (actual_time(station, 1) - station.expected_by_client(1)).abs() < 2000
 }
 
+test "a shorter quantum keeps a swarm's long turns from a client that sleeps often" {
+  pair = "client nap 100; task t: run 1ms, sleep 1ms; client busy 100; task t: run 1ms"
+  swarmed = "{pair}; task swarm copies 500: run 1h"
+  for (workload, share) in [(pair, 33_333), (swarmed, 8333), ("quantum 1ms; {swarmed}", 33_333)] {
+    expect (actual_time(finished(workload, 100_000), 0) - share).abs() < 600
+  }
+}
+
 test "a service runs on its caller's tickets until the call ends" {
   var station = started("service s; client a 1; task t tickets 70: call s 15ms, run 5ms", 100)
   caller = TaskId { client: 0, slot: 0 }
