@@ -134,6 +134,12 @@ test "a time has to be a positive number of milliseconds" {
     == "expected a positive time in whole milliseconds, such as 5ms or 1.5s, but found '{word}'"
 }
 
+test "a time isn't rounded down to a whole millisecond" {
+  word = each("1.0005ms", "1.0000005ms", "1000001ns", "1000.5us", "1h0.0001us", "PT0.0010001S")
+  expect task_problem("task t: run {word}")
+    == "expected a positive time in whole milliseconds, such as 5ms or 1.5s, but found '{word}'"
+}
+
 test "totals can reach their limits, and can't pass them" {
   full = "client a 1\ntask t copies 1000 tickets 1000000: run 1ms\n"
   expect problem_in(full + "client b 1\ntask t copies 999000: run 1ms") == "no problem"
