@@ -140,6 +140,49 @@ test "a time isn't rounded down to a whole millisecond" {
     == "expected a positive time in whole milliseconds, such as 5ms or 1.5s, but found '{word}'"
 }
 
+type Place = quantum | start | run | sleep | call
+
+// A workload that has this word in one of the places that take a time.
+fn with_time(place: Place, word: Str) -> Text {
+  "service s\nclient a 1\n" + match place {
+    :quantum => "quantum {word}"
+    :start => "task t start {word}: run 1ms"
+    :run => "task t: run {word}"
+    :sleep => "task t: run 1ms, sleep {word}"
+    :call => "task t: call s {word}"
+  }
+}
+
+// Writes the milliseconds in each unit, with these digits after their decimal point.
+fn spellings(ms: Int, fraction: Str) -> List<Text> {
+  digits = fraction.pad_end(6, '0')
+  [
+    "{ms}.{fraction}ms",
+    "{ms / 1000}.{(ms % 1000).zero_pad(3)}{fraction}s",
+    "PT{ms / 1000}.{(ms % 1000).zero_pad(3)}{fraction}S",
+    "{ms}{digits[..3]}.{digits[3..]}us",
+    "{ms}{digits[..6]}.{digits[6..]}ns".replace(".n", "n"),
+    "0h{ms}ms{digits[..3]}.{digits[3..]}us",
+  ]
+}
+
+type UpToASecond = Int where 1 <= it <= 1000
+type Digit = Int where 1 <= it <= 9
+type Zeros = Int where 0 <= it <= 30
+
+test "a time is read exactly or refused" (ms: UpToASecond, zeros: Zeros, digit: Digit) {
+  for place in Place.all {
+    for word in spellings(ms, "0".repeat(zeros)) {
+      expect parse(with_time(place, word)) == parse(with_time(place, "{ms}ms"))
+    }
+
+    for word in spellings(ms, "{"0".repeat(zeros)}{digit}") {
+      expect problem_in(with_time(place, word))
+        == "3: expected a positive time in whole milliseconds, such as 5ms or 1.5s, but found '{word}'"
+    }
+  }
+}
+
 test "totals can reach their limits, and can't pass them" {
   full = "client a 1\ntask t copies 1000 tickets 1000000: run 1ms\n"
   expect problem_in(full + "client b 1\ntask t copies 999000: run 1ms") == "no problem"
