@@ -1,4 +1,5 @@
 // Reads a workload file, whose format is in README.md.
+import cli
 import time
 import unicode
 import ./currency { Tickets, TurnLength, max_holding, max_issued }
@@ -184,8 +185,28 @@ fn parse_count(word: Str, limit: Int) -> Int {
 }
 
 fn parse_span(word: Str) -> Span {
-  if time.parse_duration(word) is some(duration) and span_of(duration) is some(span) { return span }
+  if exact_duration(word) is some(duration) and span_of(duration) is some(span) { return span }
   fail expected("a positive time in whole milliseconds, such as 5ms or 1.5s", word)
+}
+
+data TimeOperand { length: Duration }
+
+TimeOperand is cli.Cli { length as "TIME" }
+
+// time.parse_duration drops whatever is finer than a microsecond. The command line's reader takes
+// the same formats and refuses such a time, but it's 15 times slower, so the usual ones skip it.
+fn exact_duration(word: Str) -> Duration? {
+  if is_plain_time(word) { return time.parse_duration(word) }
+  operand = cli.parse<TimeOperand>("lottery", ["--", word]) catch _ { return none }
+  operand.length
+}
+
+// Whether the word is one number of ms, s, m or h, with at most three decimals. That has nothing
+// finer than a microsecond.
+fn is_plain_time(word: Str) -> Bool {
+  (whole, decimals) = word.trim_suffix("s").trim_suffix("m").trim_suffix("h").cut('.')
+  fraction = decimals else ""
+  fraction.size <= 3 and [whole, fraction].all(part => part.bytes.all(byte => byte.is_digit()))
 }
 
 fn expected(form: Str, found: Str? = none) -> Problem {
