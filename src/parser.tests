@@ -134,6 +134,10 @@ test "a time has to be a positive number of milliseconds" {
     == "expected a positive time in whole milliseconds, such as 5ms or 1.5s, but found '{word}'"
 }
 
+test "a task with start 0s starts at once" {
+  expect parse("client a 1\ntask t start 0s: run 1ms") == parse("client a 1\ntask t: run 1ms")
+}
+
 test "a time isn't rounded down to a whole millisecond" {
   word = each("1.0005ms", "1.0000005ms", "1000001ns", "1000.5us", "1h0.0001us", "PT0.0010001S")
   expect task_problem("task t: run {word}")
