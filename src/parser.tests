@@ -157,6 +157,10 @@ fn with_time(place: Place, word: Str) -> Text {
   }
 }
 
+fn bad_time(word: Str) -> Text {
+  "3: expected a positive time in whole milliseconds, such as 5ms or 1.5s, but found '{word}'"
+}
+
 // Writes the milliseconds in each unit, with these digits after their decimal point.
 fn spellings(ms: Int, fraction: Str) -> List<Text> {
   digits = fraction.pad_end(6, '0')
@@ -181,8 +185,25 @@ test "a time is read exactly or refused" (ms: UpToASecond, zeros: Zeros, digit: 
     }
 
     for word in spellings(ms, "{"0".repeat(zeros)}{digit}") {
-      expect problem_in(with_time(place, word))
-        == "3: expected a positive time in whole milliseconds, such as 5ms or 1.5s, but found '{word}'"
+      expect problem_in(with_time(place, word)) == bad_time(word)
+    }
+  }
+}
+
+test "however zero is written, it's at once after start, and refused elsewhere" (zeros: Zeros) {
+  for word in spellings(0, "0".repeat(zeros)) + ["0", "0s", "0m", "0h0m", "0d", "0ns"] {
+    expect parse(with_time(:start, word)) == parse("service s\nclient a 1\ntask t: run 1ms")
+    for place in Place.all.filter(place => place != :start) {
+      expect problem_in(with_time(place, word)) == bad_time(word)
+    }
+  }
+}
+
+test "a time that's only near zero isn't taken for it" (zeros: Zeros, digit: Digit) {
+  for word in spellings(0, "{"0".repeat(zeros)}{digit}") + ["{digit}ns", "{digit}us"] {
+    for place in Place.all {
+      expect problem_in(with_time(place, word)) == bad_time(word)
+      expect problem_in(with_time(place, "-{word}")) == bad_time("-{word}")
     }
   }
 }
