@@ -26,4 +26,3 @@
 - Names are single words, without `/`, `,`, `:`, `#`, control characters or any kind of space. Services' names have to differ, as do clients', and those of one client's tasks. They're compared byte for byte.
 - A task counts toward its currency's limit with the most tickets that it can ever hold.
 - The report's `share` is of the time that wasn't idle, and its `calls` are those that ended. Each expected time is rounded to the nearest millisecond by itself, and `off by` uses the rounded time.
-- A time can't be zero, even after `start`.

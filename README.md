@@ -64,7 +64,7 @@ A file named `-` is standard input. The exit code is 1 for a mistake in the work
 | `sleep TIME` | Leaves the draw. |
 | `tickets N` | Issues or destroys tickets in its client's currency, so that it holds N. |
 
-Times are whole milliseconds, written like `5ms`, `1.5s` or `2h`, and any other is refused. A workload can have a million tasks. A client or a task can hold a million tickets, and a currency can have a billion.
+Times are whole milliseconds, written like `5ms`, `1.5s` or `2h`, and any other is refused. Zero means at once after `start`, and is refused elsewhere. A workload can have a million tasks. A client or a task can hold a million tickets, and a currency can have a billion.
 
 ## How a turn is drawn
 

@@ -134,7 +134,7 @@ fn parse_job(words: [Str], step_list: Str, services: Map<Text, Int>) -> Job {
     match option {
       ["copies", count] => job.copies = parse_count(count, max_tasks)
       ["tickets", count] => job.tickets = parse_tickets(count)
-      ["start", delay] => job.start = parse_span(delay)
+      ["start", delay] => job.start = parse_start(delay)
       ["rounds", count] => job.rounds = parse_count(count, Int.max_value())
       else => fail expected("copies N, tickets N, start TIME or rounds N", option.join(" "))
     }
@@ -182,6 +182,11 @@ fn parse_tickets(word: Str) -> Tickets { parse_count(word, max_holding) }
 fn parse_count(word: Str, limit: Int) -> Int {
   if word.parse_digits(10) is some(count) and 1 <= count <= limit { return count }
   fail expected("a number from 1 to {limit.with_commas()}", word)
+}
+
+// Returns none for a task that starts at once.
+fn parse_start(word: Str) -> Span? {
+  if exact_duration(word) == 0s { none } else { parse_span(word) }
 }
 
 fn parse_span(word: Str) -> Span {
