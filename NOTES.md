@@ -1,7 +1,7 @@
 # Notes
 
 ## Open questions about the spec
-- **Whose work does a loan pay for?** By default, the lender's own call, so that a swarm can't spend other clients' tickets by filling a service's queue. A service that's marked `serial` works on one call at a time, and there a waiting task's loan pays for the call in its way, even another client's. That's never paid back, so a swarm can use it. A client with `run 300ms, call s 40ms` gets 34% of the processor for its own work beside an equal one that does `call s 10s, run 10s`, and 12% beside 2,000 copies of that task. Its `share` reads 50% both times, and only `for others` shows the loss. The alternative is to charge that time to the client whose call it was.
+- **Whose work does a loan pay for?** By default, the lender's own call, so that a swarm can't spend other clients' tickets by filling a service's queue. A service that's marked `serial` works on one call at a time, and there a waiting task's loan pays for the call in its way, even another client's. That's never paid back, so a swarm can use it. A client with `run 300ms, call s 40ms` gets 34% of the processor for its own work beside an equal one that does `call s 10s, run 10s`, and 12% beside 2,000 copies of that task. The `owed` column shows the loss. The alternative is to charge that time to the client whose call it was.
 
 ## Rules that must always hold
 1. One client's swarm of tasks leaves the others their share: issuing more tickets in a client's currency never increases that client's total backing.
@@ -9,8 +9,9 @@
 3. A loan returns in full when its call ends.
 4. A sleeping task never wins a draw.
 5. Every task that's awake has a chance in every draw.
-6. In the long run, clients that stay awake get time in proportion to their backing, however short their turns are, and none gets less than its share of all the backing.
+6. In the long run, clients that stay awake win time with their base tickets in proportion to their backing, however short their turns are, and none wins less than its share of all the backing.
 7. The report accounts for every millisecond, and the same workload and seed give the same report.
+8. Each client's `actual` plus its `owed` is exactly the time that its base tickets won, and the `owed` column adds up to zero.
 
 ## Other rules
 - A turn is never interrupted. A task that wakes during one joins the next draw, and expects time from then on. It isn't owed the wait.

@@ -9,19 +9,19 @@ Here fjord starts 2,000 tasks after a minute, and still gets about what ember do
 
     Simulated 600.000s in 89,824 turns, and was idle for 0.000s.
 
-    client  backing  tasks   turns  expected    actual  off by  share  on loan  for others
-    acme        300      5  18,834  188.737s  188.331s   -0.2%  31.4%  11.950s      0.000s
-    birch       200      8  12,481  125.825s  124.810s   -0.8%  20.8%   0.000s      0.000s
-    cedar       200      1  42,233  125.825s  126.699s   +0.7%  21.1%   0.000s      0.000s
-    delta       100      1   3,640   33.788s   33.800s   +0.0%   5.6%   2.600s      0.000s
-    ember       100      1   6,304   62.912s   63.040s   +0.2%  10.5%   7.460s      0.060s
-    fjord       100  2,001   6,332   62.912s   63.320s   +0.6%  10.6%  12.590s      0.000s
+    client  backing  tasks   turns  expected    actual  off by  share  on loan     owed
+    acme        300      5  18,840  188.737s  188.391s   -0.2%  31.4%  12.010s  -0.060s
+    birch       200      8  12,481  125.825s  124.810s   -0.8%  20.8%   0.000s   0.000s
+    cedar       200      1  42,233  125.825s  126.699s   +0.7%  21.1%   0.000s   0.000s
+    delta       100      1   3,640   33.788s   33.800s   +0.0%   5.6%   2.600s   0.000s
+    ember       100      1   6,298   62.912s   62.980s   +0.1%  10.5%   7.400s   0.060s
+    fjord       100  2,001   6,332   62.912s   63.320s   +0.6%  10.6%  12.590s   0.000s
 
     service  calls     time  share
     cache    2,166  26.800s   4.5%
     signer     195   7.800s   1.3%
 
-`actual` is the time that a client's tickets won. `on loan` is the part of it that ran in services, and `for others` is the part of that which a serial service spent on another client's call. `expected` splits every turn among the clients in that draw, by their backing.
+`turns` and `actual` count the work that was done for a client's tasks, whoever's tickets won it, and `on loan` is the part of it that ran in services. `owed` is the time that the client's base tickets won, less its `actual`. `expected` splits every turn among the clients in that draw, by their backing.
 
 A turn is never interrupted, so a client that sleeps often loses time to another's long turns, and `off by` doesn't show it. The remedy is a shorter quantum. With `run 1ms, sleep 1ms`, a client gets 33% of the processor beside an equal one that does `run 1ms`, and 8% once that one adds a swarm that does `run 1h`. With `quantum 1ms`, it keeps its 33% beside the swarm.
 

@@ -5,6 +5,7 @@
 // that draw from another client.
 import random
 import ./currency { Currency, Holder, Standing, Tickets, TurnLength, max_issued }
+import ./debts { Debts, owed_for }
 
 // A base ticket is divided this finely so that the smallest holding in the largest swarm is still
 // worth at least one part.
@@ -18,9 +19,13 @@ pub data TaskId { client: Int, slot: Int }
 // One part of a client's backing.
 pub data Ticket { client: Int, part: Int }
 
-pub type Kernel { pub readonly base: Currency, pub readonly currencies: List<Currency> }
+pub type Kernel {
+  pub readonly base: Currency,
+  pub readonly currencies: List<Currency>,
+  pub readonly debts: Debts,
+}
   // A client's base tickets are in the draw for just as long as any of its own tickets are.
-  claim @base.holders.size == @currencies.size
+  claim @base.holders.size == @currencies.size == @debts.accounts.size
   claim every client, own in @currencies {
     @base.holders[client].is_active() == own.has_active_holder()
   }
@@ -85,6 +90,7 @@ pub fn Kernel.new(clients: [Funding], quantum: TurnLength) -> Kernel {
   Kernel {
     base: Currency.new(clients.map(client => client.backing), quantum),
     currencies: clients.map(client => Currency.new(client.holdings, quantum)),
+    debts: Debts.new(clients.size),
   }
 }
 
@@ -166,6 +172,16 @@ pub fn Kernel.record_turn(edit self, winner: TaskId, length: TurnLength) {
 
   @currencies[winner.client].record_turn(winner.slot, length)
   @base.record_turn(winner.client, length)
+}
+
+// Records time that the payer's base tickets won, and that was spent on the user's work.
+pub fn Kernel.record_use(edit self, payer: Int, user: Int, time: TurnLength) {
+  claim identical(@base, old @base) and identical(@currencies, old @currencies)
+  claim every client in 0..@currencies.size {
+    @debts.owed(client) == (old @debts).owed(client) + owed_for(client, payer, user, time)
+  }
+
+  @debts.record(payer, user, time)
 }
 
 // Returns none if no tickets are active.

@@ -23,9 +23,9 @@ test "the report sets actual time beside expected time" with scenarios {
   report = """
     Simulated 2.500s in 200 turns, and was idle for 0.500s.
 
-    client  backing  tasks  turns  expected  actual  off by  share  on loan  for others
-    acme        300      1    150    1.500s  1.500s    0.0%  75.0%   0.000s      0.000s
-    birch       100      2     50    0.500s  0.500s    0.0%  25.0%   0.100s      0.000s
+    client  backing  tasks  turns  expected  actual  off by  share  on loan    owed
+    acme        300      1    150    1.500s  1.500s    0.0%  75.0%   0.000s  0.000s
+    birch       100      2     50    0.500s  0.500s    0.0%  25.0%   0.100s  0.000s
 
     service  calls    time  share
     cache        2  0.100s   5.0%
@@ -75,16 +75,16 @@ test "--trace prints every turn, and --tasks every task" with scenarios {
 
     Simulated 0.040s in 5 turns, and was idle for 0.000s.
 
-    client  backing  tasks  turns  expected  actual  off by   share  on loan  for others
-    a           100      3      5    0.040s  0.040s    0.0%  100.0%   0.040s      0.000s
+    client  backing  tasks  turns  expected  actual  off by   share  on loan    owed
+    a           100      3      5    0.040s  0.040s    0.0%  100.0%   0.040s  0.000s
 
     service  calls    time   share
     s            1  0.040s  100.0%
 
     task   state      tickets            worth  turns  expected  actual   off by
     a/t#1  lent to s      100  33.333333333333      2    0.016s  0.015s    -6.3%
-    a/t#2  asleep         100   0.000000000000      2    0.008s  0.020s  +150.0%
-    a/t#3  lent to s      100  66.666666666667      1    0.016s  0.005s   -68.8%
+    a/t#2  asleep         100   0.000000000000      3    0.008s  0.025s  +212.5%
+    a/t#3  lent to s      100  66.666666666667      0    0.016s  0.000s  -100.0%
 
     """
 
@@ -115,17 +115,17 @@ test "every name and number is its own client's or service's" with scenarios {
 
     Simulated 0.035s in 6 turns, and was idle for 0.000s.
 
-    client  backing  tasks  turns  expected  actual  off by  share  on loan  for others
-    acme        100      1      1    0.014s  0.010s  -28.6%  28.6%   0.010s      0.000s
-    birch       300      1      5    0.021s  0.025s  +19.0%  71.4%   0.025s      0.015s
+    client  backing  tasks  turns  expected  actual  off by  share  on loan     owed
+    acme        100      1      3    0.014s  0.025s  +78.6%  71.4%   0.025s  -0.015s
+    birch       300      1      3    0.021s  0.010s  -52.4%  28.6%   0.010s   0.015s
 
     service  calls    time  share
     cache        1  0.003s   8.6%
     signer       2  0.032s  91.4%
 
     task          state           tickets             worth  turns  expected  actual  off by
-    acme/release  finished            100    0.000000000000      1    0.014s  0.010s  -28.6%
-    birch/lint    lent to signer       40  300.000000000000      5    0.021s  0.025s  +19.0%
+    acme/release  finished            100    0.000000000000      3    0.014s  0.025s  +78.6%
+    birch/lint    lent to signer       40  300.000000000000      3    0.021s  0.010s  -52.4%
 
     """
 

@@ -14,9 +14,9 @@ pub data Task {
   calling: Int? = none,
   has_service: Bool = false,  // whether its service has begun the call
   is_finished: Bool = false,
+  turns: Int = 0,
   actual: Int = 0,
   on_loan: Int = 0,
-  for_others: Int = 0,
   expected: F64 = 0.0,
 }
 
@@ -27,6 +27,7 @@ pub data Model {
   workload: Workload,
   tasks: List<Task>,
   client_last_turns: List<Int>,
+  won: List<Int>,  // by each client's base tickets
   turns: List<Turn> = [],
   now: Int = 0,
 }
@@ -52,6 +53,7 @@ pub fn simulate_plainly(workload: Workload, end: Int, seed: u64) -> Model {
     workload,
     tasks,
     client_last_turns: List.filled(workload.clients.size, quantum),
+    won: List.filled(workload.clients.size, 0),
   }
 
   loop {
@@ -130,6 +132,10 @@ pub fn Model.worths(self, client: Int) -> List<Int> {
   worths
 }
 
+pub fn Model.owed(self, client: Int) -> Int {
+  @won[client] - @tasks.sum(task => if task.client == client { task.actual } else { 0 })
+}
+
 fn pick(weights: [Int], edit rng: random.Rng) -> Int {
   var number = rng.below(weights.sum()), at = 0
   while number >= weights[at] {
@@ -162,15 +168,16 @@ fn Model.run_turn(edit self, winner: Int, end: Int) {
   @turns.push(Turn { start: @now, length, winner, service, worked_for })
   @share_out(length)
   @now += length
-  is_for_others = @tasks[worked_for].client != @tasks[winner].client
-  edit payer = @tasks[winner]
-  payer.actual += length
-  if service is not none { payer.on_loan += length }
-  if is_for_others { payer.for_others += length }
-  payer.last_turn = length
-  @client_last_turns[payer.client] = length
-  @tasks[worked_for].work_left -= length
-  if @tasks[worked_for].work_left == 0 { @tasks[worked_for].advance(@now) }
+  picked = @tasks[winner].client
+  @won[picked] += length
+  @client_last_turns[picked] = length
+  @tasks[winner].last_turn = length
+  edit served = @tasks[worked_for]
+  served.turns += 1
+  served.actual += length
+  if service is not none { served.on_loan += length }
+  served.work_left -= length
+  if served.work_left == 0 { served.advance(@now) }
 }
 
 fn Model.share_out(edit self, length: Int) {

@@ -4,25 +4,27 @@ import ./currency { Standing }
 import ./kernel { TaskId, parts_per_ticket }
 import ./workstation { Turn, Workstation }
 
-// What a client's tickets have won.
-data Usage { turns: Int, actual: Int, on_loan: Int, for_others: Int }
+// The work that's been done for a client, and the time that it has won beyond that.
+data Usage { turns: Int, actual: Int, on_loan: Int, owed: Int }
 
 fn usage_by_client(station: Workstation) -> List<Usage> {
   claim result.size == station.workload.clients.size
   claim every index, usage in result {
     usage.actual == station.tasks[index].sum(task => task.actual)
-      and 0 <= usage.for_others <= usage.on_loan <= usage.actual
+      and 0 <= usage.on_loan <= usage.actual
+      and usage.actual + usage.owed == station.won[index]
   }
 
   // The clients' rows account for all the time that wasn't idle, and for all the services' time.
   claim result.sum(usage => usage.actual) + station.idle == station.now
   claim result.sum(usage => usage.on_loan) == station.servers.sum(server => server.time)
+  claim result.sum(usage => usage.owed) == 0
 
-  station.tasks.map(tasks => Usage {
-    turns: tasks.sum(task => task.turns),
-    actual: tasks.sum(task => task.actual),
-    on_loan: tasks.sum(task => task.on_loan),
-    for_others: tasks.sum(task => task.for_others),
+  List.filled_by(station.tasks.size, client => Usage {
+    turns: station.tasks[client].sum(task => task.turns),
+    actual: station.tasks[client].sum(task => task.actual),
+    on_loan: station.tasks[client].sum(task => task.on_loan),
+    owed: station.kernel.debts.owed(client),
   })
 }
 
@@ -36,7 +38,7 @@ pub fn clients(station: Workstation) -> Text {
   var rows: List<List<Text>> = [
     [
       "client", "backing", "tasks", "turns", "expected", "actual", "off by", "share", "on loan",
-      "for others",
+      "owed",
     ],
   ]
   for index, usage in usage_by_client(station) {
@@ -52,7 +54,7 @@ pub fn clients(station: Workstation) -> Text {
       difference(usage.actual, expected),
       percent(usage.actual, station.busy()),
       seconds(usage.on_loan),
-      seconds(usage.for_others),
+      seconds(usage.owed),
     ])
   }
 
@@ -132,7 +134,12 @@ fn format_table(rows: [List<Text>], word_columns: Int) -> Text {
   unicode.format_table(rows, alignments)
 }
 
-fn seconds(ms: Int) -> Text { "{(ms / 1000).with_commas()}.{(ms % 1000).zero_pad(3)}s" }
+fn seconds(ms: Int) -> Text {
+  sign = if ms < 0 { "-" } else { "" }
+  "{sign}{(ms.abs() / 1000).with_commas()}.{(ms.abs() % 1000).zero_pad(3)}s"
+}
+
+expect [45, 0, -45, -1_234_567].map(seconds) == ["0.045s", "0.000s", "-0.045s", "-1,234.567s"]
 
 // Every digit is shown, so that a client's tasks can be seen to add up to its backing.
 fn base_tickets(parts: Int) -> Text {

@@ -26,11 +26,12 @@ test "the printed times of a generated workload add up" (small: SmallWorkload, s
   expect times_in_column(by_client, 1).sum() + idle == simulated
   expect times_in_column(by_task, 1).sum() + idle == simulated
   expect times_in_column(by_client, 2).sum() == times_in_column(services(station), 0).sum()
+  expect times_in_column(by_client, 3).sum() == 0
   for (column, wanted) in [
     (0, List.filled_by(station.tasks.size, client => station.expected_by_client(client))),
     (1, station.tasks.map(tasks => tasks.sum(task => task.actual))),
     (2, station.tasks.map(tasks => tasks.sum(task => task.on_loan))),
-    (3, station.tasks.map(tasks => tasks.sum(task => task.for_others))),
+    (3, List.filled_by(station.tasks.size, client => station.kernel.debts.owed(client))),
   ] {
     expect times_in_column(by_client, column) == wanted
   }
@@ -43,7 +44,7 @@ test "the printed times of a generated workload add up" (small: SmallWorkload, s
 }
 
 test "a time reads back as the milliseconds that it was" (ms: Size) {
-  expect times_in(seconds(ms)) == [ms]
+  expect times_in(seconds(ms)) == [ms] and times_in(seconds(-ms)) == [-ms]
 }
 
 test "each state has its word, and a task with no copies has no number" {
@@ -66,9 +67,9 @@ test "each state has its word, and a task with no copies has no number" {
 test "a client's expected time is its share of the turn, whoever won it" {
   station = finished("client a 1; task t: run 1h; client b 4; task t: run 1h", 10)
   expect clients(station) == """
-    client  backing  tasks  turns  expected  actual   off by   share  on loan  for others
-    a             1      1      0    0.002s  0.000s  -100.0%    0.0%   0.000s      0.000s
-    b             4      1      1    0.008s  0.010s   +25.0%  100.0%   0.000s      0.000s
+    client  backing  tasks  turns  expected  actual   off by   share  on loan    owed
+    a             1      1      0    0.002s  0.000s  -100.0%    0.0%   0.000s  0.000s
+    b             4      1      1    0.008s  0.010s   +25.0%  100.0%   0.000s  0.000s
 
     """
 }
@@ -77,8 +78,8 @@ test "a run that was all idle has no shares" {
   station = finished("client a 1; task t start 1h: run 1ms", 2000)
   expect summary(station) == "Simulated 2.000s in 0 turns, and was idle for 2.000s.\n"
   expect clients(station) == """
-    client  backing  tasks  turns  expected  actual  off by  share  on loan  for others
-    a             1      1      0    0.000s  0.000s       -      -   0.000s      0.000s
+    client  backing  tasks  turns  expected  actual  off by  share  on loan    owed
+    a             1      1      0    0.000s  0.000s       -      -   0.000s  0.000s
 
     """
 }

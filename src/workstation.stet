@@ -3,6 +3,7 @@
 import random
 import ./alarms { Alarms }
 import ./currency { Holder, Standing }
+import ./debts { owed_for }
 import ./fair_share { FairShare }
 import ./kernel { Funding, Kernel, TaskId, Ticket }
 import ./schedule { Stage, first_stage, next_stage }
@@ -19,9 +20,8 @@ pub data Task {
   // This is when its sleep ends if it's asleep, and otherwise when its last step ended.
   since: ProofOnly<Int> = proof_only(0),
   turns: Int = 0,
-  actual: Int = 0,      // the time that its tickets have won
-  on_loan: Int = 0,     // the part of that in which a service ran
-  for_others: Int = 0,  // the part of that in which it worked for another client
+  actual: Int = 0,   // the time spent on its work, whoever's tickets won it
+  on_loan: Int = 0,  // the part of that in which a service ran
 }
 
 // What a service has done so far. Only a serial one is ever `busy_with` a caller.
@@ -44,6 +44,8 @@ pub type Workstation {
   pub readonly servers: List<Server>,
   pub readonly now: Int = 0,
   pub readonly idle: Int = 0,
+  // This is the time that each client's base tickets have won.
+  pub readonly won: ProofOnly<List<Int>>,
   end: Span,
   fair_share: FairShare,
   alarms: Alarms,
@@ -83,7 +85,13 @@ pub type Workstation {
   claim @now == @idle + @tasks.sum(tasks => tasks.sum(task => task.actual))
   claim @servers.sum(server => server.time) == @tasks.sum(tasks => tasks.sum(task => task.on_loan))
   claim every tasks in @tasks {
-    every task in tasks { 0 <= task.for_others <= task.on_loan <= task.actual }
+    every task in tasks { 0 <= task.on_loan <= task.actual }
+  }
+
+  // All the time that a client has won was spent on its own tasks' work, or is still owed to it.
+  claim @won.size == @tasks.size
+  claim every client, tasks in @tasks {
+    tasks.sum(task => task.actual) + @kernel.debts.owed(client) == @won[client]
   }
 
   // No turn goes on past the end of its step, and no task past the end of its steps.
@@ -158,46 +166,58 @@ spec fn Workstation.has_settled(self, id: TaskId) -> Bool {
   }
 }
 
-// What a task's tickets have won, and the length of the turn that it's being compensated for.
-spec data Winnings { turns: Int, actual: Int, on_loan: Int, for_others: Int, last_turn: Int }
+// The work that's been done for a task, and the length of the turn that it's being compensated for.
+spec data TaskTally { turns: Int, actual: Int, on_loan: Int, last_turn: Int }
 
-spec fn Workstation.winnings(self, id: TaskId) -> Winnings {
-  Task { turns, actual, on_loan, for_others, .. } = @task(id)
-  Winnings { turns, actual, on_loan, for_others, last_turn: @holder(id).last_turn }
+spec fn Workstation.task_tally(self, id: TaskId) -> TaskTally {
+  Task { turns, actual, on_loan, .. } = @task(id)
+  TaskTally { turns, actual, on_loan, last_turn: @holder(id).last_turn }
 }
 
-spec fn Winnings.after_winning(self, turn: Turn) -> Winnings {
-  Winnings {
-    turns: @turns + 1,
-    actual: @actual + turn.length,
-    on_loan: @on_loan + if turn.service is none { 0 } else { turn.length },
-    for_others: @for_others
-      + if turn.worked_for.client == turn.winner.client { 0 } else { turn.length },
-    last_turn: turn.length,
+// A turn counts for the task whose work it did, and compensates the one whose ticket won it.
+spec fn TaskTally.after(self, turn: Turn, id: TaskId) -> TaskTally {
+  time = if id == turn.worked_for { turn.length } else { 0 }
+  TaskTally {
+    turns: @turns + Int(id == turn.worked_for),
+    actual: @actual + time,
+    on_loan: @on_loan + if turn.service is none { 0 } else { time },
+    last_turn: if id == turn.winner { turn.length } else { @last_turn },
   }
 }
 
-// Whether the turn's winner and its client have been charged and compensated for it, and nobody
-// else has. With no turn, nobody has.
+// What a client has won and is owed, and the length of the turn that it's being compensated for.
+spec data ClientTally { won: Int, owed: Int, last_turn: Int }
+
+spec fn Workstation.client_tally(self, client: Int) -> ClientTally {
+  ClientTally {
+    won: @won[client],
+    owed: @kernel.debts.owed(client),
+    last_turn: @kernel.base.holders[client].last_turn,
+  }
+}
+
+spec fn ClientTally.after(self, turn: Turn, client: Int) -> ClientTally {
+  picked = turn.winner.client
+  ClientTally {
+    won: @won + if client == picked { turn.length } else { 0 },
+    owed: @owed + owed_for(client, picked, turn.worked_for.client, turn.length),
+    last_turn: if client == picked { turn.length } else { @last_turn },
+  }
+}
+
+// Whether this turn has been counted and compensated for, and nothing else has. With no turn,
+// nothing has.
 spec fn Workstation.has_charged(self, before: Workstation, turn: Turn?) -> Bool {
-  @kernel.base.holders.size == before.kernel.base.holders.size
-    and (every client, holder in @kernel.base.holders {
-      holder.last_turn
-        == if turn is some(won) and won.winner.client == client {
-          won.length
-        } else {
-          before.kernel.base.holders[client].last_turn
-        }
+  @tasks.size == before.tasks.size
+    and (every client in 0..@tasks.size {
+      tally = before.client_tally(client)
+      @client_tally(client) == if turn is some(ran) { tally.after(ran, client) } else { tally }
     })
     and every id: TaskId {
       @kernel.has(id) == before.kernel.has(id)
         and if @kernel.has(id) {
-          @winnings(id)
-            == if turn is some(won) and won.winner == id {
-              before.winnings(id).after_winning(won)
-            } else {
-              before.winnings(id)
-            }
+          tally = before.task_tally(id)
+          @task_tally(id) == if turn is some(ran) { tally.after(ran, id) } else { tally }
         }
     }
 }
@@ -265,6 +285,7 @@ pub fn Workstation.new(take workload: Workload, end: Span, seed: u64) -> Worksta
   claim identical(result.workload, workload) and (result.now, result.end) == (0, end)
   claim result.is_settled()
   claim every holder in result.kernel.base.holders { holder.last_turn == workload.quantum }
+  claim every time in result.won { time == 0 }
   claim every id: TaskId {
     if result.kernel.has(id) {
       result.stage(id) == first_stage(result.job_of(id))
@@ -280,6 +301,7 @@ pub fn Workstation.new(take workload: Workload, end: Span, seed: u64) -> Worksta
     kernel: Kernel.new(funding, workload.quantum),
     tasks,
     servers,
+    won: proof_only(List.filled(funding.size, 0)),
     end,
     fair_share: FairShare.new(funding),
     alarms: Alarms.new(),
@@ -501,7 +523,7 @@ fn Workstation.choose_call(edit self, service: Int, lender: TaskId) -> TaskId {
 fn Workstation.charge(edit self, turn: Turn) {
   proved require 0 <= turn.length <= @end - @now
   proved require turn.service is not none or turn.worked_for == turn.winner
-  proved require @kernel.has(turn.winner)
+  proved require @kernel.has(turn.winner) and @kernel.has(turn.worked_for)
   claim @has_charged(old self, turn) and @has_progress_of(old self)
   claim (@now, @idle) == (old @now + turn.length, old @idle)
   claim if turn.service is some(service) {
@@ -513,10 +535,11 @@ fn Workstation.charge(edit self, turn: Turn) {
 
   @now += turn.length
   @kernel.record_turn(turn.winner, turn.length)
-  edit task = @tasks[turn.winner.client][turn.winner.slot]
+  @kernel.record_use(turn.winner.client, turn.worked_for.client, turn.length)
+  @won = proof_only(@won.with_item_at(turn.winner.client, @won[turn.winner.client] + turn.length))
+  edit task = @tasks[turn.worked_for.client][turn.worked_for.slot]
   task.turns += 1
   task.actual += turn.length
-  if turn.worked_for.client != turn.winner.client { task.for_others += turn.length }
   if turn.service is some(service) {
     task.on_loan += turn.length
     @servers[service].time += turn.length

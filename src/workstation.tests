@@ -58,7 +58,7 @@ test "a client neither gains nor loses by short turns" {
 }
 
 // The margin is about four standard deviations.
-test "clients that stay awake get their backing's share, whatever their tasks do" {
+test "clients that stay awake win their backing's share, whatever their tasks do" {
   tasks = each(
     "task t copies 300 tickets 1000000: run 1ms",
     "task t copies 3: call shared 1ms, run 19ms",
@@ -74,7 +74,7 @@ test "clients that stay awake get their backing's share, whatever their tasks do
 
   for client, share in [50_000, 100_000, 250_000] {
     expect station.expected_by_client(client) == share
-    expect (actual_time(station, client) - share).abs() < 5000
+    expect (actual_time(station, client) + station.kernel.debts.owed(client) - share).abs() < 5000
   }
 }
 
@@ -150,8 +150,9 @@ test "a rich client that waits for a serial service hurries the call in its way"
   )
 
   expect station.servers[0].calls_done == 2 and station.servers[0].time == 1050
-  rich = station.tasks[1][0]
-  expect rich.for_others > 950 and rich.actual == rich.for_others + 50
+  expect actual_time(station, 0) == 1000 and actual_time(station, 1) == 50
+  expect station.kernel.debts.owed(1) > 950
+  expect station.kernel.debts.owed(0) == -station.kernel.debts.owed(1)
 }
 
 test "a swarm can't build a queue in front of a serial service" {
@@ -192,8 +193,7 @@ fn expect_same_as_model(workload: Workload, end: Span, seed: u64) {
   for at, id in ids {
     task = station.tasks[id.client][id.slot]
     wanted = plain.tasks[at]
-    expect (task.actual, task.on_loan, task.for_others)
-      == (wanted.actual, wanted.on_loan, wanted.for_others)
+    expect (task.turns, task.actual, task.on_loan) == (wanted.turns, wanted.actual, wanted.on_loan)
     expect station.kernel.holder(id).tickets == wanted.tickets
     expect station.kernel.worth(id) == plain.worths(id.client)[at]
     expect rounds_to(wanted.expected, station.expected_by_task(id))
@@ -206,6 +206,7 @@ fn expect_same_as_model(workload: Workload, end: Span, seed: u64) {
     }
 
     expect rounds_to(expected, station.expected_by_client(client))
+    expect station.kernel.debts.owed(client) == plain.owed(client)
   }
 }
 

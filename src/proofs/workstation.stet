@@ -62,6 +62,7 @@ spec fn Workstation.has_others_as_in(self, before: Workstation, id: TaskId) -> B
 
 spec fn Workstation.is_launched_up_to(self, client: Int, slot: Int) -> Bool {
   @now == 0
+    and (every time in @won { time == 0 })
     and (every holder in @kernel.base.holders { holder.last_turn == @workload.quantum })
     and every id: TaskId {
       if @kernel.has(id) {
