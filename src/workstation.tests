@@ -155,6 +155,16 @@ test "a rich client that waits for a serial service hurries the call in its way"
   expect station.kernel.debts.owed(0) == -station.kernel.debts.owed(1)
 }
 
+test "a swarm of long calls to a serial service leaves the other client half for its own work" {
+  station = finished(
+    "service s serial; client calm 100; task t: run 50ms, call s 5ms;"
+      + "client swarm 100; task t copies 500: call s 500ms",
+    600_000,
+  )
+
+  expect (actual_time(station, 0) - 300_000).abs() < 5000
+}
+
 test "a swarm can't build a queue in front of a serial service" {
   station = finished(
     "service s serial; client busy 1; task t copies 500: call s 10ms;"
