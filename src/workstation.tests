@@ -165,6 +165,20 @@ test "a swarm of long calls to a serial service leaves the other client half for
   expect (actual_time(station, 0) - 300_000).abs() < 5000
 }
 
+// A serial service has to finish a call that it has begun, so a client can get ahead by one call to
+// each. There are two of those here, and no call is longer than 25 ms.
+test "no client lives off others that stay awake" (small: SmallWorkload, seed: u64) {
+  var workload = small.workload()
+  for edit client in workload.clients {
+    client.jobs.push(Job { name: "awake", tickets: 1, steps: [:run(7)] })
+  }
+
+  var station = Workstation.new(workload, 3000, seed)
+  while station.next_turn() is not none {
+    expect station.kernel.debts.accounts.all(account => account.owed >= -50)
+  }
+}
+
 test "a swarm can't build a queue in front of a serial service" {
   station = finished(
     "service s serial; client busy 1; task t copies 500: call s 10ms;"
