@@ -9,13 +9,13 @@ Here fjord starts 2,000 tasks after a minute, and still gets about what ember do
 
     Simulated 600.000s in 89,824 turns, and was idle for 0.000s.
 
-    client  backing  tasks   turns  expected    actual  off by  share  on loan     owed
-    acme        300      5  18,840  188.737s  188.391s   -0.2%  31.4%  12.010s  -0.060s
-    birch       200      8  12,481  125.825s  124.810s   -0.8%  20.8%   0.000s   0.000s
-    cedar       200      1  42,233  125.825s  126.699s   +0.7%  21.1%   0.000s   0.000s
-    delta       100      1   3,640   33.788s   33.800s   +0.0%   5.6%   2.600s   0.000s
-    ember       100      1   6,298   62.912s   62.980s   +0.1%  10.5%   7.400s   0.060s
-    fjord       100  2,001   6,332   62.912s   63.320s   +0.6%  10.6%  12.590s   0.000s
+    client  backing  tasks   turns  expected    actual  off by  share  on loan    owed
+    acme        300      5  18,834  188.737s  188.331s   -0.2%  31.4%  12.010s  0.000s
+    birch       200      8  12,481  125.825s  124.810s   -0.8%  20.8%   0.000s  0.000s
+    cedar       200      1  42,233  125.825s  126.699s   +0.7%  21.1%   0.000s  0.000s
+    delta       100      1   3,640   33.788s   33.800s   +0.0%   5.6%   2.600s  0.000s
+    ember       100      1   6,304   62.912s   63.040s   +0.2%  10.5%   7.400s  0.000s
+    fjord       100  2,001   6,332   62.912s   63.320s   +0.6%  10.6%  12.590s  0.000s
 
     service  calls     time  share
     cache    2,166  26.800s   4.5%
@@ -25,8 +25,6 @@ Here fjord starts 2,000 tasks after a minute, and still gets about what ember do
 
 A turn is never interrupted, so a client that sleeps often loses time to another's long turns, and `off by` doesn't show it. The remedy is a shorter quantum. With `run 1ms, sleep 1ms`, a client gets 33% of the processor beside an equal one that does `run 1ms`, and 8% once that one adds a swarm that does `run 1h`. With `quantum 1ms`, it keeps its 33% beside the swarm.
 
-A client can also lose time by paying for a swarm's calls to a serial service, as NOTES.md says.
-
 Where tasks sleep or change their tickets between turns of unequal length, `actual` can stay far from `expected` however long the run is, even for a client that stays awake. With `run 1ms, sleep 1ms` beside an equal client's `run 11ms`, they're off by -57% and +20%.
 
 | Option | What it does |
@@ -34,7 +32,7 @@ Where tasks sleep or change their tickets between turns of unequal length, `actu
 | `--for TIME` | How long to simulate, 60s by default. It stops sooner if every task finishes. |
 | `--seed N` | Chooses the draws, 1 by default. |
 | `--tasks` | Adds a row for each task, with its state, its tickets and their worth in base tickets at the end. |
-| `--trace` | Prints each turn's winning ticket and who ran. |
+| `--trace` | Prints each turn's winning ticket and who ran. A handed turn's line ends with `repaid by` and the giver. |
 
 A file named `-` is standard input. The exit code is 1 for a mistake in the workload, 2 for a wrong option or a file that can't be read, and 3 if output was lost.
 
@@ -66,14 +64,21 @@ A file named `-` is standard input. The exit code is 1 for a mistake in the work
 
 Times are whole milliseconds, written like `5ms`, `1.5s` or `2h`, and any other is refused. Zero means at once after `start`, and is refused elsewhere. A workload can have a million tasks. A client or a task can hold a million tickets, and a currency can have a billion.
 
+## Repayment
+
+A loan that waits at a serial service pays for the call in its way, even another client's, and that time is paid back. A client is *owed* the time that its base tickets have won, less the time spent on its own tasks' work. Above zero that's credit, and below zero it's debt. Neither lapses. A client in debt hands the turns that it wins to those with credit, and its own tasks have no chance while it does.
+
+Repayment has a limit: credit is only used while its client is awake. A client that sleeps too much to use its credit stays owed, and the report's `owed` column shows it.
+
 ## How a turn is drawn
 
 1. The kernel picks a client by its base tickets, among those that have a task awake.
-2. It picks one part of that client's backing. A base ticket has a trillion parts, which the client's active tickets divide in the order of the file, each passing its remainder to the next.
-3. The holder of that part runs, or the service that it lent its tickets to, until the quantum or the step ends.
-4. If the turn used a fifth of the quantum, the task's tickets count five times over in its currency until it next wins, and so do the client's in the base currency. That's compensation.
+2. If that client is in debt, and any client with credit has a task awake, it hands the turn to whichever of those has the most credit, the first in the file on a tie. A task in a call is awake.
+3. The kernel picks one part of the backing of the client that now has the turn. A base ticket has a trillion parts, which the client's active tickets divide in the order of the file, each passing its remainder to the next.
+4. The holder of that part runs, or the service that it lent its tickets to, until the quantum or the step ends. A handed turn also lasts no longer than the giver's debt or the receiver's credit.
+5. If the turn used a fifth of the quantum, the task's tickets count five times over in its currency until it next wins, and so do the base tickets of the client that was picked first. That's compensation.
 
-Both picks search a prefix-sum tree. On one core, a turn took about 70 ns in the example, and 400 ns with a million tasks.
+Both picks search a prefix-sum tree, and the awake clients with credit are kept in a sorted map. On one core, a turn took about 70 ns in the example, and 400 ns with a million tasks.
 
 ## What's proved
 

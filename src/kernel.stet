@@ -2,7 +2,8 @@
 //
 // A draw picks a client by its base tickets, and then one part of that client's backing, whose
 // holder wins. A client's own tickets only matter in the second half, so no number of them can take
-// that draw from another client.
+// that draw from another client. Between the two picks, a client in debt hands the turn to one
+// with credit, if any is awake.
 import random
 import ./currency { Currency, Holder, Standing, Tickets, TurnLength, max_issued }
 import ./debts { Debts, owed_for }
@@ -16,8 +17,14 @@ pub data Funding { backing: Tickets, holdings: List<Tickets> }
 
 pub data TaskId { client: Int, slot: Int }
 
-// One part of a client's backing.
-pub data Ticket { client: Int, part: Int }
+// A turn that a client in debt has handed over, and the longest that it may last.
+pub data Repayment { giver: Int, limit: Int } where limit >= 1
+
+// One part of the backing of the client that has the turn.
+pub data Ticket { client: Int, part: Int, repayment: Repayment? = none }
+
+// Returns the client whose base tickets won the turn.
+pub fn Ticket.first_pick(self) -> Int { @repayment?.giver else @client }
 
 pub type Kernel {
   pub readonly base: Currency,
@@ -28,7 +35,11 @@ pub type Kernel {
   claim @base.holders.size == @currencies.size == @debts.accounts.size
   claim every client, own in @currencies {
     @base.holders[client].is_active() == own.has_active_holder()
+      and @debts.accounts[client].is_awake == own.has_active_holder()
   }
+
+  // Whatever one client is owed, others owe.
+  claim @debts.total() == 0
 
   // Nothing that a task does can change any client's base tickets.
   claim every method {
@@ -52,6 +63,7 @@ spec fn Kernel.has_others_as_in(self, before: Kernel, task: TaskId) -> Bool {
 // Whether some pair of random numbers would make this task win a draw.
 pub spec fn Kernel.has_a_chance(self, task: TaskId) -> Bool {
   @base.weight_before(task.client) < @base.weight_before(task.client + 1)
+    and not @debts.must_hand_over(task.client)
     and @currencies[task.client].parts_held(task.slot, @backing(task.client)) >= 1
 }
 
@@ -62,6 +74,19 @@ pub spec fn Kernel.is_held_by(self, ticket: Ticket, task: TaskId) -> Bool {
     and @currencies[task.client].first_part(task.slot, @backing(task.client))
       <= ticket.part
       < @currencies[task.client].first_part(task.slot + 1, @backing(task.client))
+}
+
+// Whether the ticket is in the currency of the client that should have the turn, after its first
+// pick, and has the limit that a handed turn should.
+pub spec fn Kernel.is_handed_rightly(self, ticket: Ticket) -> Bool {
+  0 <= ticket.first_pick() < @currencies.size
+    and if ticket.repayment is some(repayment) {
+      @debts.owed(repayment.giver) < 0
+        and @debts.is_first_in_line(ticket.client)
+        and repayment.limit == min(-@debts.owed(repayment.giver), @debts.owed(ticket.client))
+    } else {
+      not @debts.must_hand_over(ticket.client)
+    }
 }
 
 // What all of a client's tasks are worth together, in parts.
@@ -113,6 +138,7 @@ pub fn Kernel.worth(self, task: TaskId) -> Int {
 pub fn Kernel.set_standing(edit self, task: TaskId, standing: Standing) {
   claim @holder(task) == Holder { ..(old self).holder(task), standing }
   claim @has_others_as_in(old self, task)
+  claim every client in 0..@currencies.size { @debts.owed(client) == (old @debts).owed(client) }
 
   // The base currency only learns whether the client has a task awake.
   claim @base.holders == (old @base.holders).with_item_at(task.client, Holder {
@@ -122,7 +148,9 @@ pub fn Kernel.set_standing(edit self, task: TaskId, standing: Standing) {
 
   edit own = @currencies[task.client]
   own.set_standing(task.slot, standing)
-  @base.set_standing(task.client, if own.is_active() { :ready } else { :asleep })
+  is_awake = own.is_active()
+  @base.set_standing(task.client, if is_awake { :ready } else { :asleep })
+  @debts.set_awake(task.client, is_awake)
 }
 
 // Lends all of a task's tickets, and its compensation, to the service that it calls.
@@ -130,6 +158,7 @@ pub fn Kernel.lend(edit self, task: TaskId, service: Int) {
   require @holder(task).standing is :ready
   claim @holder(task) == Holder { ..(old self).holder(task), standing: :lent(service) }
   claim @has_others_as_in(old self, task) and identical(@base, old @base)
+  claim identical(@debts, old @debts)
 
   @currencies[task.client].set_standing(task.slot, :lent(service))
 }
@@ -138,6 +167,7 @@ pub fn Kernel.repay(edit self, task: TaskId) {
   require @holder(task).standing is :lent(_)
   claim @holder(task) == Holder { ..(old self).holder(task), standing: :ready }
   claim @has_others_as_in(old self, task) and identical(@base, old @base)
+  claim identical(@debts, old @debts)
 
   @currencies[task.client].set_standing(task.slot, :ready)
 }
@@ -145,7 +175,7 @@ pub fn Kernel.repay(edit self, task: TaskId) {
 // Issues or destroys tickets in a client's currency, so that the task holds this many.
 pub fn Kernel.set_tickets(edit self, task: TaskId, tickets: Tickets) {
   claim @holder(task) == Holder { ..(old self).holder(task), tickets }
-  claim @has_others_as_in(old self, task)
+  claim @has_others_as_in(old self, task) and identical(@debts, old @debts)
 
   // No client's odds change, and nor does what its tasks are worth together.
   claim identical(@base, old @base)
@@ -161,17 +191,18 @@ pub fn Kernel.set_tickets(edit self, task: TaskId, tickets: Tickets) {
 }
 
 // The task is compensated in its client's currency, and the client in the base currency. With only
-// the first, the time that the task left unused would go to other clients.
-pub fn Kernel.record_turn(edit self, winner: TaskId, length: TurnLength) {
+// the first, the time that the task left unused would go to other clients. The client is that of
+// the draw's first pick, so after a handed turn it isn't the winner's.
+pub fn Kernel.record_turn(edit self, picked: Int, winner: TaskId, length: TurnLength) {
   claim @holder(winner) == Holder { ..(old self).holder(winner), last_turn: length }
-  claim @has_others_as_in(old self, winner)
-  claim @base.holders == (old @base.holders).with_item_at(winner.client, Holder {
-    ..(old @base.holders)[winner.client],
+  claim @has_others_as_in(old self, winner) and identical(@debts, old @debts)
+  claim @base.holders == (old @base.holders).with_item_at(picked, Holder {
+    ..(old @base.holders)[picked],
     last_turn: length,
   })
 
   @currencies[winner.client].record_turn(winner.slot, length)
-  @base.record_turn(winner.client, length)
+  @base.record_turn(picked, length)
 }
 
 // Records time that the payer's base tickets won, and that was spent on the user's work.
@@ -192,20 +223,28 @@ pub fn Kernel.draw(self, edit rng: random.Rng) -> Ticket? {
   }
 
   // The first random number picks the client, and the base currency alone says who has it. Each
-  // client has as many of the numbers as its weight. The second picks any part of its backing.
+  // client has as many of the numbers as its weight. The second picks any part of the backing of
+  // the client that then has the turn.
   claim if result is some(ticket) {
     first = roll(old rng, @base.total_weight())
     second = roll(first.rng, @base.holders[ticket.client].tickets * 1_000_000_000_000)
-    @base.weight_before(ticket.client) <= first.number < @base.weight_before(ticket.client + 1)
+    picked = ticket.first_pick()
+    @base.weight_before(picked) <= first.number < @base.weight_before(picked + 1)
       and ticket.part == second.number
       and identical(rng, second.rng)
   }
 
+  claim if result is some(ticket) { @is_handed_rightly(ticket) }
   claim if result is none { identical(rng, old rng) }
 
   if not @base.is_active() { return none }
-  client = @base.holder_at(rng.below(@base.total_weight()))
-  Ticket { client, part: rng.below(@backing(client)) }
+  picked = @base.holder_at(rng.below(@base.total_weight()))
+  if @debts.receiver_for(picked) is some(client) {
+    repayment = Repayment { giver: picked, limit: min(-@debts.owed(picked), @debts.owed(client)) }
+    return Ticket { client, part: rng.below(@backing(client)), repayment }
+  }
+
+  Ticket { client: picked, part: rng.below(@backing(picked)) }
 }
 
 pub fn Kernel.holder_of(self, ticket: Ticket) -> TaskId {
@@ -218,15 +257,18 @@ pub fn Kernel.holder_of(self, ticket: Ticket) -> TaskId {
 }
 
 // Draws from two kernels with the same random numbers. If their base currencies are the same, then
-// whatever tasks and tickets the clients have, the same client wins, and later draws get the same
-// numbers too. This is about one draw: a swarm can change how long its client's turns are, and the
-// base currency's compensation follows that.
+// whatever tasks, tickets and debts the clients have, the first pick is the same. If the debts are
+// the same too, the same client has the turn, and later draws get the same numbers. This is about
+// one draw: a swarm can change how long its client's turns are, and the base currency's
+// compensation follows that.
 pub fn swarm_takes_no_draw(calm: Kernel, swarmed: Kernel, rng: random.Rng) -> Bool {
   claim if identical(calm.base, swarmed.base) { result }
 
   var calm_rng = copy rng, swarmed_rng = copy rng
-  calm.draw(edit calm_rng)?.client == swarmed.draw(edit swarmed_rng)?.client
-    and calm_rng.stand_in() == swarmed_rng.stand_in()
+  (first, second) = (calm.draw(edit calm_rng), swarmed.draw(edit swarmed_rng))
+  is_same_turn = first?.client == second?.client and calm_rng.stand_in() == swarmed_rng.stand_in()
+  first?.first_pick() == second?.first_pick()
+    and (is_same_turn or calm.debts.accounts != swarmed.debts.accounts)
 }
 
 // However many tickets a client has issued, its tasks are worth exactly its backing, or nothing if
@@ -239,12 +281,13 @@ pub proof fn tasks_are_worth_the_backing(kernel: Kernel, client: Int) {
   currency.backing_is_divided_exactly(kernel.currencies[client], kernel.backing(client))
 }
 
-// Rounding never leaves an active task without a part that could win. Every workstation keeps
-// within this limit, as its `awake_task_has_a_chance` shows.
+// Rounding never leaves an active task without a part that could win, so it has a chance unless
+// its client would hand the turn over. Every workstation keeps within this limit, as its
+// `awake_task_has_a_chance` shows.
 pub proof fn active_task_has_a_chance(kernel: Kernel, task: TaskId) {
   require kernel.has(task), kernel.holder(task).is_active()
   require kernel.currencies[task.client].holders.sum(holder => holder.tickets) <= max_issued
-  claim kernel.has_a_chance(task)
+  claim kernel.has_a_chance(task) or kernel.debts.must_hand_over(task.client)
 
   currency.active_holder_has_a_part(
     kernel.currencies[task.client],

@@ -20,8 +20,9 @@ pub data Task {
   expected: F64 = 0.0,
 }
 
-// The winner, and the task whose work was done, are positions in the model's list.
-pub data Turn { start: Int, length: Int, winner: Int, service: Int?, worked_for: Int }
+// The winner, and the task whose work was done, are positions in the model's list. `picked` is the
+// client of the first pick.
+pub data Turn { start: Int, length: Int, picked: Int, winner: Int, service: Int?, worked_for: Int }
 
 pub data Model {
   workload: Workload,
@@ -63,7 +64,8 @@ pub fn simulate_plainly(workload: Workload, end: Int, seed: u64) -> Model {
 
     if model.now == end or model.tasks.all(task => task.is_finished) { return model }
     if model.tasks.any(task => task.is_awake()) {
-      model.run_turn(model.draw(edit rng), end)
+      (picked, winner) = model.draw(edit rng)
+      model.run_turn(picked, winner, end)
     } else {
       model.now += 1
     }
@@ -146,17 +148,27 @@ fn pick(weights: [Int], edit rng: random.Rng) -> Int {
   at
 }
 
-fn Model.draw(self, edit rng: random.Rng) -> Int {
+// Returns the client of the first pick, and the task of the second.
+fn Model.draw(self, edit rng: random.Rng) -> (Int, Int) {
   var weights = List<Int>()
   for client, backing in @active_backings() {
     weights.push(@compensated(backing, @client_last_turns[client]))
   }
 
-  client = pick(weights, edit rng)
-  pick(@worths(client), edit rng)
+  picked = pick(weights, edit rng)
+  var client = picked, most_credit = 0
+  if @owed(picked) < 0 {
+    for task in @tasks {
+      if task.is_awake() and @owed(task.client) > most_credit {
+        (client, most_credit) = (task.client, @owed(task.client))
+      }
+    }
+  }
+
+  (picked, pick(@worths(client), edit rng))
 }
 
-fn Model.run_turn(edit self, winner: Int, end: Int) {
+fn Model.run_turn(edit self, picked: Int, winner: Int, end: Int) {
   service = @tasks[winner].calling
   var worked_for = winner
   if service is some(called) and @workload.services[called].is_serial {
@@ -164,11 +176,12 @@ fn Model.run_turn(edit self, winner: Int, end: Int) {
     @tasks[worked_for].has_service = true
   }
 
-  length = min(min(@workload.quantum, @tasks[worked_for].work_left), end - @now)
-  @turns.push(Turn { start: @now, length, winner, service, worked_for })
+  var length = min(min(@workload.quantum, @tasks[worked_for].work_left), end - @now)
+  receiver = @tasks[winner].client
+  if receiver != picked { length = min(length, min(-@owed(picked), @owed(receiver))) }
+  @turns.push(Turn { start: @now, length, picked, winner, service, worked_for })
   @share_out(length)
   @now += length
-  picked = @tasks[winner].client
   @won[picked] += length
   @client_last_turns[picked] = length
   @tasks[winner].last_turn = length

@@ -109,6 +109,10 @@ pub fn trace_line(station: Workstation, turn: Turn) -> Text {
     line.add(", which is busy with {task_name(station, turn.worked_for)}")
   }
 
+  if turn.ticket.repayment is some(repayment) {
+    line.add(", repaid by {station.workload.clients[repayment.giver].name}")
+  }
+
   line + "\n"
 }
 

@@ -197,7 +197,7 @@ spec fn Workstation.client_tally(self, client: Int) -> ClientTally {
 }
 
 spec fn ClientTally.after(self, turn: Turn, client: Int) -> ClientTally {
-  picked = turn.winner.client
+  picked = turn.ticket.first_pick()
   ClientTally {
     won: @won + if client == picked { turn.length } else { 0 },
     owed: @owed + owed_for(client, picked, turn.worked_for.client, turn.length),
@@ -254,13 +254,14 @@ spec fn Workstation.has_advanced(
     and every other, server in @servers { other == service or server == before.servers[other] }
 }
 
-// Whether this kernel has just the tickets and the compensation that a draw at this time should.
+// Whether this kernel has just the tickets, compensation and debts that a draw at this time should.
 spec fn Workstation.is_entered_in(self, drawn_from: Kernel, time: Int) -> Bool {
   drawn_from.base.quantum == @workload.quantum
     and drawn_from.base.holders.size == @workload.clients.size
     and (every client, holder in drawn_from.base.holders {
       holder.tickets == @workload.clients[client].backing
         and holder.last_turn == @kernel.base.holders[client].last_turn
+        and drawn_from.debts.owed(client) == @kernel.debts.owed(client)
         and drawn_from.currencies[client].quantum == @workload.quantum
     })
     and every id: TaskId {
@@ -272,6 +273,32 @@ spec fn Workstation.is_entered_in(self, drawn_from: Kernel, time: Int) -> Bool {
             and (holder.standing is :asleep or holder.tickets == @stage(id).tickets)
         }
     }
+}
+
+// Whether the client is in debt, while one with credit has a task that's awake at this time.
+spec fn Workstation.must_repay(self, client: Int, time: Int) -> Bool {
+  @kernel.debts.owed(client) < 0 and any id: TaskId {
+    @kernel.has(id) and @stage(id).is_awake_at(time) and @kernel.debts.owed(id.client) > 0
+  }
+}
+
+// Whether the client has credit, and no other that has a task awake at this time has more, or has
+// as much and comes before it.
+spec fn Workstation.is_repaid_first(self, client: Int, time: Int) -> Bool {
+  credit = @kernel.debts.owed(client)
+  credit > 0 and every id: TaskId {
+    if @kernel.has(id) and @stage(id).is_awake_at(time) {
+      other = @kernel.debts.owed(id.client)
+      other < credit or (other == credit and client <= id.client)
+    }
+  }
+}
+
+// The longest that this turn may be, however much work and time are left.
+spec fn Workstation.longest(self, turn: Turn) -> Int {
+  repayment = turn.ticket.repayment else return @workload.quantum
+  debt = -@kernel.debts.owed(repayment.giver)
+  min(@workload.quantum, min(debt, @kernel.debts.owed(turn.winner.client)))
 }
 
 spec fn are_tasks_of(client: Client, tasks: [Task]) -> Bool {
@@ -372,7 +399,7 @@ pub fn Workstation.next_turn(edit self) -> Turn? {
   // sleep or work is timed from the end of the turn. No other task moves on.
   claim if result is some(turn) {
     stage = (old self).stage(turn.worked_for)
-    turn.length == min(min(@workload.quantum, stage.work_left), @end - turn.start)
+    turn.length == min(min((old self).longest(turn), stage.work_left), @end - turn.start)
       and @now == turn.start + turn.length
       and @stage(turn.worked_for) == stage.after_turn(@job_of(turn.worked_for), turn.length, @now)
   }
@@ -390,6 +417,23 @@ pub fn Workstation.next_turn(edit self) -> Turn? {
 
   claim @has_charged(old self, result)
 
+  // A client in debt keeps no turn while one with credit is awake, and any other keeps its turn.
+  claim if result is some(turn) {
+    picked = turn.ticket.first_pick()
+    0 <= picked < @tasks.size
+      and if turn.ticket.repayment is none {
+        turn.winner.client == picked and not (old self).must_repay(picked, turn.start)
+      } else {
+        (old @kernel).debts.owed(picked) < 0
+          and (old self).is_repaid_first(turn.winner.client, turn.start)
+      }
+  }
+
+  // Nobody repays more than their debt, and nobody falls into debt by being repaid.
+  claim if result is some(turn) and turn.ticket.repayment is some(repayment) {
+    @kernel.debts.owed(repayment.giver) <= 0 <= @kernel.debts.owed(turn.winner.client)
+  }
+
   // A loan pays for the lender's own call, unless a serial service has another one to finish.
   claim if result is some(turn) {
     @has_served(old self, turn, turn.length == (old self).stage(turn.worked_for).work_left)
@@ -397,7 +441,8 @@ pub fn Workstation.next_turn(edit self) -> Turn? {
     identical(@servers, old @servers)
   }
 
-  // The turn goes to the first ticket that's drawn, and every task that was awake had a chance.
+  // The turn goes to the first ticket that's drawn, and every task that was awake had a chance,
+  // unless its client would have handed the turn over.
   claim before Kernel.draw(_, _) { not Kernel.draw returned some(_) }
   claim if result is some(turn) {
     last Kernel.draw(drawn_from, _) returned some(ticket)
@@ -405,13 +450,13 @@ pub fn Workstation.next_turn(edit self) -> Turn? {
       and drawn_from.is_held_by(ticket, turn.winner)
       and every id: TaskId {
         if @kernel.has(id) and (old self).stage(id).is_awake_at(turn.start) {
-          drawn_from.has_a_chance(id)
+          drawn_from.has_a_chance(id) or (old self).must_repay(id.client, turn.start)
         }
       }
   }
 
   // That draw used every client's backing and every awake task's tickets, with the compensation
-  // from their last turns.
+  // from their last turns, and what each client was owed.
   claim if result is some(turn) {
     last Kernel.draw(drawn_from, _) returned _ and (old self).is_entered_in(drawn_from, turn.start)
   }
@@ -441,7 +486,9 @@ pub fn Workstation.next_turn(edit self) -> Turn? {
     @wake_sleepers()
     if @now >= @end { return none }
     prove every id: TaskId {
-      if @kernel.has(id) and @stage(id).is_awake_at(@now) { @kernel.has_a_chance(id) }
+      if @kernel.has(id) and @stage(id).is_awake_at(@now) {
+        @kernel.has_a_chance(id) or @kernel.debts.must_hand_over(id.client)
+      }
     } by {
       awake_task_has_a_chance(self, id)
     }
@@ -454,7 +501,7 @@ pub fn Workstation.next_turn(edit self) -> Turn? {
 }
 
 fn Workstation.run_turn(edit self, ticket: Ticket) -> Turn {
-  proved require @is_settled() and @now < @end
+  proved require @is_settled() and @now < @end and @kernel.is_handed_rightly(ticket)
   claim @is_settled() and identical(@workload, old @workload)
   claim (@now, @idle, @end) == (old @now + result.length, old @idle, old @end)
   claim @has_charged(old self, result)
@@ -467,7 +514,7 @@ fn Workstation.run_turn(edit self, ticket: Ticket) -> Turn {
 
   spec stage = (old self).stage(result.worked_for)
   claim @has_served(old self, result, result.length == stage.work_left)
-  claim result.length == min(min(@workload.quantum, stage.work_left), @end - result.start)
+  claim result.length == min(min((old self).longest(result), stage.work_left), @end - result.start)
   claim @stage(result.worked_for)
     == stage.after_turn(@job_of(result.worked_for), result.length, @now)
   claim @holder(result.worked_for).standing == @stage(result.worked_for).standing_at(@now)
@@ -486,7 +533,8 @@ fn Workstation.run_turn(edit self, ticket: Ticket) -> Turn {
 
   worked_for = if service is some(called) { @choose_call(called, winner) } else { winner }
   edit task = @tasks[worked_for.client][worked_for.slot]
-  length = min(min(@workload.quantum, task.work_left), @end - @now)
+  var length = min(min(@workload.quantum, task.work_left), @end - @now)
+  if ticket.repayment is some(repayment) { length = min(length, repayment.limit) }
   task.work_left -= length
   is_step_done = task.work_left == 0
   turn = Turn { start: @now, length, ticket, winner, service, worked_for }
@@ -524,6 +572,7 @@ fn Workstation.charge(edit self, turn: Turn) {
   proved require 0 <= turn.length <= @end - @now
   proved require turn.service is not none or turn.worked_for == turn.winner
   proved require @kernel.has(turn.winner) and @kernel.has(turn.worked_for)
+  proved require 0 <= turn.ticket.first_pick() < @tasks.size
   claim @has_charged(old self, turn) and @has_progress_of(old self)
   claim (@now, @idle) == (old @now + turn.length, old @idle)
   claim if turn.service is some(service) {
@@ -534,9 +583,10 @@ fn Workstation.charge(edit self, turn: Turn) {
   }
 
   @now += turn.length
-  @kernel.record_turn(turn.winner, turn.length)
-  @kernel.record_use(turn.winner.client, turn.worked_for.client, turn.length)
-  @won = proof_only(@won.with_item_at(turn.winner.client, @won[turn.winner.client] + turn.length))
+  picked = turn.ticket.first_pick()
+  @kernel.record_turn(picked, turn.winner, turn.length)
+  @kernel.record_use(picked, turn.worked_for.client, turn.length)
+  @won = proof_only(@won.with_item_at(picked, @won[picked] + turn.length))
   edit task = @tasks[turn.worked_for.client][turn.worked_for.slot]
   task.turns += 1
   task.actual += turn.length
@@ -677,10 +727,10 @@ fn Workstation.wake_sleepers(edit self) {
 }
 
 // At any point in a run, a task that's awake holds at least one part of its client's backing, and
-// its client holds some of the base currency's weight.
+// its client holds some of the base currency's weight. So only a debt can leave it no chance.
 pub proof fn awake_task_has_a_chance(station: Workstation, id: TaskId) {
   require station.kernel.has(id), station.kernel.holder(id).is_active()
-  claim station.kernel.has_a_chance(id)
+  claim station.kernel.has_a_chance(id) or station.kernel.debts.must_hand_over(id.client)
 
   client = station.workload.clients[id.client]
   holders = station.kernel.currencies[id.client].holders

@@ -58,7 +58,7 @@ test "a client neither gains nor loses by short turns" {
 }
 
 // The margin is about four standard deviations.
-test "clients that stay awake win their backing's share, whatever their tasks do" {
+test "clients that stay awake win and get their backing's share, whatever their tasks do" {
   tasks = each(
     "task t copies 300 tickets 1000000: run 1ms",
     "task t copies 3: call shared 1ms, run 19ms",
@@ -75,6 +75,7 @@ test "clients that stay awake win their backing's share, whatever their tasks do
   for client, share in [50_000, 100_000, 250_000] {
     expect station.expected_by_client(client) == share
     expect (actual_time(station, client) + station.kernel.debts.owed(client) - share).abs() < 5000
+    expect (actual_time(station, client) - share).abs() < 5000
   }
 }
 
@@ -210,6 +211,8 @@ fn expect_same_as_model(workload: Workload, end: Span, seed: u64) {
     turn = station.next_turn() else panic("the simulation ended early")
     expect (turn.start, turn.length, turn.service) == (wanted.start, wanted.length, wanted.service)
     expect turn.winner == ids[wanted.winner] and turn.worked_for == ids[wanted.worked_for]
+    is_handed = wanted.picked != turn.winner.client
+    expect turn.ticket.repayment?.giver == if is_handed { wanted.picked } else { none }
   }
 
   expect station.next_turn() is none and station.now == plain.now
