@@ -52,7 +52,11 @@ pub fn Debts.new(clients: Size) -> Debts {
   Debts { accounts: List.filled(clients, Account {}), creditors: SortedMap.new() }
 }
 
-pub fn Debts.owed(self, client: Int) -> Int { @accounts[client].owed }
+pub fn Debts.owed(self, client: Int) -> Int {
+  require 0 <= client < @accounts.size
+
+  @accounts[client].owed
+}
 
 // Returns the client that this one has to hand a turn to, or none if it keeps the turn.
 pub fn Debts.receiver_for(self, picked: Int) -> Int? {

@@ -89,7 +89,7 @@ pub type Workstation {
   }
 
   // All the time that a client has won was spent on its own tasks' work, or is still owed to it.
-  claim @won.size == @tasks.size
+  claim @won.size == @tasks.size and every time in @won { 0 <= time <= @now }
   claim every client, tasks in @tasks {
     tasks.sum(task => task.actual) + @kernel.debts.owed(client) == @won[client]
   }
@@ -491,6 +491,13 @@ pub fn Workstation.next_turn(edit self) -> Turn? {
       }
     } by {
       awake_task_has_a_chance(self, id)
+    }
+
+    prove every client in 0..@tasks.size {
+      @kernel.debts.must_hand_over(client) == (old self).must_repay(client, @now)
+        and if @kernel.debts.is_first_in_line(client) { (old self).is_repaid_first(client, @now) }
+    } by {
+      debts_follow_the_stages(self, old self, client)
     }
 
     if @kernel.draw(edit @rng) is some(ticket) { return @run_turn(ticket) }

@@ -82,6 +82,41 @@ spec fn Workstation.is_new(self, id: TaskId) -> Bool {
     and @holder(id).tickets == @job_of(id).tickets
 }
 
+// Once the sleepers have woken, the debts know just which clients have a task awake. So they choose
+// whom to repay as the tasks' stages say.
+proof fn debts_follow_the_stages(station: Workstation, before: Workstation, client: Int) {
+  require station.is_settled(), station.is_punctual(), station.has_stages_of(before)
+  require station.has_charged(before, none), 0 <= client < station.tasks.size
+
+  spec debts = station.kernel.debts
+  claim debts.must_hand_over(client) == before.must_repay(client, station.now)
+  claim if debts.is_first_in_line(client) { before.is_repaid_first(client, station.now) }
+
+  prove every other in 0..station.tasks.size {
+    debts.owed(other) == before.kernel.debts.owed(other)
+  }
+
+  prove every id: TaskId {
+    if before.kernel.has(id) {
+      before.stage(id).is_awake_at(station.now) == station.holder(id).is_active()
+    }
+  }
+
+  prove every id: TaskId {
+    if before.kernel.has(id) and before.stage(id).is_awake_at(station.now) {
+      debts.accounts[id.client].is_awake
+    }
+  }
+
+  if debts.accounts.find_where(account => account.is_awake and account.owed > 0) is some(creditor) {
+    holders = station.kernel.currencies[creditor].holders
+    if holders.find_where(holder => holder.is_active()) is some(slot) {
+      id = TaskId { client: creditor, slot }
+      prove before.kernel.has(id) and before.stage(id).is_awake_at(station.now)
+    }
+  }
+}
+
 proof fn holdings_are_bounded(jobs: [Job], count: Int, holders: [Holder]) {
   require 0 <= count <= jobs.size, holders.size == job_positions(jobs[..count]).size
   require every slot, holder in holders {
