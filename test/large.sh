@@ -27,6 +27,14 @@ timeout 120 "$PROGRAM" crowd --for 1h > out
 grep -q '^Simulated 3,600.000s' out
 [ "$(grep -c '^c[0-9].* 0.004s ' out)" = 1000000 ]
 
+# A million clients that wait for one serial service, so that some 300,000 are awake with credit. A
+# draw that looked at each of those would never finish in time.
+awk 'BEGIN { print "service s serial"
+             for (n = 0; n < 1000000; n++) print "client c" n " 1000\ntask t: call s 5s, run 13ms" }' > queue
+timeout 120 "$PROGRAM" queue --for 1h > out
+awk '/^c[0-9]/ { gsub(/[,.s]/, ""); actual += $6; owed += $10; creditors += $10 + 0 > 0 }
+     END { exit !(actual == 3600000 && owed == 0 && creditors > 250000) }' out
+
 # Nearly the longest time.
 printf 'client a 1\ntask t: run 1ms, sleep 36000y\n' | "$PROGRAM" - --for 36500y > out
 grep -q '^Simulated 1,151,064,000,000.000s in 2 turns' out
