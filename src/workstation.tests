@@ -180,6 +180,21 @@ test "no client lives off others that stay awake" (small: SmallWorkload, seed: u
   }
 }
 
+// The sleeper needs 1 ms a second, so it can't use what it spends on the swarm's calls.
+test "a sleeper stays owed, and the others still win time in proportion to their backing" {
+  station = finished(
+    "service s serial; client a 100; task t: run 1h; client swarm 200; task t copies 50: call s 503ms;"
+      + "client nap 700; task t: call s 1ms, sleep 1s",
+    400_000,
+  )
+
+  debts = station.kernel.debts
+  (a, swarm) = (actual_time(station, 0) + debts.owed(0), actual_time(station, 1) + debts.owed(1))
+  expect a >= 40_000 and swarm >= 80_000
+  expect (a - (a + swarm) / 3).abs() < 3000
+  expect debts.owed(0) == 0 and debts.owed(2) > 10_000
+}
+
 test "a swarm can't build a queue in front of a serial service" {
   station = finished(
     "service s serial; client busy 1; task t copies 500: call s 10ms;"
