@@ -84,27 +84,34 @@ Both picks search a prefix-sum tree, and the awake clients with credit are kept 
 
 These hold for every workload that the parser accepts, every seed and every turn. They're about the calls that return: indexes and overflow are checked at run time, and that a run ends isn't proved.
 
-**Shares.** These are about one draw at a time, and not about the time that a client ends up with. A client's tickets decide which of its tasks runs, and so how long its turn is, and that does change later draws.
-- A client's backing stays what the workload gave it. Issuing tickets changes no client's base tickets, nor what its tasks are worth together, nor any client's odds in the next draw.
-- The winning client depends only on the random numbers and the base currency: each client's backing, whether it has a task awake, and the length of its last turn. Each client has as many of the possible numbers as its weight, however many tasks or tickets it has.
-- An active holder's weight is its tickets, times the quantum, over the length of its last turn, rounded down to a millionth of a ticket. Each turn compensates its winner and that task's client, and nobody else.
+**Shares.** These are about one draw at a time, and not about the time that a client ends up with. A client's tickets decide which of its tasks runs, and so how long its turn is, and that does change later draws. So does a debt that cuts a handed turn short.
+- A client's backing stays what the workload gave it, whatever it owes. Issuing tickets changes no client's base tickets, nor what its tasks are worth together, nor any client's odds in the next draw.
+- The first pick depends only on the random numbers and the base currency: each client's backing, whether it has a task awake, and the length of the last turn that it won. Each client has as many of the possible numbers as its weight, whatever tasks, tickets or debts it has.
+- An active holder's weight is its tickets, times the quantum, over the length of its last turn, rounded down to a millionth of a ticket. Each turn compensates the client of the first pick and the task of the second, and nobody else.
 - A client's active tasks are worth exactly its backing, and each is within one part of its proportion by weight. A part that's drawn goes to the task whose worth it was counted in.
-- Each turn goes to the first ticket drawn, in a draw that has the current tickets and compensation. Every task that's awake when the turn starts has a chance in it. That rests on the limit of a billion tickets in a currency, which is proved from the parser through any `tickets` steps.
+- Each turn goes to the first ticket drawn, in a draw that has the current tickets, compensation and debts. Every task that's awake when the turn starts has a chance in it, unless its client would hand the turn over. That rests on the limit of a billion tickets in a currency, which is proved from the parser through any `tickets` steps.
 - The tree's sums and searches agree with a plain list of weights.
+
+**Repayment**
+- A client in debt keeps no turn while a client with credit has a task awake. The turn goes to the one of those with the most credit, the first in the file on a tie. Any other client keeps its turn.
+- Nobody repays more than their debt, and nobody falls into debt by being repaid.
+- What a client is owed changes only when a turn that it won does another client's work, or the other way around, and then by that turn's length.
 
 **Sleeps and loans**, against the description of a task's steps in src/schedule.stet
 - A task wins no turn before its start, before its sleeps are over, or after it has finished. It's in the first draw after its sleeps end, if it has work left.
 - A task's tickets are lent from when its call begins until the turn that does the last of the call's work. They come back in full: only a task's own `tickets` steps change how many it has.
 - A loan pays for the lender's own call, unless a serial service has another call to finish.
-- A turn lasts until the quantum, the step or the run ends. The processor is idle only while no task is awake, and a run stops early only when every task has finished.
+- A turn lasts until the quantum, the step or the run ends, or if it was handed over, for as long as the debt or the credit if that's less. The processor is idle only while no task is awake, and a run stops early only when every task has finished.
 
 **The report's numbers**
-- The clients' actual times and the idle time add up to the time simulated, and each turn is charged to its winner alone. The clients' time on loan adds up to the services' time. Putting those numbers into text is only tested.
+- The clients' actual times and the idle time add up to the time simulated, and each turn counts only for the task whose work it did. The clients' time on loan adds up to the services' time.
+- Each client's actual time plus what it's owed is exactly the time that its base tickets won, and what's owed adds up to zero. Putting any of these numbers into text is only tested.
 - The program uses no clock, and no random numbers but the seed's.
 
 ## What's only tested
 
-- That wins follow the tickets over many draws, and that clients that stay awake get time in proportion to their backing, however short their turns are. The proofs say who has each random number, and not that the numbers are even, or that each draw gets fresh ones.
+- That wins follow the tickets over many draws, and that clients that stay awake win time in proportion to their backing, however short their turns are. The proofs say who has each random number, and not that the numbers are even, or that each draw gets fresh ones.
+- That debts stay small while every client is awake: none gets ahead by more than one call to each serial service. So those clients' own work follows their backing too.
 - Expected time. Generated workloads are compared with a plain model, for that and for every turn.
 - The report's text, its percentages and the trace. The printed times of generated workloads are read back and added up.
 - That the parser accepts a correct workload and reads it as it's written, and that it keeps the limits on tasks and base tickets.
