@@ -14,6 +14,9 @@ None.
 8. Each client's `actual` plus its `owed` is exactly the time that its base tickets won, and the `owed` column adds up to zero.
 9. A client in debt keeps no turn while a client with credit is awake, and never repays more than its debt.
 10. Debts change no client's backing, and play no part in the first pick.
+11. No task does anything before every copy of every job that it's after has finished, and it's held no longer than that, or its `start`.
+12. A job's `actual`, `waited` and `slept` add up exactly to the time from `began` to its finish, or to the end of the run. A client's jobs add up to its `actual`.
+13. `due` and `--jobs` change no draw, and `after` changes no client's backing.
 
 ## Other rules
 - A turn is never interrupted. A task that wakes during one joins the next draw, and expects time from then on. It isn't owed the wait.
@@ -24,7 +27,8 @@ None.
 - A task and a client keep their compensation through a sleep. A loan carries the task's compensation, and a service's short turn compensates the lender.
 - A handed turn that a serial service spends on a third client's call still repays the giver's debt. The third client then owes that time, and the receiver keeps its credit.
 - A task's worth includes its compensation. A client whose tasks are all asleep is worth nothing, and earns no credit for that time.
-- A task that hasn't started is shown as asleep.
+- A task whose job hasn't begun is shown as asleep, with the tickets that its line gives it. It counts toward the limits on tasks and tickets all the same.
+- A job that hasn't begun is `missed` once the run reaches its `due`, like any other unfinished job. A `due` may be earlier than the job's `start`.
 - Every task needs a `run` or a `call` step. A client may have no tasks.
 - A line ends with LF or CR LF. One with another kind of line break in the middle is refused, even in a comment.
 - Names are single words, without `/`, `,`, `:`, `#`, control characters or any kind of space. Services' names have to differ, as do clients', and those of one client's tasks. They're compared byte for byte.
