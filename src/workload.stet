@@ -20,6 +20,7 @@ pub data Job {
   tickets: Tickets = 100,
   start: Span? = none,
   rounds: Int? = none,
+  after: List<Int> = [],  // These are positions among its client's jobs.
   steps: List<Step>,
 }
 
