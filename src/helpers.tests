@@ -28,10 +28,11 @@ data SmallJob {
   tickets: Tickets,
   start: Short?,
   rounds: Few?,
+  after: [Few?; 2],  // how far back to look, among its client's jobs that have rounds
   steps: [SmallStep; 3],
 }
 
-fn SmallJob.job(self) -> Job {
+fn SmallJob.job(self, above: [Job]) -> Job {
   var steps = List<Step>()
   for step in @steps {
     steps.push(match step {
@@ -43,7 +44,21 @@ fn SmallJob.job(self) -> Job {
   }
 
   if not steps.any(step => step.is_work()) { steps.push(:run(1)) }  // The parser insists on some.
-  Job { name: "t", copies: @copies, tickets: @tickets, start: @start, rounds: @rounds, steps }
+  finite = List.filled_by(above.size, at => at).filter(at => above[at].rounds is not none)
+  var after = List<Int>()
+  for choice in @after {
+    if choice is some(back) and finite.get(finite.size - back) is some(at) { after.push_unique(at) }
+  }
+
+  Job {
+    name: "t",
+    copies: @copies,
+    tickets: @tickets,
+    start: @start,
+    rounds: @rounds,
+    after,
+    steps,
+  }
 }
 
 // Three clients and three services, two of them serial, for a test to generate.
@@ -52,6 +67,10 @@ pub data SmallWorkload { quantum: Short, backings: [Tickets; 3], jobs: List<Smal
 pub fn SmallWorkload.workload(self) -> Workload {
   services = [false, true, true].map(is_serial => Service { name: "s", is_serial })
   var clients = @backings.map(backing => Client { name: "c", backing })
-  for job in @jobs { clients[job.client - 1].jobs.push(job.job()) }
+  for job in @jobs {
+    edit jobs = clients[job.client - 1].jobs
+    jobs.push(job.job(jobs))
+  }
+
   Workload { quantum: @quantum, services, clients }
 }

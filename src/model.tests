@@ -6,6 +6,7 @@ import ./workload { Job, Step, Workload }
 pub data Task {
   client: Int,
   job: Job,
+  position: Int,  // of its job, among its client's
   tickets: Int,
   last_turn: Int,
   steps_begun: Int = 0,
@@ -13,7 +14,8 @@ pub data Task {
   work_left: Int = 0,
   calling: Int? = none,
   has_service: Bool = false,  // whether its service has begun the call
-  is_finished: Bool = false,
+  began: Int? = none,
+  finished: Int? = none,
   turns: Int = 0,
   actual: Int = 0,
   on_loan: Int = 0,
@@ -37,15 +39,8 @@ pub fn simulate_plainly(workload: Workload, end: Int, seed: u64) -> Model {
   quantum = workload.quantum
   var tasks = List<Task>(), rng = random.new(seed)
   for client, each_client in workload.clients {
-    for job in each_client.jobs {
-      task = Task {
-        client,
-        job,
-        tickets: job.tickets,
-        last_turn: quantum,
-        wakes_at: job.start else 0,
-      }
-
+    for position, job in each_client.jobs {
+      task = Task { client, job, position, tickets: job.tickets, last_turn: quantum }
       tasks.grow_by(job.copies, task)
     }
   }
@@ -58,11 +53,8 @@ pub fn simulate_plainly(workload: Workload, end: Int, seed: u64) -> Model {
   }
 
   loop {
-    for edit task in model.tasks {
-      while task.wakes_at is some(time) and time <= model.now { task.advance(time) }
-    }
-
-    if model.now == end or model.tasks.all(task => task.is_finished) { return model }
+    model.wake()
+    if model.now == end or model.tasks.all(task => task.finished is not none) { return model }
     if model.tasks.any(task => task.is_awake()) {
       (picked, winner) = model.draw(edit rng)
       model.run_turn(picked, winner, end)
@@ -72,7 +64,31 @@ pub fn simulate_plainly(workload: Workload, end: Int, seed: u64) -> Model {
   }
 }
 
-fn Task.is_awake(self) -> Bool { @wakes_at is none and not @is_finished }
+fn Task.is_awake(self) -> Bool {
+  @began is not none and @wakes_at is none and @finished is none
+}
+
+// Ends the sleeps that are over, and then begins every task that has nothing left to wait for.
+fn Model.wake(edit self) {
+  for edit task in @tasks {
+    if task.wakes_at == @now { task.advance(@now) }
+  }
+
+  for at in 0..@tasks.size {
+    if @tasks[at].began is none and @may_begin(@tasks[at]) {
+      @tasks[at].began = @now
+      @tasks[at].advance(@now)
+    }
+  }
+}
+
+fn Model.may_begin(self, task: Task) -> Bool {
+  @now >= (task.job.start else 0) and @tasks.all(other => {
+    other.finished is not none
+      or other.client != task.client
+      or not task.job.after.has(other.position)
+  })
+}
 
 fn Task.advance(edit self, time: Int) {
   @wakes_at = none
@@ -80,7 +96,7 @@ fn Task.advance(edit self, time: Int) {
   @has_service = false
   while @work_left == 0 and @wakes_at is none {
     if @job.rounds is some(rounds) and @steps_begun == rounds * @job.steps.size {
-      @is_finished = true
+      @finished = time
       return
     }
 
@@ -181,7 +197,11 @@ fn Model.run_turn(edit self, picked: Int, winner: Int, end: Int) {
   if receiver != picked { length = min(length, min(-@owed(picked), @owed(receiver))) }
   @turns.push(Turn { start: @now, length, picked, winner, service, worked_for })
   @share_out(length)
-  @now += length
+  for _ in 0..length {
+    @now += 1
+    @wake()
+  }
+
   @won[picked] += length
   @client_last_turns[picked] = length
   @tasks[winner].last_turn = length

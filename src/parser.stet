@@ -18,7 +18,7 @@ type Parser {
   task_count: Int = 0,
   base_tickets: Int = 0,
   // These two are about the latest client.
-  job_names: Set<Text> = Set(),
+  job_positions: Map<Text, Int> = Map(),
   client_tickets: Int = 0,
 }
   claim @workload.is_valid()
@@ -63,7 +63,7 @@ fn Parser.add_line(edit self, line: Str) {
     (["client", name, backing], none) => @add_client(parse_name(name), parse_tickets(backing))
     (["client", ..], _) => fail expected("client NAME BASE_TICKETS")
     (["task", _, ..], some(list)) =>
-      @add_job(parse_job(head.words().list()[1..], list, @service_positions))
+      @add_job(parse_job(head.words().list()[1..], list, @service_positions, @job_positions))
     (["task", ..], _) => fail expected("task NAME: STEP, STEP")
     else => fail Problem { message: "a line begins with quantum, service, client or task" }
   }
@@ -83,10 +83,11 @@ fn Parser.add_service(edit self, take service: Service) {
 }
 
 fn Parser.add_client(edit self, name: Str, backing: Tickets) {
-  claim_name(edit @client_names, "client", name)
+  if @client_names.has(name) { fail name_taken("client", name) }
+  @client_names.add(name)
   add_within(edit @base_tickets, backing, max_issued, "base tickets")
   @workload.clients.push(Client { name, backing })
-  @job_names = Set()
+  @job_positions = Map()
   @client_tickets = 0
 }
 
@@ -94,16 +95,18 @@ fn Parser.add_job(edit self, take job: Job) {
   proved require job.has_work()
 
   if @workload.clients.is_empty() { fail Problem { message: "a task needs a client above it" } }
-  claim_name(edit @job_names, "task", job.name)
+  if @job_positions.has(job.name) { fail name_taken("task", job.name) }
+  edit jobs = @workload.clients[@workload.clients.size - 1].jobs
+  for earlier in job.after {
+    if jobs[earlier].rounds is none {
+      fail Problem { message: "'{jobs[earlier].name}' has no rounds, so it would never finish" }
+    }
+  }
+
   add_within(edit @task_count, job.copies, max_tasks, "tasks")
   add_within(edit @client_tickets, job.most_tickets(), max_issued, "tickets in one currency")
-  @workload.clients[@workload.clients.size - 1].jobs.push(job)
-}
-
-fn claim_name(edit names: Set<Text>, kind: Str, name: Str) {
-  if names.has(name) { fail name_taken(kind, name) }
-
-  names.add(name)
+  @job_positions[job.name] = jobs.size
+  jobs.push(job)
 }
 
 fn name_taken(kind: Str, name: Str) -> Problem {
@@ -119,7 +122,7 @@ fn add_within(edit count: Int, more: Int, limit: Int, things: Str) {
 }
 
 // The words are the task's name, and then pairs of an option and its value.
-fn parse_job(words: [Str], step_list: Str, services: Map<Text, Int>) -> Job {
+fn parse_job(words: [Str], step_list: Str, services: Map<Text, Int>, jobs: Map<Text, Int>) -> Job {
   require words.size >= 1
   claim if succeeds { result.has_work() }
 
@@ -136,14 +139,22 @@ fn parse_job(words: [Str], step_list: Str, services: Map<Text, Int>) -> Job {
       ["tickets", count] => job.tickets = parse_tickets(count)
       ["start", delay] => job.start = parse_start(delay)
       ["rounds", count] => job.rounds = parse_count(count, Int.max_value())
-      else => fail expected("copies N, tickets N, start TIME or rounds N", option.join(" "))
+      ["after", name] => job.after.push(parse_earlier_job(name, jobs))
+      else =>
+        fail expected("copies N, tickets N, start TIME, rounds N or after NAME", option.join(" "))
     }
 
-    if given.has(option[0]) { fail Problem { message: "'{option[0]}' is given twice" } }
-    given.add(option[0])
+    key: Text = if option[0] == "after" { option.join(" ") } else { option[0] }
+    if given.has(key) { fail Problem { message: "'{key}' is given twice" } }
+    given.add(key)
   }
 
   job
+}
+
+fn parse_earlier_job(name: Str, jobs: Map<Text, Int>) -> Int {
+  jobs.get(name)
+    else fail Problem { message: "this client has no task named '{name}' above this line" }
 }
 
 fn parse_step(text: Str, services: Map<Text, Int>) -> Step {

@@ -84,8 +84,33 @@ test "a mistake in a task is named" {
     == "expected run TIME, sleep TIME, call SERVICE TIME or tickets N, but found 'walk 2ms'"
   expect task_problem("task t: call s 1ms") == "there's no service named 's' above this line"
   expect task_problem("task t copies: run 1ms")
-    == "expected copies N, tickets N, start TIME or rounds N, but found 'copies'"
+    == "expected copies N, tickets N, start TIME, rounds N or after NAME, but found 'copies'"
   expect task_problem("task t copies 2 copies 3: run 1ms") == "'copies' is given twice"
+}
+
+test "after names jobs of its own client, in any order with the other options" {
+  workload = parse(
+    "client a 1\ntask y rounds 1: run 1ms\n"
+      + "client b 1\ntask x rounds 1: run 1ms\ntask after rounds 1: run 1ms\ntask y rounds 1: run 1ms\n"
+      + "task z after y copies 2 after after start 1s after x: run 1ms"
+  )
+
+  expect workload.clients[1].jobs[3]
+    == Job { name: "z", copies: 2, start: 1000, after: [2, 1, 0], steps: [:run(1)] }
+}
+
+test "an after that can't be met is reported with its line" {
+  above = "client a 1\ntask lib rounds 1: run 1ms\n"
+    + "client b 1\ntask watch: run 1ms\ntask app rounds 1: run 1ms\n"
+  for name in ["lib", "a/lib", "t", "below"] {
+    expect problem_in("{above}task t rounds 1 after {name}: run 1ms\ntask below rounds 1: run 1ms")
+      == "6: this client has no task named '{name}' above this line"
+  }
+
+  expect problem_in("{above}task t after app after watch: run 1ms")
+    == "6: 'watch' has no rounds, so it would never finish"
+  expect problem_in("{above}task t after app copies 2 after app: run 1ms")
+    == "6: 'after app' is given twice"
 }
 
 // Each of Unicode's spaces is put between each run of up to five words.

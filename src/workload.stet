@@ -80,6 +80,22 @@ pub fn Step.is_work(self) -> Bool {
   }
 }
 
+// Returns when a copy finishes, if it gets to the step at this position at `time`. Returns none if
+// it has more work to do first.
+pub fn Job.finish_from(self, rounds_done: Int, at: Int, time: Int) -> Int? {
+  if @rounds != rounds_done + 1 { return none }
+  var finish = time
+  for step in @steps[at..] {
+    match step {
+      :run(_) | :call(_, _) => return none
+      :sleep(length) => finish += length
+      :hold(_) => {}
+    }
+  }
+
+  finish
+}
+
 // The most tickets that the job's tasks can hold at once.
 pub fn Job.most_tickets(self) -> Int {
   claim result == @copies * @most_held()

@@ -6,6 +6,7 @@ import ./currency { Holder, Standing }
 import ./debts { owed_for }
 import ./fair_share { FairShare }
 import ./kernel { Funding, Kernel, TaskId, Ticket }
+import ./pipeline { Pipeline }
 import ./schedule { Stage, first_stage, next_stage }
 import ./workload { Client, Job, Span, Step, Workload, job_positions }
 
@@ -40,7 +41,8 @@ pub data Turn {
 pub type Workstation {
   pub readonly workload: Workload,
   pub readonly kernel: Kernel,
-  pub readonly tasks: List<List<Task>>,  // by client, and then by slot
+  pub readonly tasks: List<List<Task>>,    // by client, and then by slot
+  pub readonly pipelines: List<Pipeline>,  // by client
   pub readonly servers: List<Server>,
   pub readonly now: Int = 0,
   pub readonly idle: Int = 0,
@@ -322,11 +324,13 @@ pub fn Workstation.new(take workload: Workload, end: Span, seed: u64) -> Worksta
 
   tasks = workload.clients.map(tasks_of)
   funding = List.filled_by(tasks.size, at => funding_of(workload.clients[at], tasks[at]))
+  pipelines = workload.clients.map(client => Pipeline.new(client.jobs))
   servers = List.filled(workload.services.size, Server {})
   var station = Workstation {
     workload,
     kernel: Kernel.new(funding, workload.quantum),
     tasks,
+    pipelines,
     servers,
     won: proof_only(List.filled(funding.size, 0)),
     end,
@@ -548,7 +552,7 @@ fn Workstation.run_turn(edit self, ticket: Ticket) -> Turn {
   @charge(turn)
   if is_step_done {
     if service is some(called) { @end_call(worked_for, called) }
-    @begin_next_step(worked_for, @now)
+    @end_work(worked_for)
   }
 
   turn
@@ -619,7 +623,30 @@ fn Workstation.launch(edit self, id: TaskId) {
   claim @has_others_as_in(old self, id) and identical(@servers, old @servers)
   claim @has_settled(id) and @stage(id) == first_stage(@job_of(id))
 
+  // It stays asleep, and has no alarm until it's released.
+  if not @job(id).after.is_empty() { return }
   if @job(id).start is some(start) { @sleep_until(id, start) } else { @begin_next_step(id, 0) }
+}
+
+// Moves a task on from the work that has just ended. If that was its last, it may release some
+// jobs.
+fn Workstation.end_work(edit self, id: TaskId) {
+  Task { job, rounds_done, next_step, .. } = @tasks[id.client][id.slot]
+  finish = @job(id).finish_from(rounds_done, next_step, @now)
+  @begin_next_step(id, @now)
+  time = finish else return
+  for released in @pipelines[id.client].finish_copy(@workload.clients[id.client].jobs, job, time) {
+    @release(id.client, released)
+  }
+}
+
+fn Workstation.release(edit self, client: Int, job: Int) {
+  begin = @pipelines[client].begin(@workload.clients[client].jobs, job)
+    else panic("a job that's released isn't held")
+  first = @pipelines[client].first_slot(job)
+  for slot in first..first + @workload.clients[client].jobs[job].copies {
+    @sleep_until(TaskId { client, slot }, begin)
+  }
 }
 
 // The last step ended at `time`, which is before now if it was a sleep that ended during a turn.

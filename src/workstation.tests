@@ -34,6 +34,29 @@ test "a sleep is timed from the end of the one before, even if that was during a
   expect timeline(workload, 100) == [(0, 10), (12, 13)]
 }
 
+test "a job begins when the sleeps that end the one before are over, even during a turn" {
+  workload = "client a 1; task first rounds 1: run 1ms, sleep 2ms, tickets 5, sleep 1ms;"
+    + "task next rounds 1 after first: sleep 20ms, run 1ms; task hog start 1ms rounds 1: run 10ms"
+  expect timeline(workload, 100) == [(0, 1), (1, 11), (24, 25)]
+}
+
+test "a job waits for every round of every copy, and for its start" {
+  first = "client a 1; task first copies 2 rounds 2: run 3ms"
+  expect timeline("{first}; task t rounds 1 after first start 5ms: run 1ms", 99).last() == (12, 13)
+  expect timeline("{first}; task t rounds 1 after first start 50ms: run 1ms", 99).last() == (50, 51)
+}
+
+test "a held task lends nothing, expects nothing and takes no step" {
+  station = finished(
+    "service s; client a 1; task first rounds 1: run 1h; task t after first: tickets 7, call s 1ms",
+    1000,
+  )
+
+  id = TaskId { client: 0, slot: 1 }
+  expect station.kernel.holder(id) == Holder { tickets: 100, standing: :asleep, last_turn: 10 }
+  expect station.expected_by_task(id) == 0 and station.servers[0].time == 0
+}
+
 test "a swarm leaves the other client its share" {
   station = finished(
     "client calm 100; task t tickets 1: run 1h; client busy 100; task t copies 5000: run 1h",
