@@ -74,3 +74,11 @@ pub fn SmallWorkload.workload(self) -> Workload {
 
   Workload { quantum: @quantum, services, clients }
 }
+
+// The same, but every job has rounds, so that most of the later stages are reached.
+pub fn SmallWorkload.staged(self) -> Workload {
+  SmallWorkload {
+    ..self,
+    jobs: @jobs.map(job => SmallJob { ..job, rounds: job.rounds else 1 }),
+  }.workload()
+}

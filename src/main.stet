@@ -17,6 +17,7 @@ data Options {
   file: cli.FileOrDash,  // the workload, or - for standard input
   length: Length = 60s,  // how much time to simulate
   seed: u64 = 1,         // the same seed gives the same draws
+  jobs: Bool,            // also report when every job began and finished
   tasks: Bool,           // also report on every task
   trace: Bool,           // print every turn before the report
 }
@@ -38,6 +39,7 @@ fn simulate_and_print(edit station: Workstation, options: Options, print: fn([u8
   print(report.summary(station))
   print("\n{report.clients(station)}")
   if not station.servers.is_empty() { print("\n{report.services(station)}") }
+  if options.jobs { print("\n{report.jobs(station)}") }
   if options.tasks { print("\n{report.every_task(station)}") }
 }
 

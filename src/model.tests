@@ -26,11 +26,15 @@ pub data Task {
 // client of the first pick.
 pub data Turn { start: Int, length: Int, picked: Int, winner: Int, service: Int?, worked_for: Int }
 
+// Where a job's milliseconds went, counted one by one.
+pub data JobTimes { actual: Int = 0, waited: Int = 0, slept: Int = 0 }
+
 pub data Model {
   workload: Workload,
   tasks: List<Task>,
   client_last_turns: List<Int>,
-  won: List<Int>,  // by each client's base tickets
+  won: List<Int>,                   // by each client's base tickets
+  job_times: List<List<JobTimes>>,  // by client, and then by position
   turns: List<Turn> = [],
   now: Int = 0,
 }
@@ -50,6 +54,7 @@ pub fn simulate_plainly(workload: Workload, end: Int, seed: u64) -> Model {
     tasks,
     client_last_turns: List.filled(workload.clients.size, quantum),
     won: List.filled(workload.clients.size, 0),
+    job_times: workload.clients.map(client => client.jobs.map(_ => JobTimes {})),
   }
 
   loop {
@@ -59,13 +64,38 @@ pub fn simulate_plainly(workload: Workload, end: Int, seed: u64) -> Model {
       (picked, winner) = model.draw(edit rng)
       model.run_turn(picked, winner, end)
     } else {
-      model.now += 1
+      model.tick(none)
     }
   }
 }
 
 fn Task.is_awake(self) -> Bool {
   @began is not none and @wakes_at is none and @finished is none
+}
+
+pub fn Model.copies_of(self, client: Int, position: Int) -> List<Task> {
+  @tasks.filter(task => task.client == client and task.position == position)
+}
+
+// Lets a millisecond pass, in which the processor does this task's work or is idle.
+fn Model.tick(edit self, worked_for: Int?) {
+  for client, edit jobs in @job_times {
+    for position, edit times in jobs {
+      var is_under_way = false, is_awake = false, is_running = false
+      for at, task in @tasks {
+        if task.client != client or task.position != position { continue }
+        if task.began is not none and task.finished is none { is_under_way = true }
+        if task.is_awake() { is_awake = true }
+        if worked_for == at { is_running = true }
+      }
+
+      if is_running { times.actual += 1 }
+      if is_awake and worked_for is not none and not is_running { times.waited += 1 }
+      if is_under_way and not is_awake { times.slept += 1 }
+    }
+  }
+
+  @now += 1
 }
 
 // Ends the sleeps that are over, and then begins every task that has nothing left to wait for.
@@ -198,7 +228,7 @@ fn Model.run_turn(edit self, picked: Int, winner: Int, end: Int) {
   @turns.push(Turn { start: @now, length, picked, winner, service, worked_for })
   @share_out(length)
   for _ in 0..length {
-    @now += 1
+    @tick(worked_for)
     @wake()
   }
 

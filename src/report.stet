@@ -28,6 +28,43 @@ fn usage_by_client(station: Workstation) -> List<Usage> {
   })
 }
 
+// How far a job has got, and where its time went. It has no time that the run hasn't reached.
+data JobUsage {
+  done: Int = 0,
+  began: Int? = none,
+  finished: Int? = none,
+  actual: Int = 0,
+  waited: Int = 0,
+  slept: Int = 0,
+}
+
+fn usage_by_job(station: Workstation, client: Int) -> List<JobUsage> {
+  own_jobs = station.workload.clients[client].jobs
+  var usages = List.filled(own_jobs.size, JobUsage {})
+  for slot, task in station.tasks[client] {
+    edit usage = usages[task.job]
+    usage.actual += task.actual
+    if station.kernel.holder(TaskId { client, slot }).standing is :finished { usage.done += 1 }
+  }
+
+  for job, edit usage in usages {
+    usage.began = reached(station.pipelines[client].begin(own_jobs, job), station.now)
+    usage.finished = reached(station.pipelines[client].finish(job), station.now)
+    began = usage.began else continue
+
+    // The processor is never idle while a task is awake, so it did this job's work or another's.
+    awake = station.time_awake(client, job)
+    usage.waited = awake - usage.actual
+    usage.slept = (usage.finished else station.now) - began - awake
+  }
+
+  usages
+}
+
+fn reached(time: Int?, now: Int) -> Int? {
+  if time is some(at) and at <= now { at } else { none }
+}
+
 pub fn summary(station: Workstation) -> Text {
   turns = station.tasks.sum(tasks => tasks.sum(task => task.turns))
   "Simulated {seconds(station.now)} in {turns.with_noun("turn", "turns")}, "
@@ -70,6 +107,29 @@ pub fn services(station: Workstation) -> Text {
       seconds(server.time),
       percent(server.time, station.busy()),
     ])
+  }
+
+  format_table(rows, 1)
+}
+
+pub fn jobs(station: Workstation) -> Text {
+  var rows: List<List<Text>> = [
+    ["job", "copies", "done", "began", "finished", "actual", "waited", "slept"],
+  ]
+  for index, client in station.workload.clients {
+    for position, usage in usage_by_job(station, index) {
+      job = client.jobs[position]
+      rows.push([
+        "{client.name}/{job.name}",
+        job.copies.with_commas(),
+        usage.done.with_commas(),
+        seconds_or_dash(usage.began),
+        seconds_or_dash(usage.finished),
+        seconds(usage.actual),
+        seconds(usage.waited),
+        seconds(usage.slept),
+      ])
+    }
   }
 
   format_table(rows, 1)
@@ -144,6 +204,10 @@ fn seconds(ms: Int) -> Text {
 }
 
 expect [45, 0, -45, -1_234_567].map(seconds) == ["0.045s", "0.000s", "-0.045s", "-1,234.567s"]
+
+fn seconds_or_dash(time: Int?) -> Text {
+  if time is some(ms) { seconds(ms) } else { "-" }
+}
 
 // Every digit is shown, so that a client's tasks can be seen to add up to its backing.
 fn base_tickets(parts: Int) -> Text {

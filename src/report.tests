@@ -1,4 +1,6 @@
 import ./helpers { SmallWorkload, finished }
+import ./model
+import ./workload { Workload }
 
 // Reads back the times, in milliseconds, that a line of the report shows.
 fn times_in(line: Str) -> List<Int> {
@@ -41,6 +43,54 @@ test "the printed times of a generated workload add up" (small: SmallWorkload, s
     expected = times_in_column(text, 0)
     expect 2 * (expected.sum() + idle - simulated).abs() <= expected.size
   }
+}
+
+type RunLength = Int where 1 <= it <= 1000
+
+// The run may end in any stage, so it's tried at several lengths.
+test "every job's times are the model's" (small: SmallWorkload, longest: RunLength, seed: u64) {
+  for workload in [small.workload(), small.staged()] {
+    for end in [longest, 1001 - longest, longest % 100 + 1] {
+      expect_jobs_as_in_model(workload, end, seed)
+    }
+  }
+}
+
+fn expect_jobs_as_in_model(workload: Workload, end: RunLength, seed: u64) {
+  plain = model.simulate_plainly(workload, end, seed)
+  var station = Workstation.new(workload, end, seed)
+  while station.next_turn() is not none {}
+  for client, job_times in plain.job_times {
+    usages = usage_by_job(station, client)
+    expect usages.size == job_times.size
+    for position, times in job_times {
+      copies = plain.copies_of(client, position)
+      finishes = copies.filter_map(task => task.finished)
+      expect usages[position] == JobUsage {
+        done: finishes.size,
+        began: copies[0].began,
+        finished: if finishes.size == copies.size { finishes.max() } else { none },
+        actual: times.actual,
+        waited: times.waited,
+        slept: times.slept,
+      }
+    }
+  }
+}
+
+// Each copy wakes 6 ms into the other's turn, which ends with that one falling asleep.
+test "a job doesn't sleep while its copies take over from each other" {
+  station = finished("client a 1; task t copies 2 rounds 2: run 10ms, sleep 6ms", 100)
+  expect usage_by_job(station, 0)
+    == [JobUsage { done: 2, began: 0, finished: 46, actual: 40, waited: 0, slept: 6 }]
+}
+
+test "a job whose last sleep ends with the run has finished, and the next has begun" {
+  workload = "client a 1; task t rounds 1: run 1ms, sleep 9ms; task u after t: run 1ms"
+  expect usage_by_job(finished(workload, 9), 0)
+    == [JobUsage { began: 0, actual: 1, slept: 8 }, JobUsage {}]
+  expect usage_by_job(finished(workload, 10), 0)
+    == [JobUsage { done: 1, began: 0, finished: 10, actual: 1, slept: 9 }, JobUsage { began: 10 }]
 }
 
 test "a time reads back as the milliseconds that it was" (ms: Size) {

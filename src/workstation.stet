@@ -2,6 +2,7 @@
 // asks the kernel who gets every turn.
 import random
 import ./alarms { Alarms }
+import ./awake_time { AwakeTime }
 import ./currency { Holder, Standing }
 import ./debts { owed_for }
 import ./fair_share { FairShare }
@@ -50,6 +51,7 @@ pub type Workstation {
   pub readonly won: ProofOnly<List<Int>>,
   end: Span,
   fair_share: FairShare,
+  awake_time: AwakeTime,
   alarms: Alarms,
   rng: random.Rng,
 }
@@ -325,6 +327,7 @@ pub fn Workstation.new(take workload: Workload, end: Span, seed: u64) -> Worksta
   tasks = workload.clients.map(tasks_of)
   funding = List.filled_by(tasks.size, at => funding_of(workload.clients[at], tasks[at]))
   pipelines = workload.clients.map(client => Pipeline.new(client.jobs))
+  awake_time = AwakeTime.new(workload.clients)
   servers = List.filled(workload.services.size, Server {})
   var station = Workstation {
     workload,
@@ -335,6 +338,7 @@ pub fn Workstation.new(take workload: Workload, end: Span, seed: u64) -> Worksta
     won: proof_only(List.filled(funding.size, 0)),
     end,
     fair_share: FairShare.new(funding),
+    awake_time,
     alarms: Alarms.new(),
     rng: random.new(seed),
   }
@@ -379,6 +383,11 @@ pub fn Workstation.expected_by_client(self, client: Int) -> Int {
 }
 
 pub fn Workstation.expected_by_task(self, id: TaskId) -> Int { @fair_share.of_task(id, @busy()) }
+
+// Returns how long the job has had at least one copy awake.
+pub fn Workstation.time_awake(self, client: Int, job: Int) -> Int {
+  @awake_time.of_job(client, job, @now)
+}
 
 // Runs one turn. Returns none if the time is up, or every task has finished.
 pub fn Workstation.next_turn(edit self) -> Turn? {
@@ -667,9 +676,9 @@ fn Workstation.begin_next_step(edit self, id: TaskId, time: Int) {
     invariant @stage_after(id, time) == (old self).stage_after(id, time)
 
     match step {
-      :run(work) => return @begin_work(id, work)
+      :run(work) => return @begin_work(id, work, time)
       :call(service, work) => {
-        @begin_work(id, work)
+        @begin_work(id, work, time)
         return @kernel.lend(id, service)
       }
       :sleep(length) => return @sleep_until(id, time + length)
@@ -714,13 +723,15 @@ fn Workstation.take_step(edit self, id: TaskId) -> Step? {
   job.steps[task.next_step - 1]
 }
 
-fn Workstation.begin_work(edit self, id: TaskId, work: Span) {
+fn Workstation.begin_work(edit self, id: TaskId, work: Span, time: Int) {
   proved require @is_free(id)
   claim @has_others_as_in(old self, id) and identical(@servers, old @servers)
   claim @task(id) == Task { ..(old self).task(id), work_left: work }
   claim @holder(id) == Holder { ..(old self).holder(id), standing: :ready }
 
-  @tasks[id.client][id.slot].work_left = work
+  edit task = @tasks[id.client][id.slot]
+  task.work_left = work
+  if not @kernel.holder(id).is_active() { @awake_time.wake_copy(id.client, task.job, time) }
   @set_standing(id, :ready)
 }
 
@@ -730,8 +741,13 @@ fn Workstation.set_standing(edit self, id: TaskId, standing: Standing) {
   claim identical(@tasks, old @tasks) and identical(@alarms, old @alarms)
   claim @holder(id) == Holder { ..(old self).holder(id), standing }
 
+  was_awake = @kernel.holder(id).is_active()
   @kernel.set_standing(id, standing)
   holder = @kernel.holder(id)
+  if was_awake and not holder.is_active() {
+    @awake_time.stop_copy(id.client, @tasks[id.client][id.slot].job, @now)
+  }
+
   @fair_share.set_active_tickets(id, if holder.is_active() { holder.tickets } else { 0 }, @busy())
 }
 

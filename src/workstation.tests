@@ -281,6 +281,10 @@ test "every turn of a generated workload is the model's" (small: SmallWorkload, 
   expect_same_as_model(small.workload(), 400, seed)
 }
 
+test "every turn of a generated build in stages is the model's" (small: SmallWorkload, seed: u64) {
+  expect_same_as_model(small.staged(), 1000, seed)
+}
+
 const example: [u8] = embed "../examples/freelancer.txt"
 
 test "every turn of the example, with a smaller and earlier swarm, is the model's" {
