@@ -98,9 +98,7 @@ fn Parser.add_job(edit self, take job: Job) {
   if @job_positions.has(job.name) { fail name_taken("task", job.name) }
   edit jobs = @workload.clients[@workload.clients.size - 1].jobs
   for earlier in job.after {
-    if jobs[earlier].rounds is none {
-      fail Problem { message: "'{jobs[earlier].name}' has no rounds, so it would never finish" }
-    }
+    if jobs[earlier].rounds is none { fail never_finishes(jobs[earlier].name) }
   }
 
   add_within(edit @task_count, job.copies, max_tasks, "tasks")
@@ -111,6 +109,10 @@ fn Parser.add_job(edit self, take job: Job) {
 
 fn name_taken(kind: Str, name: Str) -> Problem {
   Problem { message: "there's already a {kind} named '{name}'" }
+}
+
+fn never_finishes(name: Str) -> Problem {
+  Problem { message: "'{name}' has no rounds, so it would never finish" }
 }
 
 fn add_within(edit count: Int, more: Int, limit: Int, things: Str) {
@@ -139,9 +141,12 @@ fn parse_job(words: [Str], step_list: Str, services: Map<Text, Int>, jobs: Map<T
       ["tickets", count] => job.tickets = parse_tickets(count)
       ["start", delay] => job.start = parse_start(delay)
       ["rounds", count] => job.rounds = parse_count(count, Int.max_value())
+      ["due", deadline] => job.due = parse_span(deadline)
       ["after", name] => job.after.push(parse_earlier_job(name, jobs))
-      else =>
-        fail expected("copies N, tickets N, start TIME, rounds N or after NAME", option.join(" "))
+      else => fail expected(
+        "copies N, tickets N, start TIME, rounds N, after NAME or due TIME",
+        option.join(" "),
+      )
     }
 
     key: Text = if option[0] == "after" { option.join(" ") } else { option[0] }
@@ -149,6 +154,7 @@ fn parse_job(words: [Str], step_list: Str, services: Map<Text, Int>, jobs: Map<T
     given.add(key)
   }
 
+  if job.due is not none and job.rounds is none { fail never_finishes(job.name) }
   job
 }
 

@@ -84,7 +84,7 @@ test "a mistake in a task is named" {
     == "expected run TIME, sleep TIME, call SERVICE TIME or tickets N, but found 'walk 2ms'"
   expect task_problem("task t: call s 1ms") == "there's no service named 's' above this line"
   expect task_problem("task t copies: run 1ms")
-    == "expected copies N, tickets N, start TIME, rounds N or after NAME, but found 'copies'"
+    == "expected copies N, tickets N, start TIME, rounds N, after NAME or due TIME, but found 'copies'"
   expect task_problem("task t copies 2 copies 3: run 1ms") == "'copies' is given twice"
 }
 
@@ -111,6 +111,12 @@ test "an after that can't be met is reported with its line" {
     == "6: 'watch' has no rounds, so it would never finish"
   expect problem_in("{above}task t after app copies 2 after app: run 1ms")
     == "6: 'after app' is given twice"
+}
+
+test "a job has at most one due, and only if it has rounds" {
+  expect parse("client a 1\ntask t due 1.5s rounds 2: run 1ms").clients[0].jobs[0].due == 1500
+  expect task_problem("task t due 1s: run 1ms") == "'t' has no rounds, so it would never finish"
+  expect task_problem("task t due 1s rounds 1 due 2s: run 1ms") == "'due' is given twice"
 }
 
 // Each of Unicode's spaces is put between each run of up to five words.
@@ -169,13 +175,14 @@ test "a time isn't rounded down to a whole millisecond" {
     == "expected a positive time in whole milliseconds, such as 5ms or 1.5s, but found '{word}'"
 }
 
-type Place = quantum | start | run | sleep | call
+type Place = quantum | start | due | run | sleep | call
 
 // A workload that has this word in one of the places that take a time.
 fn with_time(place: Place, word: Str) -> Text {
   "service s\nclient a 1\n" + match place {
     :quantum => "quantum {word}"
     :start => "task t start {word}: run 1ms"
+    :due => "task t due {word} rounds 1: run 1ms"
     :run => "task t: run {word}"
     :sleep => "task t: run 1ms, sleep {word}"
     :call => "task t: call s {word}"

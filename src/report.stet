@@ -114,7 +114,7 @@ pub fn services(station: Workstation) -> Text {
 
 pub fn jobs(station: Workstation) -> Text {
   var rows: List<List<Text>> = [
-    ["job", "copies", "done", "began", "finished", "actual", "waited", "slept"],
+    ["job", "copies", "done", "began", "finished", "actual", "waited", "slept", "due", "spare"],
   ]
   for index, client in station.workload.clients {
     for position, usage in usage_by_job(station, index) {
@@ -128,11 +128,24 @@ pub fn jobs(station: Workstation) -> Text {
         seconds(usage.actual),
         seconds(usage.waited),
         seconds(usage.slept),
+        seconds_or_dash(job.due),
+        spare(job.due, usage.finished, station.now),
       ])
     }
   }
 
   format_table(rows, 1)
+}
+
+fn spare(due: Int?, finished: Int?, now: Int) -> Text {
+  deadline = due else return "-"
+  if finished is some(time) {
+    seconds(deadline - time)
+  } else if now >= deadline {
+    "missed"
+  } else {
+    "-"
+  }
 }
 
 // The state, the tickets and their worth are as they were when the simulation ended.

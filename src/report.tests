@@ -93,6 +93,38 @@ test "a job whose last sleep ends with the run has finished, and the next has be
     == [JobUsage { done: 1, began: 0, finished: 10, actual: 1, slept: 9 }, JobUsage { began: 10 }]
 }
 
+test "spare is what was left of the due time, and missed once an unfinished job reaches it" {
+  expect [9, 10, 11].map(finish => spare(10, finish, 50)) == ["0.001s", "0.000s", "-0.001s"]
+  expect [9, 10, 11].map(now => spare(10, none, now)) == ["-", "missed", "missed"]
+  expect spare(none, 5, 50) == "-" and spare(none, none, 50) == "-"
+}
+
+test "the jobs' printed times add up" (small: SmallWorkload, end: RunLength, seed: u64) {
+  var station = Workstation.new(small.staged(), end, seed)
+  while station.next_turn() is not none {}
+  var rows = jobs(station).lines()[1..].map(times_in).reversed()
+  for client, wanted in times_in_column(clients(station), 1) {
+    var total = 0
+    for _ in station.workload.clients[client].jobs {
+      // A dash isn't read as a time, so a row is shorter if its job hasn't finished or begun.
+      row = rows.pop() else panic("a job has no row")
+      span = match row {
+        [began, finish, _, _, _] => finish - began
+        [began, _, _, _] => station.now - began
+        else => 0
+      }
+
+      lengths = row.last_items(3)
+      expect lengths.sum() == span and lengths.all(length => length >= 0)
+      total += lengths[0]
+    }
+
+    expect total == wanted
+  }
+
+  expect rows.is_empty()
+}
+
 test "a time reads back as the milliseconds that it was" (ms: Size) {
   expect times_in(seconds(ms)) == [ms] and times_in(seconds(-ms)) == [-ms]
 }

@@ -21,6 +21,7 @@ pub data Job {
   start: Span? = none,
   rounds: Int? = none,
   after: List<Int> = [],  // These are positions among its client's jobs.
+  due: Span? = none,      // Only the report reads this.
   steps: List<Step>,
 }
 

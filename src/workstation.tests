@@ -285,6 +285,18 @@ test "every turn of a generated build in stages is the model's" (small: SmallWor
   expect_same_as_model(small.staged(), 1000, seed)
 }
 
+test "due times change no turn" (small: SmallWorkload, dues: [u8; 4], seed: u64) {
+  var workload = small.staged()
+  for edit client in workload.clients {
+    for position, edit job in client.jobs { job.due = Int(dues[position % 4]) + 1 }
+  }
+
+  var plain = Workstation.new(small.staged(), 1000, seed)
+  var dated = Workstation.new(workload, 1000, seed)
+  while plain.next_turn() is some(turn) { expect dated.next_turn() == turn }
+  expect dated.next_turn() is none and dated.now == plain.now
+}
+
 const example: [u8] = embed "../examples/freelancer.txt"
 
 test "every turn of the example, with a smaller and earlier swarm, is the model's" {
