@@ -389,8 +389,9 @@ pub fn Workstation.time_awake(self, client: Int, job: Int) -> Int {
   @awake_time.of_job(client, job, @now)
 }
 
-// Runs one turn. Returns none if the time is up, or every task has finished.
-pub fn Workstation.next_turn(edit self) -> Turn? {
+// Runs one turn. Returns none if the time is up, or every task has finished. A turn takes about a
+// tenth longer unless this and `run_turn` are inline.
+pub inline fn Workstation.next_turn(edit self) -> Turn? {
   proved require @is_settled()
   claim @is_settled() and identical(@workload, old @workload) and @end == old @end
 
@@ -520,7 +521,7 @@ pub fn Workstation.next_turn(edit self) -> Turn? {
   }
 }
 
-fn Workstation.run_turn(edit self, ticket: Ticket) -> Turn {
+inline fn Workstation.run_turn(edit self, ticket: Ticket) -> Turn {
   proved require @is_settled() and @now < @end and @kernel.is_handed_rightly(ticket)
   claim @is_settled() and identical(@workload, old @workload)
   claim (@now, @idle, @end) == (old @now + result.length, old @idle, old @end)
@@ -634,16 +635,29 @@ fn Workstation.launch(edit self, id: TaskId) {
 
   // It stays asleep, and has no alarm until it's released.
   if not @job(id).after.is_empty() { return }
-  if @job(id).start is some(start) { @sleep_until(id, start) } else { @begin_next_step(id, 0) }
+  if @job(id).start is some(start) { @sleep_until(id, start) } else { @wake(id, 0) }
+}
+
+// Moves a task on from its start, or from a sleep that ended at this time.
+fn Workstation.wake(edit self, id: TaskId, time: Int) {
+  @begin_next_step(id, time)
+  if @kernel.holder(id).is_active() {
+    @awake_time.wake_copy(id.client, @tasks[id.client][id.slot].job, time)
+  }
 }
 
 // Moves a task on from the work that has just ended. If that was its last, it may release some
 // jobs.
 fn Workstation.end_work(edit self, id: TaskId) {
   Task { job, rounds_done, next_step, .. } = @tasks[id.client][id.slot]
-  finish = @job(id).finish_from(rounds_done, next_step, @now)
   @begin_next_step(id, @now)
-  time = finish else return
+  if @kernel.holder(id).is_active() { return }
+  @awake_time.stop_copy(id.client, job, @now)
+  if @job(id).finish_from(rounds_done, next_step, @now) is some(time) { @record_finish(id, time) }
+}
+
+fn Workstation.record_finish(edit self, id: TaskId, time: Int) {
+  job = @tasks[id.client][id.slot].job
   for released in @pipelines[id.client].finish_copy(@workload.clients[id.client].jobs, job, time) {
     @release(id.client, released)
   }
@@ -676,9 +690,9 @@ fn Workstation.begin_next_step(edit self, id: TaskId, time: Int) {
     invariant @stage_after(id, time) == (old self).stage_after(id, time)
 
     match step {
-      :run(work) => return @begin_work(id, work, time)
+      :run(work) => return @begin_work(id, work)
       :call(service, work) => {
-        @begin_work(id, work, time)
+        @begin_work(id, work)
         return @kernel.lend(id, service)
       }
       :sleep(length) => return @sleep_until(id, time + length)
@@ -723,15 +737,13 @@ fn Workstation.take_step(edit self, id: TaskId) -> Step? {
   job.steps[task.next_step - 1]
 }
 
-fn Workstation.begin_work(edit self, id: TaskId, work: Span, time: Int) {
+fn Workstation.begin_work(edit self, id: TaskId, work: Span) {
   proved require @is_free(id)
   claim @has_others_as_in(old self, id) and identical(@servers, old @servers)
   claim @task(id) == Task { ..(old self).task(id), work_left: work }
   claim @holder(id) == Holder { ..(old self).holder(id), standing: :ready }
 
-  edit task = @tasks[id.client][id.slot]
-  task.work_left = work
-  if not @kernel.holder(id).is_active() { @awake_time.wake_copy(id.client, task.job, time) }
+  @tasks[id.client][id.slot].work_left = work
   @set_standing(id, :ready)
 }
 
@@ -741,13 +753,8 @@ fn Workstation.set_standing(edit self, id: TaskId, standing: Standing) {
   claim identical(@tasks, old @tasks) and identical(@alarms, old @alarms)
   claim @holder(id) == Holder { ..(old self).holder(id), standing }
 
-  was_awake = @kernel.holder(id).is_active()
   @kernel.set_standing(id, standing)
   holder = @kernel.holder(id)
-  if was_awake and not holder.is_active() {
-    @awake_time.stop_copy(id.client, @tasks[id.client][id.slot].job, @now)
-  }
-
   @fair_share.set_active_tickets(id, if holder.is_active() { holder.tickets } else { 0 }, @busy())
 }
 
@@ -772,7 +779,7 @@ fn Workstation.wake_sleepers(edit self) {
   while @alarms.take_due(@now) is some(alarm) {
     invariant @is_settled() and @has_stages_of(old self) and @has_charged(old self, none)
 
-    @begin_next_step(alarm.task, alarm.time)
+    @wake(alarm.task, alarm.time)
   }
 }
 
