@@ -38,3 +38,30 @@ awk '/^c[0-9]/ { gsub(/[,.s]/, ""); actual += $6; owed += $10; creditors += $10 
 # Nearly the longest time.
 printf 'client a 1\ntask t: run 1ms, sleep 36000y\n' | "$PROGRAM" - --for 36500y > out
 grep -q '^Simulated 1,151,064,000,000.000s in 2 turns' out
+
+# Prints the last row of the jobs' table, with single spaces.
+last_job() {
+  timeout 120 "$PROGRAM" "$1" --for 1h --jobs > out
+  tail -n 1 out | tr -s ' '
+}
+
+# A chain of a million jobs.
+awk 'BEGIN { print "client a 1\ntask t0 rounds 1: run 1ms, sleep 1ms"
+             for (n = 1; n < 1000000; n++) print "task t" n " rounds 1 after t" n - 1 ": run 1ms, sleep 1ms" }' > chain
+[ "$(last_job chain)" = 'a/t999999 1 1 1,999.998s 2,000.000s 0.001s 0.000s 0.001s - -' ]
+
+# Half a million copies after another half million.
+cat > halves <<END
+client a 1
+  task x copies 500000 rounds 1: run 1ms
+  task y copies 500000 rounds 1 after x due 999s: run 1ms
+END
+[ "$(last_job halves)" = 'a/y 500,000 500,000 500.000s 1,000.000s 500.000s 0.000s 0.000s 999.000s -1.000s' ]
+
+# Half a million copies after half a million jobs, which finish in the order that they're named.
+awk 'BEGIN { print "client a 1"
+             for (n = 0; n < 500000; n++) print "task t" n " rounds 1 start " n "ms: run 1ms"
+             printf "task z copies 500000 rounds 1"
+             for (n = 0; n < 500000; n++) printf " after t%d", n
+             print ": run 1ms" }' > joined
+[ "$(last_job joined)" = 'a/z 500,000 500,000 500.000s 1,000.000s 500.000s 0.000s 0.000s - -' ]
