@@ -29,7 +29,7 @@ Options is cli.Cli {
 }
 
 fn simulate_and_print(edit station: Workstation, options: Options, print: fn([u8]) fails io.Error) {
-  proved require station.is_settled()
+  proved require station.is_settled() and station.is_in_order()
 
   while station.next_turn() is some(turn) {
     if options.trace { print(report.trace_line(station, turn)) }

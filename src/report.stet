@@ -39,6 +39,31 @@ data JobUsage {
 }
 
 fn usage_by_job(station: Workstation, client: Int) -> List<JobUsage> {
+  proved require 0 <= client < station.tasks.size
+  claim result.size == station.workload.clients[client].jobs.size
+
+  // Each job has its own copies' work, and together they have all of the client's.
+  claim every job, usage in result {
+    usage.actual == station.tasks[client].sum(task => if task.job == job { task.actual } else { 0 })
+  }
+
+  claim result.sum(usage => usage.actual) == station.tasks[client].sum(task => task.actual)
+
+  claim every usage in result {
+    if usage.began is some(began) {
+      usage.actual + usage.waited + usage.slept == (usage.finished else station.now) - began
+    }
+  }
+
+  // These are the times that `jobs_begin_in_order` and `job_finishes_with_its_tasks` are about.
+  spec pipeline = station.pipelines[client]
+  claim every job, usage in result {
+    begin = pipeline.begin_of(job)
+    finish = pipeline.job_finish(job)
+    usage.began == (if not pipeline.is_held(job) and begin <= station.now { begin } else { none })
+      and usage.finished == if finish is some(time) and time <= station.now { time } else { none }
+  }
+
   own_jobs = station.workload.clients[client].jobs
   var usages = List.filled(own_jobs.size, JobUsage {})
   for slot, task in station.tasks[client] {

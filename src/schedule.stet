@@ -26,7 +26,26 @@ pub spec fn Stage.can_run(self, time: Int, service: Int?) -> Bool {
   @is_awake_at(time) and @standing == if service is some(called) { :lent(called) } else { :ready }
 }
 
-pub spec fn first_stage(job: Job) -> Stage { next_stage(job, job.start else 0, 0, 0, job.tickets) }
+// Whether the task is waiting for other jobs, and can't yet tell when it will begin.
+pub spec fn Stage.is_held(self) -> Bool { @standing is :asleep }
+
+pub spec fn Stage.is_under_way(self) -> Bool { @standing is :ready | :lent(_) }
+
+// When the task finishes, if it has no work left to do.
+pub spec fn Stage.finish(self) -> Int? {
+  if @standing is :finished { @time } else { none }
+}
+
+pub spec fn first_stage(job: Job) -> Stage {
+  if job.after.size == 0 { begun_stage(job, job.start else 0) } else { held_stage(job) }
+}
+
+// A task that's held is asleep at every time, and hasn't taken any step.
+pub spec fn held_stage(job: Job) -> Stage {
+  Stage { time: 0, rounds_done: 0, next_step: 0, tickets: job.tickets, standing: :asleep }
+}
+
+pub spec fn begun_stage(job: Job, begin: Int) -> Stage { next_stage(job, begin, 0, 0, job.tickets) }
 
 // The stage after a turn of this length, which ended at `time`, has worked on this one.
 pub spec fn Stage.after_turn(self, job: Job, length: Int, time: Int) -> Stage {
@@ -40,7 +59,7 @@ pub spec fn Stage.after_turn(self, job: Job, length: Int, time: Int) -> Stage {
 // Goes through the steps from position `at`, as far as the next one that needs the processor.
 pub spec fn next_stage(job: Job, time: Int, rounds_done: Int, at: Int, tickets: Int) -> Stage {
   decreases (if has_work_from(job.steps, at) { 0 } else { 1 }, max(job.steps.size - at, 0))
-  claim result.time >= time
+  claim result.time >= time and not result.is_held()
 
   if not 0 <= at < job.steps.size {
     if job.rounds is some(rounds) and rounds_done + 1 == rounds or not has_work_from(job.steps, 0) {
@@ -78,7 +97,7 @@ pub proof fn no_sleep_is_skipped(
   require every step in job.steps[at..at + count] { step is :sleep(_) | :hold(_) }
   claim next_stage(job, time, rounds_done, at, tickets).time
     >= time + job.steps[at..at + count].sum(step => if step is :sleep(length) { length } else { 0 })
-  claim if job.start is some(start) { first_stage(job).time >= start }
+  claim if job.start is some(start) { first_stage(job).is_held() or first_stage(job).time >= start }
 
   if count > 0 {
     match job.steps[at] {
@@ -88,4 +107,30 @@ pub proof fn no_sleep_is_skipped(
       :run(_) | :call(_, _) => {}
     }
   }
+}
+
+// A task doesn't finish while it has work ahead of it, in this round or a later one.
+pub proof fn work_comes_first(job: Job, time: Int, rounds_done: Int, at: Int, tickets: Int) {
+  require 0 <= at, job.has_work()
+  require has_work_from(job.steps, at)
+    or not (job.rounds is some(rounds) and rounds == rounds_done + 1)
+  decreases (if has_work_from(job.steps, at) { 0 } else { 1 }, max(job.steps.size - at, 0))
+  claim next_stage(job, time, rounds_done, at, tickets).finish() is none
+
+  if at >= job.steps.size {
+    work_comes_first(job, time, rounds_done + 1, 0, tickets)
+  } else {
+    match job.steps[at] {
+      :sleep(length) => work_comes_first(job, time + length, rounds_done, at + 1, tickets)
+      :hold(held) => work_comes_first(job, time, rounds_done, at + 1, held)
+      :run(_) | :call(_, _) => {}
+    }
+  }
+}
+
+pub proof fn task_begins_with_work(job: Job, begin: Int) {
+  require job.has_work()
+  claim begun_stage(job, begin).is_under_way()
+
+  work_comes_first(job, begin, 0, 0, job.tickets)
 }

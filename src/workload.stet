@@ -1,5 +1,6 @@
 // What the simulated workstation is asked to do. Every time is a whole number of milliseconds.
 import ./currency { Tickets, TurnLength, max_issued }
+import ./schedule { next_stage }
 
 pub const max_tasks = 1_000_000
 const max_span = (1 << 60) / 1000  // This is the longest Duration, about 36,000 years.
@@ -36,7 +37,16 @@ pub data Workload {
 // What the parser promises, and the workstation relies on.
 pub spec fn Workload.is_valid(self) -> Bool {
   every client in @clients {
-    client.most_issued() <= max_issued and every job in client.jobs { job.has_work() }
+    client.most_issued() <= max_issued
+      and are_in_order(client.jobs)
+      and every job in client.jobs { job.has_work() }
+  }
+}
+
+// Whether each job is only after ones that are above it.
+pub spec fn are_in_order(jobs: [Job]) -> Bool {
+  every position, job in jobs {
+    every earlier in job.after { 0 <= earlier < position }
   }
 }
 
@@ -84,13 +94,35 @@ pub fn Step.is_work(self) -> Bool {
 // Returns when a copy finishes, if it gets to the step at this position at `time`. Returns none if
 // it has more work to do first.
 pub fn Job.finish_from(self, rounds_done: Int, at: Int, time: Int) -> Int? {
-  if @rounds != rounds_done + 1 { return none }
+  proved require @has_work() and at >= 0
+  claim every tickets: Int {
+    result == next_stage(self, time, rounds_done, at, tickets).finish()
+  }
+
+  if @rounds != rounds_done + 1 {
+    prove every tickets: Int {
+      next_stage(self, time, rounds_done, at, tickets).finish() is none
+    } by {
+      schedule.work_comes_first(self, time, rounds_done, at, tickets)
+    }
+
+    return none
+  }
+
   var finish = time
-  for step in @steps[at..] {
-    match step {
+  spec var holds: Int? = none
+  for position in at..@steps.size {
+    invariant every tickets: Int {
+      next_stage(self, time, rounds_done, at, tickets)
+        == next_stage(self, finish, rounds_done, position, holds else tickets)
+    }
+
+    match @steps[position] {
       :run(_) | :call(_, _) => return none
       :sleep(length) => finish += length
-      :hold(_) => {}
+      :hold(held) => {
+        spec holds = held
+      }
     }
   }
 

@@ -8,10 +8,10 @@ import ./debts { owed_for }
 import ./fair_share { FairShare }
 import ./kernel { Funding, Kernel, TaskId, Ticket }
 import ./pipeline { Pipeline }
-import ./schedule { Stage, first_stage, next_stage }
+import ./schedule { Stage, begun_stage, first_stage, held_stage, next_stage }
 import ./workload { Client, Job, Span, Step, Workload, job_positions }
 
-part proofs/workstation
+part proofs/workstation, proofs/stages
 
 pub data Task {
   job: Int,     // This is a position among its client's jobs.
@@ -58,6 +58,8 @@ pub type Workstation {
   claim @workload.is_valid() and @kernel.base.quantum == @workload.quantum
   claim @tasks.size == @workload.clients.size == @kernel.currencies.size
   claim @servers.size == @workload.services.size
+  claim @pipelines.size == @workload.clients.size
+    and every index, client in @workload.clients { identical(@pipelines[index].jobs, client.jobs) }
 
   // Every client has the tasks and the backing that the workload gives it, for the whole run.
   claim every index, client in @workload.clients {
@@ -137,7 +139,17 @@ spec fn Workstation.job_of(self, id: TaskId) -> Job {
 pub spec fn Workstation.stage(self, id: TaskId) -> Stage {
   task = @task(id)
   Holder { tickets, standing, .. } = @holder(id)
-  if standing is :asleep { return @stage_after(id, task.since) }
+  if standing is :asleep {
+    if @alarms.time_of(id) is not none { return @stage_after(id, task.since) }
+    return Stage {
+      time: 0,
+      rounds_done: task.rounds_done,
+      next_step: task.next_step,
+      tickets,
+      standing,
+    }
+  }
+
   Stage {
     time: task.since,
     rounds_done: task.rounds_done,
@@ -165,9 +177,47 @@ spec fn Workstation.has_settled(self, id: TaskId) -> Bool {
   task = @task(id)
   match @holder(id).standing {
     :ready | :lent(_) => task.since <= @now and task.work_left > 0
-    :asleep => @alarms.time_of(id) == task.since
+    :asleep => (@alarms.time_of(id) else task.since) == task.since
     :finished => task.since <= @now
   }
+}
+
+// Whether the pipelines know of just the finishes that the tasks' stages have, and just the tasks
+// of the jobs that they hold are held. `jobs_begin_in_order` says what follows from that.
+pub spec fn Workstation.is_in_order(self) -> Bool {
+  opaque
+  every id: TaskId {
+    if @kernel.has(id) { @keeps_order(id, @stage(id)) }
+  }
+}
+
+spec fn Workstation.keeps_order(self, id: TaskId, stage: Stage) -> Bool {
+  pipeline = @pipelines[id.client]
+  job = @task(id).job
+  pipeline.copy_finish(job, id.slot) == stage.finish()
+    and if pipeline.is_held(job) {
+      stage == held_stage(@job_of(id))
+    } else {
+      not stage.is_held() and stage.time >= pipeline.begin_of(job)
+    }
+}
+
+spec fn Workstation.begin_of(self, id: TaskId) -> Int {
+  @pipelines[id.client].begin_of(@task(id).job)
+}
+
+// Whether the other task is a copy of a job that this one's is after.
+spec fn Workstation.is_after(self, id: TaskId, other: TaskId) -> Bool {
+  @kernel.has(other) and other.client == id.client and @job_of(id).after.has(@task(other).job)
+}
+
+// Whether the task is at the same stage as before, or was held and will now take its first step
+// when its job begins.
+spec fn Workstation.is_same_or_released(self, before: Workstation, id: TaskId) -> Bool {
+  @stage(id) == before.stage(id)
+    or (before.stage(id).is_held()
+      and @begin_of(id) >= @now
+      and @stage(id) == begun_stage(@job_of(id), @begin_of(id)))
 }
 
 // The work that's been done for a task, and the length of the turn that it's being compensated for.
@@ -314,7 +364,7 @@ spec fn are_tasks_of(client: Client, tasks: [Task]) -> Bool {
 pub fn Workstation.new(take workload: Workload, end: Span, seed: u64) -> Workstation {
   proved require workload.is_valid()
   claim identical(result.workload, workload) and (result.now, result.end) == (0, end)
-  claim result.is_settled()
+  claim result.is_settled() and result.is_in_order()
   claim every holder in result.kernel.base.holders { holder.last_turn == workload.quantum }
   claim every time in result.won { time == 0 }
   claim every id: TaskId {
@@ -353,6 +403,7 @@ pub fn Workstation.new(take workload: Workload, end: Span, seed: u64) -> Worksta
     }
   }
 
+  proof first_stages_are_in_order(station)
   station
 }
 
@@ -392,8 +443,11 @@ pub fn Workstation.time_awake(self, client: Int, job: Int) -> Int {
 // Runs one turn. Returns none if the time is up, or every task has finished. A turn takes about a
 // tenth longer unless this and `run_turn` are inline.
 pub inline fn Workstation.next_turn(edit self) -> Turn? {
-  proved require @is_settled()
-  claim @is_settled() and identical(@workload, old @workload) and @end == old @end
+  proved require @is_settled() and @is_in_order()
+  claim @is_settled()
+    and @is_in_order()
+    and identical(@workload, old @workload)
+    and @end == old @end
 
   // The winner's sleeps were over, and so were those of the task that was worked for. A service ran
   // just if the winner's step was a call of it, and then it worked on one of its own calls.
@@ -404,13 +458,28 @@ pub inline fn Workstation.next_turn(edit self) -> Turn? {
       and (old self).stage(turn.worked_for).can_run(turn.start, turn.service)
   }
 
+  // No task wins, or has work done, before every copy of every job that it's after has finished.
+  claim every other: TaskId {
+    if result is some(turn)
+        and ((old self).is_after(turn.winner, other)
+          or (old self).is_after(turn.worked_for, other)) {
+      (old self).stage(other).finish() is some(time) and time <= turn.start
+    }
+  } by {
+    if result is some(turn) {
+      jobs_begin_in_order(old self, turn.winner)
+      jobs_begin_in_order(old self, turn.worked_for)
+    }
+  }
+
   // No task wins before the alarm that it had.
   claim if result is some(turn) and (old @alarms).time_of(turn.winner) is some(time) {
     time <= turn.start
   }
 
   // The turn did as much of that work as it could. If that was the last of it, the task's next
-  // sleep or work is timed from the end of the turn. No other task moves on.
+  // sleep or work is timed from the end of the turn. No other task moves on, but held ones may be
+  // released.
   claim if result is some(turn) {
     stage = (old self).stage(turn.worked_for)
     turn.length == min(min((old self).longest(turn), stage.work_left), @end - turn.start)
@@ -419,7 +488,7 @@ pub inline fn Workstation.next_turn(edit self) -> Turn? {
   }
 
   claim every id: TaskId {
-    if @kernel.has(id) and result?.worked_for != id { @stage(id) == (old self).stage(id) }
+    if @kernel.has(id) and result?.worked_for != id { @is_same_or_released(old self, id) }
   }
 
   // Each task is asleep until its sleeps are over, and then lent for just as long as its call has
@@ -498,6 +567,7 @@ pub inline fn Workstation.next_turn(edit self) -> Turn? {
     }
 
     @wake_sleepers()
+    proof order_is_kept(old self, self)
     if @now >= @end { return none }
     prove every id: TaskId {
       if @kernel.has(id) and @stage(id).is_awake_at(@now) {
@@ -515,6 +585,12 @@ pub inline fn Workstation.next_turn(edit self) -> Turn? {
     }
 
     if @kernel.draw(edit @rng) is some(ticket) { return @run_turn(ticket) }
+    prove every id: TaskId {
+      if @kernel.has(id) and @is_spent() { not @stage(id).is_held() }
+    } by {
+      no_task_is_held_forever(self, id)
+    }
+
     until = min((try @alarms.first()).time, @end)
     @idle += until - @now
     @now = until
@@ -523,7 +599,8 @@ pub inline fn Workstation.next_turn(edit self) -> Turn? {
 
 inline fn Workstation.run_turn(edit self, ticket: Ticket) -> Turn {
   proved require @is_settled() and @now < @end and @kernel.is_handed_rightly(ticket)
-  claim @is_settled() and identical(@workload, old @workload)
+  proved require @is_in_order()
+  claim @is_settled() and @is_in_order() and identical(@workload, old @workload)
   claim (@now, @idle, @end) == (old @now + result.length, old @idle, old @end)
   claim @has_charged(old self, result)
   claim result.start == old @now and result.ticket == ticket
@@ -541,7 +618,7 @@ inline fn Workstation.run_turn(edit self, ticket: Ticket) -> Turn {
   claim @holder(result.worked_for).standing == @stage(result.worked_for).standing_at(@now)
   claim every id: TaskId {
     if @kernel.has(id) and id != result.worked_for {
-      @stage(id) == (old self).stage(id) and @holder(id).standing == (old self).holder(id).standing
+      @is_same_or_released(old self, id) and @holder(id).standing == (old self).holder(id).standing
     }
   }
 
@@ -562,7 +639,10 @@ inline fn Workstation.run_turn(edit self, ticket: Ticket) -> Turn {
   @charge(turn)
   if is_step_done {
     if service is some(called) { @end_call(worked_for, called) }
+    proof order_is_kept(old self, self)
     @end_work(worked_for)
+  } else {
+    proof order_is_kept(old self, self)
   }
 
   turn
@@ -640,6 +720,10 @@ fn Workstation.launch(edit self, id: TaskId) {
 
 // Moves a task on from its start, or from a sleep that ended at this time.
 fn Workstation.wake(edit self, id: TaskId, time: Int) {
+  proved require @is_free(id) and time <= @now
+  claim @has_others_as_in(old self, id) and identical(@servers, old @servers)
+  claim @has_settled(id) and @stage(id) == (old self).stage_after(id, time)
+
   @begin_next_step(id, time)
   if @kernel.holder(id).is_active() {
     @awake_time.wake_copy(id.client, @tasks[id.client][id.slot].job, time)
@@ -649,25 +733,78 @@ fn Workstation.wake(edit self, id: TaskId, time: Int) {
 // Moves a task on from the work that has just ended. If that was its last, it may release some
 // jobs.
 fn Workstation.end_work(edit self, id: TaskId) {
+  proved require @is_free(id) and @holder(id).standing is :ready and @task(id).since <= @now
+  proved require @is_in_order() and every other: TaskId {
+    if @kernel.has(other) and other != id { @has_settled(other) }
+  }
+
+  claim @is_settled() and @is_in_order() and @is_same_moment(old self)
+  claim @stage(id) == (old self).stage_after(id, @now)
+  claim @holder(id).standing == @stage(id).standing_at(@now)
+  claim every other: TaskId {
+    if @kernel.has(other) and other != id {
+      @is_same_or_released(old self, other) and @holder(other) == (old self).holder(other)
+    }
+  }
+
   Task { job, rounds_done, next_step, .. } = @tasks[id.client][id.slot]
   @begin_next_step(id, @now)
+  proof step_keeps_order(old self, self, id)
   if @kernel.holder(id).is_active() { return }
   @awake_time.stop_copy(id.client, job, @now)
+  proof step_keeps_order(old self, self, id)
   if @job(id).finish_from(rounds_done, next_step, @now) is some(time) { @record_finish(id, time) }
 }
 
 fn Workstation.record_finish(edit self, id: TaskId, time: Int) {
-  job = @tasks[id.client][id.slot].job
-  for released in @pipelines[id.client].finish_copy(@workload.clients[id.client].jobs, job, time) {
-    @release(id.client, released)
+  proved require @is_settled() and @has_unrecorded_finish(id, time) and time >= @now
+  claim @is_settled() and @is_in_order() and @is_same_moment(old self)
+  claim every other: TaskId {
+    if @kernel.has(other) {
+      @is_same_or_released(old self, other) and @holder(other) == (old self).holder(other)
+    }
   }
+
+  job = @tasks[id.client][id.slot].job
+  proof finish_can_be_recorded(self, id, time)
+  released =
+    @pipelines[id.client].finish_copy(@workload.clients[id.client].jobs, job, id.slot, time)
+  spec recorded = self
+  prove @has_released(old self, id.client, [])
+  for at, later in released {
+    invariant @is_settled() and identical(@pipelines, recorded.pipelines)
+    invariant @has_released(old self, id.client, released[..at])
+
+    proof held_tasks_wait(old self, id, time, later)
+    @release(id.client, later)
+  }
+
+  proof finish_restores_order(old self, self, id, time, released)
 }
 
 fn Workstation.release(edit self, client: Int, job: Int) {
+  proved require @is_settled() and @has_held_job(client, job)
+  claim @is_settled() and identical(@pipelines, old @pipelines)
+  claim @has_released(old self, client, [job])
+
   begin = @pipelines[client].begin(@workload.clients[client].jobs, job)
     else panic("a job that's released isn't held")
   first = @pipelines[client].first_slot(job)
-  for slot in first..first + @workload.clients[client].jobs[job].copies {
+  end = first + @workload.clients[client].jobs[job].copies
+  proof job_has_its_slots(self, client, job)
+  for slot in first..end {
+    invariant @is_settled() and identical(@pipelines, old @pipelines) and @has_holders_of(old self)
+    invariant every id: TaskId {
+      if @kernel.has(id) {
+        @stage(id)
+          == if id.client == client and first <= id.slot < slot {
+            begun_stage(@job_of(id), begin)
+          } else {
+            (old self).stage(id)
+          }
+      }
+    }
+
     @sleep_until(TaskId { client, slot }, begin)
   }
 }
@@ -799,4 +936,53 @@ pub proof fn awake_task_has_a_chance(station: Workstation, id: TaskId) {
 
   holdings_are_bounded(client.jobs, client.jobs.size, holders)
   kernel.active_task_has_a_chance(station.kernel, id)
+}
+
+// A task is held for just as long as any copy of a job that it's after has work to do. Then it
+// begins at the latest of its start and all those copies' finishes, and no work of its own comes
+// earlier.
+pub proof fn jobs_begin_in_order(station: Workstation, id: TaskId) {
+  require station.is_in_order(), station.kernel.has(id)
+
+  spec begin = station.begin_of(id)
+  spec start = station.job_of(id).start else 0
+  claim if station.stage(id).is_held() {
+    station.stage(id) == held_stage(station.job_of(id)) and any other: TaskId {
+      station.is_after(id, other) and station.stage(other).finish() is none
+    }
+  } else {
+    start <= begin <= station.stage(id).time
+      and (every other: TaskId {
+        if station.is_after(id, other) {
+          station.stage(other).finish() is some(time) and time <= begin
+        }
+      })
+      and (begin == start or any other: TaskId {
+        station.is_after(id, other) and station.stage(other).finish() == begin
+      })
+  }
+
+  spec own = station.pipelines[id.client]
+  prove station.keeps_order(id, station.stage(id))
+  prove every earlier in station.job_of(id).after {
+    station.is_finish_of(id.client, earlier, own.job_finish(earlier))
+  } by {
+    job_finishes_with_its_tasks(station, id.client, earlier)
+  }
+}
+
+// Whether this is the latest finish of the job's tasks, or none if any of them has work to do.
+pub spec fn Workstation.is_finish_of(self, client: Int, job: Int, finish: Int?) -> Bool {
+  (any id: TaskId {
+    @is_copy_of(id, client, job) and @stage(id).finish() == finish
+  })
+    and every id: TaskId {
+      if @is_copy_of(id, client, job) and finish is some(latest) {
+        @stage(id).finish() is some(time) and time <= latest
+      }
+    }
+}
+
+spec fn Workstation.is_copy_of(self, id: TaskId, client: Int, job: Int) -> Bool {
+  @kernel.has(id) and id.client == client and @task(id).job == job
 }

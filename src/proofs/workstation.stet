@@ -9,18 +9,22 @@ spec fn Workstation.is_punctual(self) -> Bool {
 }
 
 spec fn Workstation.has_stages_of(self, before: Workstation) -> Bool {
-  identical(@workload, before.workload) and @end == before.end and every id: TaskId {
-    @kernel.has(id) == before.kernel.has(id)
-      and if @kernel.has(id) {
-        @stage(id) == before.stage(id) and @task(id).job == before.task(id).job
-      }
-  }
+  identical(@workload, before.workload)
+    and identical(@pipelines, before.pipelines)
+    and @end == before.end
+    and every id: TaskId {
+      @kernel.has(id) == before.kernel.has(id)
+        and if @kernel.has(id) {
+          @stage(id) == before.stage(id) and @task(id).job == before.task(id).job
+        }
+    }
 }
 
 // Whether every task is just where it was in its steps.
 spec fn Workstation.has_progress_of(self, before: Workstation) -> Bool {
   identical(@workload, before.workload)
     and identical(@alarms, before.alarms)
+    and identical(@pipelines, before.pipelines)
     and @end == before.end
     and every id: TaskId {
       @kernel.has(id) == before.kernel.has(id)
@@ -47,6 +51,7 @@ spec fn Workstation.has_others_as_in(self, before: Workstation, id: TaskId) -> B
   @kernel.has(id)
     and before.kernel.has(id)
     and identical(@workload, before.workload)
+    and identical(@pipelines, before.pipelines)
     and @has_charged(before, none)
     and @task(id).job == before.task(id).job
     and (@now, @idle, @end) == (before.now, before.idle, before.end)
@@ -62,6 +67,7 @@ spec fn Workstation.has_others_as_in(self, before: Workstation, id: TaskId) -> B
 
 spec fn Workstation.is_launched_up_to(self, client: Int, slot: Int) -> Bool {
   @now == 0
+    and (every pipeline in @pipelines { pipeline.is_new() })
     and (every time in @won { time == 0 })
     and (every holder in @kernel.base.holders { holder.last_turn == @workload.quantum })
     and every id: TaskId {
@@ -78,6 +84,7 @@ spec fn Workstation.is_launched_up_to(self, client: Int, slot: Int) -> Bool {
 
 spec fn Workstation.is_new(self, id: TaskId) -> Bool {
   @is_free(id)
+    and @holder(id).standing is :asleep
     and (@task(id).rounds_done, @task(id).next_step) == (0, 0)
     and @holder(id).tickets == @job_of(id).tickets
 }
