@@ -119,18 +119,15 @@ pub fn Pipeline.new(jobs: [Job]) -> Pipeline {
   for index, job in jobs {
     invariant progress.size == index and are_new(progress, jobs)
     invariant first_slot == job_positions(jobs[..index]).size
-    invariant every own in progress { own.followers.is_empty() }
 
     progress.push(Progress { first_slot, finishes: Finishes.new(job.copies) })
     first_slot += job.copies
   }
 
   for index, job in jobs {
-    invariant progress.size == jobs.size and are_new(progress, jobs)
     invariant are_linked(progress, jobs, index, [])
 
     for at, earlier in job.after {
-      invariant progress.size == jobs.size and are_new(progress, jobs)
       invariant are_linked(progress, jobs, index, job.after[..at])
 
       progress[earlier].followers.push(index)
@@ -156,11 +153,7 @@ pub fn Pipeline.begin(self, jobs: [Job], job: Int) -> Int? {
   claim result == if @is_held(job) { none } else { @begin_of(job) }
 
   var latest: Int = jobs[job].start else 0
-  for at, earlier in jobs[job].after {
-    invariant latest == @latest_of(jobs[job].after[..at], jobs[job].start else 0)
-
-    latest = max(latest, try @finish(earlier))
-  }
+  for earlier in jobs[job].after { latest = max(latest, try @finish(earlier)) }
 
   latest
 }
@@ -237,12 +230,7 @@ fn Pipeline.release(edit self, after: [Int], job: Int) -> Bool {
 
   var cleared = @progress[job].cleared
   if cleared == after.size { return false }
-  while cleared < after.size and @finish(after[cleared]) is not none {
-    invariant 0 <= cleared <= after.size
-    invariant every at in 0..cleared { @job_finish(after[at]) is not none }
-
-    cleared += 1
-  }
+  while cleared < after.size and @finish(after[cleared]) is not none { cleared += 1 }
 
   @progress[job].cleared = cleared
   cleared == after.size
@@ -259,13 +247,6 @@ pub proof fn job_finishes_with_its_last_copy(pipeline: Pipeline, job: Int) {
       and any slot in first..end { pipeline.copy_finish(job, slot) == time }
   } else {
     any slot in first..end { pipeline.copy_finish(job, slot) is none }
-  }
-
-  spec finishes = pipeline.progress[job].finishes
-  if finishes.times.find_where(time => time is none) is some(at) {
-    prove pipeline.copy_finish(job, first + at) is none
-  } else if finishes.times.find_where(time => time == finishes.latest) is some(at) {
-    prove pipeline.copy_finish(job, first + at) == finishes.latest
   }
 }
 
@@ -287,13 +268,9 @@ pub proof fn begins_are_kept(
 
   claim if before.is_held(later) and not now.is_held(later) { now.begin_of(later) >= time }
 
-  prove before.job_finish(job) is none
   prove every other in 0..before.jobs.size {
     other == job or now.job_finish(other) == before.job_finish(other)
   }
-
-  prove now.copy_finish(job, slot) == time
-  prove (now.job_finish(job) else time) >= time
 }
 
 // A job's copies are in just the slots that the workload gives it.

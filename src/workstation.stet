@@ -769,10 +769,8 @@ fn Workstation.record_finish(edit self, id: TaskId, time: Int) {
   proof finish_can_be_recorded(self, id, time)
   released =
     @pipelines[id.client].finish_copy(@workload.clients[id.client].jobs, job, id.slot, time)
-  spec recorded = self
   prove @has_released(old self, id.client, [])
   for at, later in released {
-    invariant @is_settled() and identical(@pipelines, recorded.pipelines)
     invariant @has_released(old self, id.client, released[..at])
 
     proof held_tasks_wait(old self, id, time, later)

@@ -75,7 +75,6 @@ proof fn first_stages_are_in_order(station: Workstation) {
   } by {
     job = station.job_of(id)
     schedule.task_begins_with_work(job, job.start else 0)
-    prove station.pipelines[id.client].is_held(station.task(id).job) == (job.after.size > 0)
   }
 }
 
@@ -94,8 +93,6 @@ proof fn order_is_kept(before: Workstation, station: Workstation) {
 
   prove every id: TaskId {
     if station.kernel.has(id) { station.keeps_order(id, station.stage(id)) }
-  } by {
-    prove before.keeps_order(id, before.stage(id))
   }
 }
 
@@ -116,7 +113,6 @@ proof fn step_keeps_order(before: Workstation, station: Workstation, id: TaskId)
     }
   } by {
     prove station.stage(other) == before.stage(other)
-    prove before.keeps_order(other, before.stage(other))
   }
 }
 
@@ -210,8 +206,6 @@ pub proof fn job_finishes_with_its_tasks(station: Workstation, client: Int, job:
       station.is_copy_of(id, client, job)
         and station.stage(id).finish() == own.copy_finish(job, slot)
     }
-  } by {
-    prove station.keeps_order(TaskId { client, slot }, station.stage(TaskId { client, slot }))
   }
 }
 
