@@ -31,6 +31,7 @@ Where tasks sleep or change their tickets between turns of unequal length, `actu
 |-|-|
 | `--for TIME` | How long to simulate, 60s by default. It stops sooner if every task finishes. |
 | `--seed N` | Chooses the draws, 1 by default. |
+| `--jobs` | Adds a row for each job, with when it began and finished. See Stages. |
 | `--tasks` | Adds a row for each task, with its state, its tickets and their worth in base tickets at the end. |
 | `--trace` | Prints each turn's winning ticket and who ran. A handed turn's line ends with `repaid by` and the giver. |
 
@@ -53,7 +54,7 @@ A file named `-` is standard input. The exit code is 1 for a mistake in the work
 | `service NAME` | A shared service. It works on the call whose lent ticket won. Declare it above its callers. |
 | `service NAME serial` | One that finishes a call before it begins another. Every waiting caller's loan pays for the call in progress, and the next loan to win goes in next. |
 | `client NAME N` | A client whose currency is backed by N base tickets. |
-| `task NAME OPTIONS: STEPS` | A task of the client above. The options are `copies N` (1 by default), `tickets N` for each copy (100), `start TIME` (at once) and `rounds N`, the number of times through the steps (forever). |
+| `task NAME OPTIONS: STEPS` | A task of the client above. The options are `copies N` (1 by default), `tickets N` for each copy (100), `start TIME` (at once), `rounds N`, the number of times through the steps (forever), and `after NAME` and `due TIME`, which are under Stages. |
 
 | Step | What the task does |
 |-|-|
@@ -63,6 +64,44 @@ A file named `-` is standard input. The exit code is 1 for a mistake in the work
 | `tickets N` | Issues or destroys tickets in its client's currency, so that it holds N. |
 
 Times are whole milliseconds, written like `5ms`, `1.5s` or `2h`, and any other is refused. Zero means at once after `start`, and is refused elsewhere. A workload can have a million tasks. A client or a task can hold a million tickets, and a currency can have a billion.
+
+## Stages
+
+A *job* is one `task` line, with all its copies. A copy *finishes* when its last step ends, even if that's a sleep that ends during another's turn, and a job finishes when its last copy does.
+
+| Option | What it means |
+|-|-|
+| `after NAME` | Holds the job until the named one has finished. That one has to be above it in the same client, and have `rounds`. Give it once for each job to wait for. |
+| `due TIME` | When the job should have finished, counted from the start of the run. The job needs `rounds`. It changes no draw, and a late job doesn't change the exit code. |
+
+A job *begins* at the latest of its `start` and the finishes of the jobs that it's after. Until then its copies are asleep: they take no steps, lend nothing and expect nothing. This build is in examples/release.txt:
+
+    service signer serial
+
+    client acme 300
+      task compile copies 3 rounds 1: run 2s
+      task assets rounds 1 after compile: sleep 5s, run 1s
+      task test copies 2 rounds 2 after compile due 10s: run 1s
+      task release rounds 1 after test after assets due 12s: run 500ms, call signer 1s
+
+`tmp/lottery examples/release.txt --jobs` shows that the release is late, because it had to wait for the assets:
+
+    job           copies  done    began  finished  actual  waited   slept      due    spare
+    acme/compile       3     3   0.000s    6.000s  6.000s  0.000s  0.000s        -        -
+    acme/assets        1     1   6.000s   12.000s  1.000s  0.000s  5.000s        -        -
+    acme/test          2     2   6.000s   10.000s  4.000s  0.000s  0.000s  10.000s   0.000s
+    acme/release       1     1  12.000s   13.500s  1.500s  0.000s  0.000s  12.000s  -1.500s
+
+| Column | What it shows |
+|-|-|
+| `done` | How many copies have finished. |
+| `began`, `finished` | Those times, or `-` if the run ended first. What happens exactly at the end of the run counts. |
+| `actual` | The time spent on its copies' work, whoever's tickets won it. |
+| `waited` | The time in which a copy was awake, and the processor did another job's work. It counts from the moment of waking, even within a turn. A task in a call is awake, so paying for another job's call is waiting. |
+| `slept` | The time from `began` in which every unfinished copy was asleep. |
+| `spare` | `due` less `finished`. For an unfinished job it's `missed` once the run has reached its `due`, and `-` before that. |
+
+`actual`, `waited` and `slept` stop at the job's finish, or else at the end of the run, and are zero for a job that hasn't begun.
 
 ## Repayment
 
@@ -85,7 +124,7 @@ Both picks search a prefix-sum tree, and the awake clients with credit are kept 
 These hold for every workload that the parser accepts, every seed and every turn. They're about the calls that return: indexes and overflow are checked at run time, and that a run ends isn't proved.
 
 **Shares.** These are about one draw at a time, and not about the time that a client ends up with. A client's tickets decide which of its tasks runs, and so how long its turn is, and that does change later draws. So does a debt that cuts a handed turn short.
-- A client's backing stays what the workload gave it, whatever it owes. Issuing tickets changes no client's base tickets, nor what its tasks are worth together, nor any client's odds in the next draw.
+- A client's backing stays what the workload gave it, whatever it owes and whichever of its jobs are held. Issuing tickets changes no client's base tickets, nor what its tasks are worth together, nor any client's odds in the next draw.
 - The first pick depends only on the random numbers and the base currency: each client's backing, whether it has a task awake, and the length of the last turn that it won. Each client has as many of the possible numbers as its weight, whatever tasks, tickets or debts it has.
 - An active holder's weight is its tickets, times the quantum, over the length of its last turn, rounded down to a millionth of a ticket. Each turn compensates the client of the first pick and the task of the second, and nobody else.
 - A client's active tasks are worth exactly its backing, and each is within one part of its proportion by weight. A part that's drawn goes to the task whose worth it was counted in.
@@ -103,9 +142,15 @@ These hold for every workload that the parser accepts, every seed and every turn
 - A loan pays for the lender's own call, unless a serial service has another call to finish.
 - A turn lasts until the quantum, the step or the run ends, or if it was handed over, for as long as the debt or the credit if that's less. The processor is idle only while no task is awake, and a run stops early only when every task has finished.
 
+**Stages**, against the same description
+- No task wins a turn, or has work done for it, before every copy of every job that it's after has finished. Until its job begins, it's asleep and lends nothing.
+- It's held no longer: its steps are timed from exactly the latest of its `start` and those finishes, and it's in the first draw after that, or after the sleeps that it begins with.
+
 **The report's numbers**
 - The clients' actual times and the idle time add up to the time simulated, and each turn counts only for the task whose work it did. The clients' time on loan adds up to the services' time.
 - Each client's actual time plus what it's owed is exactly the time that its base tickets won, and what's owed adds up to zero. Putting any of these numbers into text is only tested.
+- A job's `began` and `finished` are the times that Stages defines, and its `actual` is its own copies' work. A client's jobs add up to its `actual`.
+- Once a job has begun, its `actual`, `waited` and `slept` add up to the time from then to its finish, or to the end of the run. How the time that isn't `actual` is split between the other two is only tested.
 - The program uses no clock, and no random numbers but the seed's.
 
 ## What's only tested
@@ -113,6 +158,8 @@ These hold for every workload that the parser accepts, every seed and every turn
 - That wins follow the tickets over many draws, and that clients that stay awake win time in proportion to their backing, however short their turns are. The proofs say who has each random number, and not that the numbers are even, or that each draw gets fresh ones.
 - That debts stay small while every client is awake: none gets ahead by more than one call to each serial service. So those clients' own work follows their backing too.
 - Expected time. Generated workloads are compared with a plain model, for that and for every turn.
+- A job's `done`, `waited` and `slept`, and that its times are zero until it begins. The same model counts them a millisecond at a time.
+- `spare`, and that `due` and `--jobs` change no draw.
 - The report's text, its percentages and the trace. The printed times of generated workloads are read back and added up.
-- That the parser accepts a correct workload and reads it as it's written, and that it keeps the limits on tasks and base tickets.
+- That the parser accepts a correct workload and reads it as it's written, that it refuses a wrong `after` or `due`, and that it keeps the limits on tasks and base tickets.
 - The options and exit codes, that two runs print the same report, and speed at the largest sizes.

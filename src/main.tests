@@ -617,3 +617,14 @@ test "--jobs adds its table, and changes nothing else" with scenarios {
     expect [trace_lines, summary, clients, services, tasks].join("\n\n") == plain
   })
 }
+
+const readme: [u8] = embed "../README.md"
+const staged_example: [u8] = embed "../examples/release.txt"
+
+test "the README shows the staged example's own table" with scenarios {
+  with_tool(() => {
+    report = run_command("- --jobs", input: staged_example.utf8_lossy()).stdout
+    (_, some(rows)) = report.cut_text("\n\njob ") else panic("there's no table of jobs")
+    expect readme.contains("\n    job {rows.trim_end().replace("\n", "\n    ")}\n\n")
+  })
+}
