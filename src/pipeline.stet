@@ -6,7 +6,7 @@ import ./workload { Copies, Job, are_in_order, job_positions }
 
 // When one job's copies finish.
 type Finishes {
-  working: Int,     // the copies that still have work to do
+  working: Int,     // the copies whose finish isn't known yet
   latest: Int = 0,  // of the other copies' finishes
   times: ProofOnly<List<Int?>>,
 }
@@ -139,7 +139,7 @@ pub fn Pipeline.new(jobs: [Job]) -> Pipeline {
 
 pub fn Pipeline.first_slot(self, job: Int) -> Int { @progress[job].first_slot }
 
-// Returns none while any of the job's copies has work to do.
+// Returns none until every copy's finish has been recorded.
 pub fn Pipeline.finish(self, job: Int) -> Int? {
   claim result == @job_finish(job)
 

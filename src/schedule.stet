@@ -1,7 +1,7 @@
 // What a workload asks of each task, as README.md describes it. Only claims use this, and it shares
 // no code with the workstation that they compare it with.
 import ./currency { Standing }
-import ./workload { Job, Step }
+import ./workload { Job, Step, max_span }
 
 // The step that a task is working on, or the next one that it will work on if it's asleep. With no
 // work left, it stands for the task's end.
@@ -31,9 +31,9 @@ pub spec fn Stage.is_held(self) -> Bool { @standing is :asleep }
 
 pub spec fn Stage.is_under_way(self) -> Bool { @standing is :ready | :lent(_) }
 
-// When the task finishes, if it has no work left to do.
+// When the task finishes, if it has no work left to do and any run could last that long.
 pub spec fn Stage.finish(self) -> Int? {
-  if @standing is :finished { @time } else { none }
+  if @standing is :finished and @time <= max_span { @time } else { none }
 }
 
 pub spec fn first_stage(job: Job) -> Stage {
@@ -115,7 +115,7 @@ pub proof fn work_comes_first(job: Job, time: Int, rounds_done: Int, at: Int, ti
   require has_work_from(job.steps, at)
     or not (job.rounds is some(rounds) and rounds == rounds_done + 1)
   decreases (if has_work_from(job.steps, at) { 0 } else { 1 }, max(job.steps.size - at, 0))
-  claim next_stage(job, time, rounds_done, at, tickets).finish() is none
+  claim next_stage(job, time, rounds_done, at, tickets).is_under_way()
 
   if at >= job.steps.size {
     work_comes_first(job, time, rounds_done + 1, 0, tickets)

@@ -3,7 +3,7 @@ import ./currency { Tickets, TurnLength, max_issued }
 import ./schedule { next_stage }
 
 pub const max_tasks = 1_000_000
-const max_span = (1 << 60) / 1000  // This is the longest Duration, about 36,000 years.
+pub const max_span = (1 << 60) / 1000  // This is the longest Duration, about 36,000 years.
 
 pub type Span = Int where 1 <= it <= max_span
 pub type Copies = Int where 1 <= it <= max_tasks
@@ -92,9 +92,9 @@ pub fn Step.is_work(self) -> Bool {
 }
 
 // Returns when a copy finishes, if it gets to the step at this position at `time`. Returns none if
-// it has more work to do first.
+// it has more work to do first, or if its sleeps outlast the longest run.
 pub fn Job.finish_from(self, rounds_done: Int, at: Int, time: Int) -> Int? {
-  proved require @has_work() and at >= 0
+  proved require @has_work() and at >= 0 and time <= max_span
   claim every tickets: Int {
     result == next_stage(self, time, rounds_done, at, tickets).finish()
   }
@@ -110,7 +110,7 @@ pub fn Job.finish_from(self, rounds_done: Int, at: Int, time: Int) -> Int? {
   }
 
   var finish = time
-  spec var holds: Int? = none
+  spec var holds: Int? = none  // what the latest `tickets` step asked for
   for position in at..@steps.size {
     invariant every tickets: Int {
       next_stage(self, time, rounds_done, at, tickets)
@@ -124,6 +124,8 @@ pub fn Job.finish_from(self, rounds_done: Int, at: Int, time: Int) -> Int? {
         spec holds = held
       }
     }
+
+    if finish > max_span { return none }
   }
 
   finish

@@ -135,7 +135,7 @@ spec fn Workstation.job_of(self, id: TaskId) -> Job {
 }
 
 // The work that a task is doing, or that it will do when its sleeps are over. Waking the task
-// doesn't change this.
+// doesn't change this. One that's asleep with no alarm is held.
 pub spec fn Workstation.stage(self, id: TaskId) -> Stage {
   task = @task(id)
   Holder { tickets, standing, .. } = @holder(id)
@@ -165,7 +165,7 @@ spec fn Workstation.stage_after(self, id: TaskId, time: Int) -> Stage {
   next_stage(@job_of(id), time, @task(id).rounds_done, @task(id).next_step, @holder(id).tickets)
 }
 
-// Whether every task is in the middle of a step, or has finished. That's so between turns, but not
+// Whether every task is held, in the middle of a step or finished. That's so between turns, but not
 // while a turn or an alarm is moving one on.
 pub spec fn Workstation.is_settled(self) -> Bool {
   every id: TaskId {
@@ -936,9 +936,9 @@ pub proof fn awake_task_has_a_chance(station: Workstation, id: TaskId) {
   kernel.active_task_has_a_chance(station.kernel, id)
 }
 
-// A task is held for just as long as any copy of a job that it's after has work to do. Then it
-// begins at the latest of its start and all those copies' finishes, and no work of its own comes
-// earlier.
+// A task is held for just as long as any copy of a job that it's after has work to do, or sleeps
+// that outlast any run. Then it begins at the latest of its start and all those copies' finishes,
+// and no work of its own comes earlier.
 pub proof fn jobs_begin_in_order(station: Workstation, id: TaskId) {
   require station.is_in_order(), station.kernel.has(id)
 
@@ -969,7 +969,7 @@ pub proof fn jobs_begin_in_order(station: Workstation, id: TaskId) {
   }
 }
 
-// Whether this is the latest finish of the job's tasks, or none if any of them has work to do.
+// Whether this is the latest finish of the job's tasks, or none if any of them has none yet.
 pub spec fn Workstation.is_finish_of(self, client: Int, job: Int, finish: Int?) -> Bool {
   (any id: TaskId {
     @is_copy_of(id, client, job) and @stage(id).finish() == finish

@@ -46,6 +46,21 @@ test "a job waits for every round of every copy, and for its start" {
   expect timeline("{first}; task t rounds 1 after first start 50ms: run 1ms", 99).last() == (50, 51)
 }
 
+test "a job's last sleeps may add up to more than an Int holds" {
+  first = "client a 1; task first rounds 1: run 1ms{", sleep 36000y".repeat(9000)}"
+  station = finished("{first}; task t after first: run 1ms", 1000)
+  expect station.now == 1000 and station.idle == 999
+}
+
+test "a job can begin at the very end of the longest run" {
+  end = (1 << 60) / 1000
+  station = finished(
+    "client a 1; task first rounds 1: run 1ms, sleep {end - 1}ms; task t after first: run 1ms",
+    end,
+  )
+  expect station.kernel.holder(TaskId { client: 0, slot: 1 }).standing == :ready
+}
+
 test "a held task lends nothing, expects nothing and takes no step" {
   station = finished(
     "service s; client a 1; task first rounds 1: run 1h; task t after first: tickets 7, call s 1ms",
