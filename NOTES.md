@@ -1,7 +1,7 @@
 # Notes
 
 ## Open questions about the spec
-None.
+- Should `tickets N%` be able to take a copy's last ticket? The ticket says to round down, which would turn 1 ticket and `tickets 50%` into none. That copy could never win again, which breaks rule 5, so it keeps one. It does so even if it then sleeps or finishes, since no task ever holds none, and `tickets 0` is refused.
 
 ## Rules that must always hold
 1. One client's swarm of tasks leaves the others their share: issuing more tickets in a client's currency never increases that client's total backing.
@@ -17,6 +17,7 @@ None.
 11. No task does anything before every copy of every job that it's after has finished, and it's held no longer than that, or its `start`.
 12. A job's `actual`, `waited` and `slept` add up exactly to the time from `began` to its finish, or to the end of the run. A client's jobs add up to its `actual`.
 13. `due` and `--jobs` change no draw, and `after` changes no client's backing.
+14. A percentage step changes only the tickets of the copy that takes it, and never raises them.
 
 ## Other rules
 - A turn is never interrupted. A task that wakes during one joins the next draw, and expects time from then on. It isn't owed the wait.
