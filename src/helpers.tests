@@ -1,6 +1,6 @@
 import ./currency { Tickets }
 import ./parser
-import ./workload { Client, Job, Service, Span, Step, Workload }
+import ./workload { Client, Job, Percent, Service, Span, Step, Workload }
 import ./workstation { Workstation }
 
 // In these tests' workloads, a semicolon stands for a new line.
@@ -20,7 +20,7 @@ pub fn actual_time(station: Workstation, client: Int) -> Int {
 
 type Few = Int where 1 <= it <= 3
 type Short = Int where 1 <= it <= 25
-type SmallStep = run(Short) | sleep(Short) | call(Few, Short) | hold(Tickets)
+type SmallStep = run(Short) | sleep(Short) | call(Few, Short) | hold(Tickets) | keep(Percent)
 
 data SmallJob {
   client: Few,
@@ -40,6 +40,7 @@ fn SmallJob.job(self, above: [Job]) -> Job {
       :sleep(length) => :sleep(length)
       :call(service, work) => :call(service - 1, work)
       :hold(tickets) => :hold(tickets)
+      :keep(percent) => :keep(percent)
     })
   }
 

@@ -140,6 +140,10 @@ fn Task.advance(edit self, time: Int) {
       }
       :sleep(length) => @wakes_at = time + length
       :hold(tickets) => @tickets = tickets
+      :keep(percent) => {
+        destroyed = (@tickets * (100 - percent)).ceil_div(100)
+        @tickets -= min(destroyed, @tickets - 1)  // The last ticket stays.
+      }
     }
   }
 }

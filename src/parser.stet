@@ -3,7 +3,7 @@ import cli
 import time
 import unicode
 import ./currency { Tickets, TurnLength, max_holding, max_issued }
-import ./workload { Client, Job, Service, Span, Step, Workload, max_tasks, span_of }
+import ./workload { Client, Job, Percent, Service, Span, Step, Workload, max_tasks, span_of }
 
 pub data InvalidLine { number: Int, problem: Text }
 
@@ -167,6 +167,7 @@ fn parse_step(text: Str, services: Map<Text, Int>) -> Step {
   match text.words().list() {
     ["run", length] => :run(parse_span(length))
     ["sleep", length] => :sleep(parse_span(length))
+    ["tickets", share] if share.ends_with("%") => :keep(parse_percent(share))
     ["tickets", count] => :hold(parse_tickets(count))
     ["call", name, work] => {
       service = services.get(name)
@@ -195,6 +196,15 @@ fn parse_name(word: Str) -> Str {
 }
 
 fn parse_tickets(word: Str) -> Tickets { parse_count(word, max_holding) }
+
+fn parse_percent(word: Str) -> Percent {
+  if word.trim_suffix("%").parse_digits(10) is some(number)
+      and Percent.of(number) is some(percent) {
+    return percent
+  }
+
+  fail expected("a whole percentage from 1% to 100%", word)
+}
 
 fn parse_count(word: Str, limit: Int) -> Int {
   if word.parse_digits(10) is some(count) and 1 <= count <= limit { return count }

@@ -12,7 +12,7 @@ const every_part = """
   client acme 300  # the largest
     task build copies 4 tickets 50 start 1.5s rounds 3: run 40ms, sleep 1m, tickets 7
   client zoë 1
-    task build: call signer 1ms
+    task build: call signer 1ms, tickets 50%
   """
 
 test "every part of the format is read" {
@@ -30,7 +30,11 @@ test "every part of the format is read" {
     services: [Service { name: "cache" }, Service { name: "signer", is_serial: true }],
     clients: [
       Client { name: "acme", backing: 300, jobs: [build] },
-      Client { name: "zoë", backing: 1, jobs: [Job { name: "build", steps: [:call(1, 1)] }] },
+      Client {
+        name: "zoë",
+        backing: 1,
+        jobs: [Job { name: "build", steps: [:call(1, 1), :keep(50)] }],
+      },
     ],
   }
 }
@@ -157,6 +161,35 @@ test "a number that's out of range is refused" {
   problem = "expected a number from 1 to 1,000,000, but found '{word}'"
   expect problem_in("client a {word}") == "1: {problem}"
   expect task_problem("task t {each("copies", "tickets")} {word}: run 1ms") == problem
+}
+
+test "every whole percentage from 1 to 100 is a step" {
+  for percent in 1..=100 {
+    expect parse("client a 1\ntask t: tickets {percent}%, run 1ms").clients[0].jobs[0].steps
+      == [:keep(percent), :run(1)]
+  }
+}
+
+test "any other percentage is refused" {
+  word = each("0%", "101%", "12.5%", "50.0%", "-5%", "+5%", "%", "50%%", "99999999999999999999%")
+  expect task_problem("task t: run 1ms, tickets {word}")
+    == "expected a whole percentage from 1% to 100%, but found '{word}'"
+}
+
+test "a percentage has its sign right after it, and only stands in a step" {
+  expect task_problem("task t: run 1ms, tickets 50 %")
+    == "expected run TIME, sleep TIME, call SERVICE TIME or tickets N, but found 'tickets 50 %'"
+  expect task_problem("task t: run 1ms, tickets %50")
+    == "expected a number from 1 to 1,000,000, but found '%50'"
+  expect task_problem("task t tickets 50%: run 1ms")
+    == "expected a number from 1 to 1,000,000, but found '50%'"
+}
+
+test "a percentage step isn't work, and doesn't lower what counts toward a currency's limit" {
+  expect task_problem("task t: tickets 50%") == "a task needs a step that uses the processor"
+  expect task_problem("task t copies 1000 tickets 1000000: tickets 100%, run 1ms") == "no problem"
+  expect task_problem("task t copies 1001 tickets 1000000: tickets 1%, run 1ms")
+    == "there can't be more than 1,000,000,000 tickets in one currency"
 }
 
 test "a time has to be a positive number of milliseconds" {

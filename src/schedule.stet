@@ -76,7 +76,13 @@ pub spec fn next_stage(job: Job, time: Int, rounds_done: Int, at: Int, tickets: 
     :call(service, work) => Stage { ..here, standing: :lent(service), work_left: work }
     :sleep(length) => next_stage(job, time + length, rounds_done, at + 1, tickets)
     :hold(held) => next_stage(job, time, rounds_done, at + 1, held)
+    :keep(percent) => next_stage(job, time, rounds_done, at + 1, stepped_down(tickets, percent))
   }
+}
+
+// The percentage is rounded down to a whole ticket, unless that would leave none.
+pub spec fn stepped_down(tickets: Int, percent: Int) -> Int {
+  if tickets * percent < 100 { 1 } else { tickets * percent / 100 }
 }
 
 spec fn has_work_from(steps: [Step], at: Int) -> Bool {
@@ -94,7 +100,7 @@ pub proof fn no_sleep_is_skipped(
   count: Int,
 ) {
   require 0 <= at, 0 <= count, at + count <= job.steps.size
-  require every step in job.steps[at..at + count] { step is :sleep(_) | :hold(_) }
+  require every step in job.steps[at..at + count] { step is :sleep(_) | :hold(_) | :keep(_) }
   claim next_stage(job, time, rounds_done, at, tickets).time
     >= time + job.steps[at..at + count].sum(step => if step is :sleep(length) { length } else { 0 })
   claim if job.start is some(start) { first_stage(job).is_held() or first_stage(job).time >= start }
@@ -104,6 +110,14 @@ pub proof fn no_sleep_is_skipped(
       :sleep(length) =>
         no_sleep_is_skipped(job, time + length, rounds_done, at + 1, tickets, count - 1)
       :hold(held) => no_sleep_is_skipped(job, time, rounds_done, at + 1, held, count - 1)
+      :keep(percent) => no_sleep_is_skipped(
+        job,
+        time,
+        rounds_done,
+        at + 1,
+        stepped_down(tickets, percent),
+        count - 1,
+      )
       :run(_) | :call(_, _) => {}
     }
   }
@@ -123,6 +137,8 @@ pub proof fn work_comes_first(job: Job, time: Int, rounds_done: Int, at: Int, ti
     match job.steps[at] {
       :sleep(length) => work_comes_first(job, time + length, rounds_done, at + 1, tickets)
       :hold(held) => work_comes_first(job, time, rounds_done, at + 1, held)
+      :keep(percent) =>
+        work_comes_first(job, time, rounds_done, at + 1, stepped_down(tickets, percent))
       :run(_) | :call(_, _) => {}
     }
   }

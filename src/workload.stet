@@ -7,9 +7,14 @@ pub const max_span = (1 << 60) / 1000  // This is the longest Duration, about 36
 
 pub type Span = Int where 1 <= it <= max_span
 pub type Copies = Int where 1 <= it <= max_tasks
+pub type Percent = Int where 1 <= it <= 100
 
-// A service is named by its position in the workload's list.
-pub type Step = run(Span) | sleep(Span) | call(service: Int, work: Span) | hold(Tickets)
+pub type Step =
+  | run(Span)
+  | sleep(Span)
+  | call(service: Int, work: Span)  // A service is named by its position in the workload's list.
+  | hold(Tickets)                   // `tickets N`
+  | keep(Percent)                   // `tickets N%`
 
 // A serial service finishes one call before it begins another.
 pub data Service { name: Text, is_serial: Bool = false }
@@ -87,9 +92,13 @@ pub fn span_of(duration: Duration) -> Span? {
 pub fn Step.is_work(self) -> Bool {
   match self {
     :run(_) | :call(_, _) => true
-    :sleep(_) | :hold(_) => false
+    :sleep(_) | :hold(_) | :keep(_) => false
   }
 }
+
+// Returns what a percentage step leaves of these tickets. It never takes the last one, since a task
+// with none could never win another turn.
+pub fn tickets_kept(held: Tickets, percent: Percent) -> Tickets { max(held * percent / 100, 1) }
 
 // Returns when a copy finishes, if it gets to the step at this position at `time`. Returns none if
 // it has more work to do first, or if its sleeps outlast the longest run.
@@ -123,6 +132,7 @@ pub fn Job.finish_from(self, rounds_done: Int, at: Int, time: Int) -> Int? {
       :hold(held) => {
         spec holds = held
       }
+      :keep(_) => {}
     }
 
     if finish > max_span { return none }

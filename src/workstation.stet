@@ -9,7 +9,7 @@ import ./fair_share { FairShare }
 import ./kernel { Funding, Kernel, TaskId, Ticket }
 import ./pipeline { Pipeline }
 import ./schedule { Stage, begun_stage, first_stage, held_stage, next_stage }
-import ./workload { Client, Job, Span, Step, Workload, job_positions }
+import ./workload { Client, Job, Percent, Span, Step, Workload, job_positions, tickets_kept }
 
 part proofs/workstation, proofs/stages
 
@@ -831,8 +831,9 @@ fn Workstation.begin_next_step(edit self, id: TaskId, time: Int) {
         return @kernel.lend(id, service)
       }
       :sleep(length) => return @sleep_until(id, time + length)
-      // This takes no time. The step that follows it brings the fair share up to date.
+      // These take no time. The step that follows them brings the fair share up to date.
       :hold(tickets) => @kernel.set_tickets(id, tickets)
+      :keep(percent) => @step_down(id, percent)
     }
   }
 
@@ -870,6 +871,10 @@ fn Workstation.take_step(edit self, id: TaskId) -> Step? {
 
   task.next_step += 1
   job.steps[task.next_step - 1]
+}
+
+fn Workstation.step_down(edit self, id: TaskId, percent: Percent) {
+  @kernel.set_tickets(id, tickets_kept(@kernel.holder(id).tickets, percent))
 }
 
 fn Workstation.begin_work(edit self, id: TaskId, work: Span) {

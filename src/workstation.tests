@@ -252,6 +252,46 @@ test "a task that issues itself tickets only takes time from its own client" {
   expect inflated.expected_by_task(TaskId { client: 1, slot: 0 }) < 1500
 }
 
+// Returns the tickets that the first task holds after each turn.
+fn holdings(workload: Str, end: Span) -> List<Int> {
+  var station = started(workload, end), held = List<Int>()
+  while station.next_turn() is not none {
+    held.push(station.kernel.holder(TaskId { client: 0, slot: 0 }).tickets)
+  }
+
+  held
+}
+
+// Turns of 1 ms earn ten times the tickets in compensation.
+test "each percentage step rounds down by itself, and leaves out compensation" {
+  work = each("run 10ms", "run 1ms", "call s 1ms")
+  task = "service s; client a 1; task t tickets 10"
+  expect holdings("{task} rounds 3: {work}, tickets 75%", 99) == [7, 5, 3]
+  expect holdings("{task} rounds 1: {work}, tickets 75%, tickets 75%, tickets 75%", 99) == [3]
+}
+
+test "a percentage step never takes a copy's last ticket" {
+  expect holdings("client a 1; task t tickets 5: run 1ms, tickets 50%", 4) == [2, 1, 1, 1]
+  expect holdings("client a 1; task t tickets 1000000: run 1ms, tickets 1%", 4)
+    == [10_000, 100, 1, 1]
+}
+
+test "copies that have stepped all the way down still finish, and release the next stage" {
+  station = finished(
+    "client a 1; task soak copies 3 rounds 20: tickets 1%, run 10ms; task hog tickets 3: run 1h;"
+      + "task ship rounds 1 after soak: run 5ms",
+    10_000,
+  )
+
+  expect station.tasks[0].map(task => task.actual) == [200, 200, 200, 9395, 5]
+}
+
+test "a job's finish counts the sleeps on both sides of a percentage step" {
+  workload = "client a 1; task first rounds 1: run 1ms, sleep 2ms, tickets 50%, sleep 4ms;"
+    + "task next rounds 1 after first: run 1ms"
+  expect timeline(workload, 100) == [(0, 1), (7, 8)]
+}
+
 // Runs a workload here and in the model, and compares every turn and every total.
 fn expect_same_as_model(workload: Workload, end: Span, seed: u64) {
   plain = model.simulate_plainly(workload, end, seed)
