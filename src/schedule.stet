@@ -144,6 +144,41 @@ pub proof fn work_comes_first(job: Job, time: Int, rounds_done: Int, at: Int, ti
   }
 }
 
+// How many tickets a task holds changes neither what its next work is, nor when it gets to it.
+pub proof fn tickets_change_no_timing(
+  job: Job,
+  time: Int,
+  rounds_done: Int,
+  at: Int,
+  tickets: Int,
+  other: Int,
+) {
+  require 0 <= at
+  decreases (if has_work_from(job.steps, at) { 0 } else { 1 }, max(job.steps.size - at, 0))
+  claim Stage { ..next_stage(job, time, rounds_done, at, tickets), tickets: 0 }
+    == Stage { ..next_stage(job, time, rounds_done, at, other), tickets: 0 }
+
+  if at >= job.steps.size {
+    if has_work_from(job.steps, 0) {
+      tickets_change_no_timing(job, time, rounds_done + 1, 0, tickets, other)
+    }
+  } else {
+    match job.steps[at] {
+      :sleep(length) =>
+        tickets_change_no_timing(job, time + length, rounds_done, at + 1, tickets, other)
+      :keep(percent) => tickets_change_no_timing(
+        job,
+        time,
+        rounds_done,
+        at + 1,
+        stepped_down(tickets, percent),
+        stepped_down(other, percent),
+      )
+      :run(_) | :call(_, _) | :hold(_) => {}
+    }
+  }
+}
+
 pub proof fn task_begins_with_work(job: Job, begin: Int) {
   require job.has_work()
   claim begun_stage(job, begin).is_under_way()

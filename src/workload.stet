@@ -1,6 +1,6 @@
 // What the simulated workstation is asked to do. Every time is a whole number of milliseconds.
 import ./currency { Tickets, TurnLength, max_issued }
-import ./schedule { next_stage }
+import ./schedule { next_stage, stepped_down }
 
 pub const max_tasks = 1_000_000
 pub const max_span = (1 << 60) / 1000  // This is the longest Duration, about 36,000 years.
@@ -98,7 +98,12 @@ pub fn Step.is_work(self) -> Bool {
 
 // Returns what a percentage step leaves of these tickets. It never takes the last one, since a task
 // with none could never win another turn.
-pub fn tickets_kept(held: Tickets, percent: Percent) -> Tickets { max(held * percent / 100, 1) }
+pub fn tickets_kept(held: Tickets, percent: Percent) -> Tickets {
+  claim result == stepped_down(held, percent)
+  claim 1 <= result <= held
+
+  max(held * percent / 100, 1)
+}
 
 // Returns when a copy finishes, if it gets to the step at this position at `time`. Returns none if
 // it has more work to do first, or if its sleeps outlast the longest run.
@@ -118,21 +123,31 @@ pub fn Job.finish_from(self, rounds_done: Int, at: Int, time: Int) -> Int? {
     return none
   }
 
+  prove every tickets: Int {
+    next_stage(self, time, rounds_done, at, tickets).finish()
+      == next_stage(self, time, rounds_done, at, @tickets).finish()
+  } by {
+    schedule.tickets_change_no_timing(self, time, rounds_done, at, tickets, @tickets)
+  }
+
   var finish = time
-  spec var holds: Int? = none  // what the latest `tickets` step asked for
   for position in at..@steps.size {
     invariant every tickets: Int {
-      next_stage(self, time, rounds_done, at, tickets)
-        == next_stage(self, finish, rounds_done, position, holds else tickets)
+      next_stage(self, time, rounds_done, at, tickets).finish()
+        == next_stage(self, finish, rounds_done, position, @tickets).finish()
+    }
+
+    prove every tickets: Int {
+      next_stage(self, finish, rounds_done, position + 1, tickets).finish()
+        == next_stage(self, finish, rounds_done, position + 1, @tickets).finish()
+    } by {
+      schedule.tickets_change_no_timing(self, finish, rounds_done, position + 1, tickets, @tickets)
     }
 
     match @steps[position] {
       :run(_) | :call(_, _) => return none
       :sleep(length) => finish += length
-      :hold(held) => {
-        spec holds = held
-      }
-      :keep(_) => {}
+      :hold(_) | :keep(_) => {}
     }
 
     if finish > max_span { return none }

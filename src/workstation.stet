@@ -8,7 +8,7 @@ import ./debts { owed_for }
 import ./fair_share { FairShare }
 import ./kernel { Funding, Kernel, TaskId, Ticket }
 import ./pipeline { Pipeline }
-import ./schedule { Stage, begun_stage, first_stage, held_stage, next_stage }
+import ./schedule { Stage, begun_stage, first_stage, held_stage, next_stage, stepped_down }
 import ./workload { Client, Job, Percent, Span, Step, Workload, job_positions, tickets_kept }
 
 part proofs/workstation, proofs/stages
@@ -77,12 +77,15 @@ pub type Workstation {
     }
   }
 
-  // A task only ever holds a number of tickets that its job names, so no loan can have cost it any.
+  // Without a percentage step, a task only ever holds a number of tickets that its job names, so no
+  // loan can have cost it any. With or without one, `next_turn` says just how many its stage has.
   claim every id: TaskId {
     if @kernel.has(id) {
       job = @workload.clients[id.client].jobs[@tasks[id.client][id.slot].job]
       tickets = @kernel.currencies[id.client].holders[id.slot].tickets
-      tickets == job.tickets or job.steps.has(:hold(tickets))
+      tickets == job.tickets
+        or job.steps.has(:hold(tickets))
+        or any step in job.steps { step is :keep(_) }
     }
   }
 
@@ -874,6 +877,16 @@ fn Workstation.take_step(edit self, id: TaskId) -> Step? {
 }
 
 fn Workstation.step_down(edit self, id: TaskId, percent: Percent) {
+  proved require @is_free(id) and @job_of(id).steps.has(:keep(percent))
+
+  // It changes only this copy's tickets, and neither raises them nor takes the last.
+  claim identical(self, Workstation { ..old self, kernel: @kernel })
+  claim @has_others_as_in(old self, id) and identical(@kernel.base, old @kernel.base)
+  claim 1 <= @holder(id).tickets <= (old self).holder(id).tickets
+
+  spec was = (old self).holder(id)
+  claim @holder(id) == Holder { ..was, tickets: stepped_down(was.tickets, percent) }
+
   @kernel.set_tickets(id, tickets_kept(@kernel.holder(id).tickets, percent))
 }
 
