@@ -772,7 +772,6 @@ fn Workstation.record_finish(edit self, id: TaskId, time: Int) {
   proof finish_can_be_recorded(self, id, time)
   released =
     @pipelines[id.client].finish_copy(@workload.clients[id.client].jobs, job, id.slot, time)
-  prove @has_released(old self, id.client, [])
   for at, later in released {
     invariant @has_released(old self, id.client, released[..at])
 
