@@ -35,6 +35,11 @@ timeout 120 "$PROGRAM" queue --for 1h > out
 awk '/^c[0-9]/ { gsub(/[,.s]/, ""); actual += $6; owed += $10; creditors += $10 + 0 > 0 }
      END { exit !(actual == 3600000 && owed == 0 && creditors > 250000) }' out
 
+# A million copies that each step down three times, from the currency's limit to their last ticket.
+printf 'client a 1\ntask t copies 1000000 tickets 1000 rounds 3: run 1ms, tickets 5%%\n' > fading
+timeout 120 "$PROGRAM" fading --for 1h --tasks > out
+[ "$(grep -c '^a/t#[0-9]*  *finished  *1 ' out)" = 1000000 ]
+
 # Nearly the longest time.
 printf 'client a 1\ntask t: run 1ms, sleep 36000y\n' | "$PROGRAM" - --for 36500y > out
 grep -q '^Simulated 1,151,064,000,000.000s in 2 turns' out
