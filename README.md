@@ -62,6 +62,9 @@ A file named `-` is standard input. The exit code is 1 for a mistake in the work
 | `call SERVICE TIME` | Blocks, and lends its tickets to the service until that has done so much work for it. |
 | `sleep TIME` | Leaves the draw. |
 | `tickets N` | Issues or destroys tickets in its client's currency, so that it holds N. |
+| `tickets N%` | Keeps N percent of the tickets that it holds, rounded down, and destroys the rest. It always keeps at least one, so that it can still win. N is a whole number from 1 to 100. |
+
+A percentage lets a long job give way to its client's fresh work, as in `task soak copies 4 rounds 5: run 10s, tickets 50%`. Each step rounds by itself and carries into the next round, so 10 tickets and `tickets 75%` give 7, then 5, then 3. Compensation isn't counted among the tickets that a task holds.
 
 Times are whole milliseconds, written like `5ms`, `1.5s` or `2h`, and any other is refused. Zero means at once after `start`, and is refused elsewhere. A workload can have a million tasks. A client or a task can hold a million tickets, and a currency can have a billion.
 
@@ -142,6 +145,10 @@ These hold for every workload that the parser accepts, every seed and every turn
 - A loan pays for the lender's own call, unless a serial service has another call to finish.
 - A turn lasts until the quantum, the step or the run ends, or if it was handed over, for as long as the debt or the credit if that's less. The processor is idle only while no task is awake, and a run stops early only when every task has finished.
 
+**Percentage steps**, against the same description
+- `tickets N%` takes no time, and leaves its copy N percent of its tickets, rounded down, or one if that would be none. Its draws use that number until another `tickets` step changes it.
+- It never raises them, and changes no other task's tickets and no client's base tickets.
+
 **Stages**, against the same description
 - No task wins a turn, or has work done for it, before every copy of every job that it's after has finished. Until its job begins, it's asleep and lends nothing.
 - It's held no longer: its steps are timed from exactly the latest of its `start` and those finishes, and it's in the first draw after that, or after the sleeps that it begins with.
@@ -161,5 +168,5 @@ These hold for every workload that the parser accepts, every seed and every turn
 - A job's `done`, `waited` and `slept`, and that its times are zero until it begins. The same model counts them a millisecond at a time.
 - `spare`, and that `due` and `--jobs` change no draw.
 - The report's text, its percentages and the trace. The printed times of generated workloads are read back and added up.
-- That the parser accepts a correct workload and reads it as it's written, that it refuses a wrong `after` or `due`, and that it keeps the limits on tasks and base tickets.
+- That the parser accepts a correct workload and reads it as it's written, that it refuses a wrong `after`, `due` or percentage, and that it keeps the limits on tasks and base tickets.
 - The options and exit codes, that two runs print the same report, and speed at the largest sizes.
