@@ -110,7 +110,7 @@ A job *begins* at the latest of its `start` and the finishes of the jobs that it
 
 A loan that waits at a serial service pays for the call in its way, even another client's, and that time is paid back. A client is *owed* the time that its base tickets have won, less the time spent on its own tasks' work. Above zero that's credit, and below zero it's debt. Neither lapses. A client in debt hands the turns that it wins to those with credit, and its own tasks have no chance while it does.
 
-Repayment has a limit: credit is only used while its client is awake. A client that sleeps too much to use its credit stays owed, and the report's `owed` column shows it.
+Repayment has a limit: it needs both clients to be awake. A client that sleeps too much to use its credit stays owed. A client in debt repays nothing while it sleeps, and never repays once its tasks have finished. The report's `owed` column shows what's left.
 
 ## How a turn is drawn
 
@@ -124,49 +124,50 @@ Both picks search a prefix-sum tree, and the awake clients with credit are kept 
 
 ## What's proved
 
-These hold for every workload that the parser accepts, every seed and every turn. They're about the calls that return: indexes and overflow are checked at run time, and that a run ends isn't proved.
+These rules hold for every accepted workload, every seed and every turn. The proofs start from the workload as it was read, and stop at the numbers behind the report: reading the file and printing the tables are only tested. They don't rule out a crash, or a run that never ends.
 
-**Shares.** These are about one draw at a time, and not about the time that a client ends up with. A client's tickets decide which of its tasks runs, and so how long its turn is, and that does change later draws. So does a debt that cuts a handed turn short.
-- A client's backing stays what the workload gave it, whatever it owes and whichever of its jobs are held. Issuing tickets changes no client's base tickets, nor what its tasks are worth together, nor any client's odds in the next draw.
-- The first pick depends only on the random numbers and the base currency: each client's backing, whether it has a task awake, and the length of the last turn that it won. Each client has as many of the possible numbers as its weight, whatever tasks, tickets or debts it has.
-- An active holder's weight is its tickets, times the quantum, over the length of its last turn, rounded down to a millionth of a ticket. Each turn compensates the client of the first pick and the task of the second, and nobody else.
-- A client's active tasks are worth exactly its backing, and each is within one part of its proportion by weight. A part that's drawn goes to the task whose worth it was counted in.
-- Each turn goes to the first ticket drawn, in a draw that has the current tickets, compensation and debts. Every task that's awake when the turn starts has a chance in it, unless its client would hand the turn over. That rests on the limit of a billion tickets in a currency, which is proved from the parser through any `tickets` steps.
-- The tree's sums and searches agree with a plain list of weights.
+**Shares.** These are about one draw at a time. The share that a client ends up with isn't proved, and another client's swarm can lower it, as the example of 33% and 8% above shows.
+- A client's backing never changes. Issuing tickets doesn't change what its tasks are worth together, or any client's odds in the next draw.
+- The first pick follows the *weights* of the clients that have a task awake. Their tasks' tickets and their debts play no part in it.
+- A weight is a client's base tickets or a task's tickets, times the quantum, over the length of the last turn that it won, rounded down to a millionth of a ticket. A turn compensates only the client of the first pick and the task of the second.
+- A client's awake tasks are worth exactly its backing. They divide it by their weights, to within a trillionth of a base ticket each, and the second pick follows that division.
+- Each turn has one draw, which uses the current tickets, compensation and debts. Every task that's awake has a chance in it, unless its client would hand the turn over.
 
-**Repayment**
+**Repayment.** These don't say that a debt is ever paid off.
 - A client in debt keeps no turn while a client with credit has a task awake. The turn goes to the one of those with the most credit, the first in the file on a tie. Any other client keeps its turn.
 - Nobody repays more than their debt, and nobody falls into debt by being repaid.
 - What a client is owed changes only when a turn that it won does another client's work, or the other way around, and then by that turn's length.
 
-**Sleeps and loans**, against the description of a task's steps in src/schedule.stet
-- A task wins no turn before its start, before its sleeps are over, or after it has finished. It's in the first draw after its sleeps end, if it has work left.
-- A task's tickets are lent from when its call begins until the turn that does the last of the call's work. They come back in full: only a task's own `tickets` steps change how many it has.
+**Sleeps, loans and turns**
+- A task wins no turn before its start, while it sleeps, or after it has finished. It's in the first draw after its sleeps end, if it has work left.
+- A task's tickets are lent from when its call begins until it ends. They come back in full: only a task's own `tickets` steps change how many it has.
 - A loan pays for the lender's own call, unless a serial service has another call to finish.
-- A turn lasts until the quantum, the step or the run ends, or if it was handed over, for as long as the debt or the credit if that's less. The processor is idle only while no task is awake, and a run stops early only when every task has finished.
+- A turn lasts until the quantum, the step or the run ends. A handed turn also ends at the length of the debt or the credit, if that's sooner.
+- The processor is idle only while no task is awake, and a run stops early only when every task has finished.
 
-**Percentage steps**, against the same description
+**Percentage steps**
 - `tickets N%` takes no time, and leaves its copy N percent of its tickets, rounded down, or one if that would be none. Its draws use that number until another `tickets` step changes it.
 - It never raises them, and changes no other task's tickets and no client's base tickets.
 
-**Stages**, against the same description
-- No task wins a turn, or has work done for it, before every copy of every job that it's after has finished. Until its job begins, it's asleep and lends nothing.
-- It's held no longer: its steps are timed from exactly the latest of its `start` and those finishes, and it's in the first draw after that, or after the sleeps that it begins with.
+**Stages**
+- A job begins exactly at the latest of its `start` and the finishes of every copy of every job that it's after.
+- Until then its copies are asleep: they win nothing, lend nothing and have no work done for them.
 
-**The report's numbers**
-- The clients' actual times and the idle time add up to the time simulated, and each turn counts only for the task whose work it did. The clients' time on loan adds up to the services' time.
-- Each client's actual time plus what it's owed is exactly the time that its base tickets won, and what's owed adds up to zero. Putting any of these numbers into text is only tested.
-- A job's `began` and `finished` are the times that Stages defines, and its `actual` is its own copies' work. A client's jobs add up to its `actual`.
-- Once a job has begun, its `actual`, `waited` and `slept` add up to the time from then to its finish, or to the end of the run. How the time that isn't `actual` is split between the other two is only tested.
-- The program uses no clock, and no random numbers but the seed's.
+**The report.** Its other numbers are only tested.
+- The clients' `actual` times and the idle time add up to the time simulated. A turn's time counts only for the task whose work it did.
+- The clients' time `on loan` adds up to the services' time.
+- Each client's `actual` plus its `owed` is exactly the time that its base tickets won, and `owed` adds up to zero.
+- A job's `began` and `finished` are the times that Stages defines. Its `actual` is its own copies' work, and a client's jobs add up to the client's `actual`.
+- Once a job has begun, its `actual`, `waited` and `slept` add up to the time from then to its finish, or to the end of the run.
+- No clock or outside source of random numbers can affect the report.
 
 ## What's only tested
 
-- That wins follow the tickets over many draws, and that clients that stay awake win time in proportion to their backing, however short their turns are. The proofs say who has each random number, and not that the numbers are even, or that each draw gets fresh ones.
+- That wins follow the tickets over many draws, and that clients that stay awake win time in proportion to their backing, however short their turns are. The proofs say who wins for each random number. They don't say that the numbers are evenly spread, that each draw gets fresh ones, or that `--seed` chooses them.
 - That debts stay small while every client is awake: none gets ahead by more than one call to each serial service. So those clients' own work follows their backing too.
 - Expected time. Generated workloads are compared with a plain model, for that and for every turn.
-- A job's `done`, `waited` and `slept`, and that its times are zero until it begins. The same model counts them a millisecond at a time.
+- A job's `done`, how its time is split between `waited` and `slept`, and that those are zero until it begins. The same model counts them a millisecond at a time.
 - `spare`, and that `due` and `--jobs` change no draw.
-- The report's text, its percentages and the trace. The printed times of generated workloads are read back and added up.
-- That the parser accepts a correct workload and reads it as it's written, that it refuses a wrong `after`, `due` or percentage, and that it keeps the limits on tasks and base tickets.
+- The report's text, its counts and percentages, the `--tasks` table and the trace. The printed times of generated workloads are read back and added up.
+- That a correct workload is accepted and read as it's written, and that a wrong `after`, `due` or percentage is refused, as are too many tasks or base tickets.
 - The options and exit codes, that two runs print the same report, and speed at the largest sizes.
