@@ -1,7 +1,7 @@
 # Notes
 
 ## Open questions about the spec
-- Should `tickets N%` be able to take a copy's last ticket? The ticket says to round down, which would turn 1 ticket and `tickets 50%` into none. That copy could never win again, which breaks rule 5, so it keeps one. It does so even if it then sleeps or finishes, since no task ever holds none, and `tickets 0` is refused.
+None.
 
 ## Rules that must always hold
 1. One client's swarm of tasks leaves the others their share: issuing more tickets in a client's currency never increases that client's total backing.
@@ -17,13 +17,14 @@
 11. No task does anything before every copy of every job that it's after has finished, and it's held no longer than that, or its `start`.
 12. A job's `actual`, `waited` and `slept` add up exactly to the time from `began` to its finish, or to the end of the run. A client's jobs add up to its `actual`.
 13. `due` and `--jobs` change no draw, and `after` changes no client's backing.
-14. A percentage step changes only the tickets of the copy that takes it, and never raises them.
+14. A percentage step changes only the tickets of the copy that takes it, and never raises them. It never takes the last one, even if the copy then sleeps or finishes.
 
 ## Other rules
 - A turn is never interrupted. A task that wakes during one joins the next draw, and expects time from then on. It isn't owed the wait.
 - A turn ends with its step, even if the next step is another `run`. The last turn is cut short when the time is up.
 - Expected time is what a perfectly smooth scheduler would have given: each turn is split among the clients in that draw by their backing, and among a client's tasks by their tickets. It doesn't look at compensation.
 - Compensation isn't backing. It gives back the time that a short turn left unused.
+- A call to a serial service may be of any length.
 - A service has no tickets or work of its own. It runs only on loans, and doesn't call other services.
 - A task and a client keep their compensation through a sleep. A loan carries the task's compensation, and a service's short turn compensates the lender.
 - A handed turn that a serial service spends on a third client's call still repays the giver's debt. The third client then owes that time, and the receiver keeps its credit.
