@@ -788,6 +788,38 @@ test "a wrong percentage, or one before the colon, is reported with its line" wi
   })
 }
 
+test "a latecomer doesn't pay a finished client's debt" with scenarios {
+  workload = """
+    service s serial
+    service u serial
+    client calm 100
+      task t: run 50ms, call s 5ms
+    client gone 1
+      task t rounds 1: call s 50s
+    client late 100
+      task t start 1m: run 50ms, call u 5ms
+    client hog 100
+      task t copies 500 start 1m: call u 500ms
+    """
+
+  report = """
+    Simulated 180.000s in 18,849 turns, and was idle for 0.000s.
+
+    client  backing  tasks  turns  expected   actual    off by  share  on loan      owed
+    calm        100      1  5,386   99.505s  49.370s    -50.4%  27.4%   4.485s   49.530s
+    gone          1      1  5,000    0.499s  50.000s  +9920.0%  27.8%  50.000s  -49.530s
+    late        100      1  4,363   39.998s  39.630s     -0.9%  22.0%   3.600s    0.300s
+    hog         100    500  4,100   39.998s  41.000s     +2.5%  22.8%  41.000s   -0.300s
+
+    service  calls     time  share
+    s          898  54.485s  30.3%
+    u          802  44.600s  24.8%
+
+    """
+
+  expect_report("--for 3m", workload, report)
+}
+
 const readme: [u8] = embed "../README.md"
 const staged_example: [u8] = embed "../examples/release.txt"
 
