@@ -332,6 +332,13 @@ spec fn Workstation.is_entered_in(self, drawn_from: Kernel, time: Int) -> Bool {
     }
 }
 
+// Whether all of the client's tasks have finished by this time.
+spec fn Workstation.has_finished(self, client: Int, time: Int) -> Bool {
+  every slot in 0..@tasks[client].size {
+    @stage(TaskId { client, slot }).standing_at(time) is :finished
+  }
+}
+
 // Whether the client is in debt, while one with credit has a task that's awake at this time.
 spec fn Workstation.must_repay(self, client: Int, time: Int) -> Bool {
   @kernel.debts.owed(client) < 0 and any id: TaskId {
@@ -513,6 +520,13 @@ pub inline fn Workstation.next_turn(edit self) -> Turn? {
         (old @kernel).debts.owed(picked) < 0
           and (old self).is_repaid_first(turn.winner.client, turn.start)
       }
+  }
+
+  // At every draw, no finished client is in debt.
+  claim if result is some(turn) {
+    last Kernel.draw(drawn_from, _) returned _ and every client in 0..@tasks.size {
+      if (old self).has_finished(client, turn.start) { drawn_from.debts.owed(client) >= 0 }
+    }
   }
 
   // Nobody repays more than their debt, and nobody falls into debt by being repaid.

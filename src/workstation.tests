@@ -218,6 +218,39 @@ test "no client lives off others that stay awake" (small: SmallWorkload, seed: u
   }
 }
 
+type LongCall = Int where 500 <= it <= 2000
+
+// A client that makes one long call to a serial service, and may sleep before it finishes.
+data Leaver { call: LongCall, sleep: LongCall? }
+
+// The latecomers stay awake, so they're only ever owed for the calls of the four clients that are
+// left, each of which can get ahead by 25 ms at each of two serial services.
+test "no latecomer pays for clients that have finished" (
+  leavers: [Leaver; 2],
+  small: SmallWorkload,
+  seed: u64,
+) {
+  var workload = small.workload()
+  for edit client in workload.clients {
+    client.jobs.push(Job { name: "awake", tickets: 1, steps: [:run(7), :call(2, 25)] })
+    for edit job in client.jobs { job.start = 10_000 }
+  }
+
+  // With these backings, the leavers finish in time, and calm pays for much of their calls.
+  calm = Job { name: "t", steps: [:call(1, 5)] }
+  workload.clients.push(Client { name: "calm", backing: 2, jobs: [calm] })
+  for leaver in leavers {
+    var job = Job { name: "t", rounds: 1, steps: [:call(1, leaver.call)] }
+    if leaver.sleep is some(length) { job.steps.push(:sleep(length)) }
+    workload.clients.push(Client { name: "gone", backing: 1, jobs: [job] })
+  }
+
+  var station = Workstation.new(workload, 13_000, seed)
+  while station.next_turn() is not none {
+    for client in 0..3 { expect station.kernel.debts.owed(client) <= 200 }
+  }
+}
+
 // The sleeper needs 1 ms a second, so it can't use what it spends on the swarm's calls.
 test "a sleeper stays owed, and the others still win time in proportion to their backing" {
   station = finished(
