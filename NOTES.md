@@ -12,12 +12,14 @@ None.
 6. In the long run, clients that stay awake win time with their base tickets in proportion to their backing, however short their turns are, and none wins less than its share of all the backing.
 7. The report accounts for every millisecond, and the same workload and seed give the same report.
 8. Each client's `actual` plus its `owed` is exactly the time that its base tickets won, and the `owed` column adds up to zero.
-9. A client in debt keeps no turn while a client with credit is awake, and never repays more than its debt.
+9. A client in debt keeps no turn while a client with credit is awake, and never repays more than its debt. Credit and debt are what's left after write-offs.
 10. Debts change no client's backing, and play no part in the first pick.
 11. No task does anything before every copy of every job that it's after has finished, and it's held no longer than that, or its `start`.
 12. A job's `actual`, `waited` and `slept` add up exactly to the time from `began` to its finish, or to the end of the run. A client's jobs add up to its `actual`.
 13. `due` and `--jobs` change no draw, and `after` changes no client's backing.
 14. A percentage step changes only the tickets of the copy that takes it, and never raises them. It never takes the last one, even if the copy then sleeps or finishes.
+15. At every draw, no finished client is in debt, and all the credit equals all the debt.
+16. A write-off cancels exactly the finished clients' debts, and puts nobody in debt.
 
 ## Other rules
 - A turn is never interrupted. A task that wakes during one joins the next draw, and expects time from then on. It isn't owed the wait.

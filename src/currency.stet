@@ -26,7 +26,9 @@ pub type Currency {
   pub readonly quantum: TurnLength,
   pub readonly holders: List<Holder>,
   tree: PrefixTree,
+  finished: Int = 0,
 }
+  claim @finished == @holders.count(holder => holder.standing is :finished)
   claim every holder in @holders { holder.last_turn <= @quantum }
   claim @holders.size <= @tree.weights().size
   claim every slot, weight in @tree.weights() {
@@ -94,6 +96,12 @@ pub fn Currency.is_active(self) -> Bool {
   @total_weight() > 0
 }
 
+pub fn Currency.has_finished(self) -> Bool {
+  claim result == every holder in @holders { holder.standing is :finished }
+
+  @finished == @holders.size
+}
+
 pub fn Currency.set_standing(edit self, slot: Int, standing: Standing) {
   @replace_holder(slot, Holder { ..@holders[slot], standing })
 }
@@ -115,6 +123,8 @@ fn Currency.replace_holder(edit self, slot: Int, holder: Holder) {
   claim @holders == (old @holders).with_item_at(slot, holder)
 
   if holder == @holders[slot] { return }
+  if holder.standing is :finished { @finished += 1 }
+  if @holders[slot].standing is :finished { @finished -= 1 }
   @holders[slot] = holder
   @tree.set(slot, holder.weight(@quantum))
 }

@@ -1,24 +1,52 @@
 // What each client is owed: the time that its base tickets have won, less the time spent on its own
-// tasks' work. Above zero that's credit, and below zero it's debt.
+// tasks' work. Its balance is what's left of that after write-offs. Above zero a balance is credit,
+// and below zero it's debt.
 import sorted { SortedMap }
 
-pub data Account { owed: Int = 0, is_awake: Bool = false }
+// A client is awake if any of its tasks is, and has finished if they all have.
+pub type Presence = awake | asleep | finished
 
-// `creditors` has the clients that are awake and have credit, in the order that they're repaid. A
-// key is what the client is owed, negated, and then its position.
-pub type Debts { pub readonly accounts: List<Account>, creditors: SortedMap<(Int, Int), ()> }
-  claim @creditors.is_valid()
+pub data Account { owed: Int = 0, balance: Int = 0, presence: Presence }
+
+// Clients with credit, the most first. A key is the credit, negated, and then the client's
+// position.
+type Line = SortedMap<(Int, Int), ()>
+
+pub type Debts {
+  pub readonly accounts: List<Account>,
+  awake_creditors: Line,
+  // This is none until the first write-off, so that a run with none doesn't pay to keep it in
+  // order.
+  all_creditors: Line? = none,
+  bad_debtors: SortedMap<Int, ()>,
+}
+  claim lines_up(@awake_creditors, @accounts, true)
+  claim if @all_creditors is some(line) { lines_up(line, @accounts, false) }
+  claim @bad_debtors.is_valid()
   claim every client, account in @accounts {
-    if account.is_awake and account.owed > 0 { @creditors.has((-account.owed, client)) }
+    if account.has_bad_debt() { @bad_debtors.has(client) }
   }
 
-  claim every entry in @creditors.entries() {
-    (debit, client) = entry.key
-    0 <= client < @accounts.size
-      and debit < 0
-      and @accounts[client].is_awake
-      and @accounts[client].owed == -debit
+  claim every entry in @bad_debtors.entries() {
+    0 <= entry.key < @accounts.size and @accounts[entry.key].has_bad_debt()
   }
+
+// Whether the line has just the clients with credit, or just those of them that are awake.
+spec fn lines_up(line: Line, accounts: [Account], only_awake: Bool) -> Bool {
+  line.is_valid()
+    and (every client, account in accounts {
+      if account.balance > 0 and (account.presence is :awake or not only_awake) {
+        line.has((-account.balance, client))
+      }
+    })
+    and every entry in line.entries() {
+      (debit, client) = entry.key
+      0 <= client < accounts.size
+        and debit < 0
+        and (accounts[client].presence is :awake or not only_awake)
+        and accounts[client].balance == -debit
+    }
+}
 
 // How much more a client is owed, once time that the payer won has been spent on the user's work.
 pub spec fn owed_for(client: Int, payer: Int, user: Int, time: Int) -> Int {
@@ -29,27 +57,31 @@ pub spec fn Debts.total(self) -> Int { @accounts.sum(account => account.owed) }
 
 // Whether the client is in debt while one with credit is awake.
 pub spec fn Debts.must_hand_over(self, client: Int) -> Bool {
-  @owed(client) < 0 and any account in @accounts { account.is_awake and account.owed > 0 }
+  @balance(client) < 0
+    and any account in @accounts { account.presence is :awake and account.balance > 0 }
 }
 
 // Whether the client has the most credit of those that are awake, and is the first on a tie.
 pub spec fn Debts.is_first_in_line(self, client: Int) -> Bool {
   0 <= client < @accounts.size
-    and @accounts[client].is_awake
-    and @owed(client) > 0
+    and @accounts[client].presence is :awake
+    and @balance(client) > 0
     and every other, account in @accounts {
-      if account.is_awake {
-        account.owed < @owed(client) or (account.owed == @owed(client) and client <= other)
+      if account.presence is :awake {
+        account.balance < @balance(client)
+          or (account.balance == @balance(client) and client <= other)
       }
     }
 }
 
-// Every client starts out asleep.
-pub fn Debts.new(clients: Size) -> Debts {
-  claim result.accounts.size == clients
-  claim every account in result.accounts { account == Account {} }
+pub fn Debts.new(clients: [Presence]) -> Debts {
+  claim result.accounts == clients.map(presence => Account { presence })
 
-  Debts { accounts: List.filled(clients, Account {}), creditors: SortedMap.new() }
+  Debts {
+    accounts: clients.map(presence => Account { presence }),
+    awake_creditors: SortedMap.new(),
+    bad_debtors: SortedMap.new(),
+  }
 }
 
 pub fn Debts.owed(self, client: Int) -> Int {
@@ -58,21 +90,27 @@ pub fn Debts.owed(self, client: Int) -> Int {
   @accounts[client].owed
 }
 
+pub fn Debts.balance(self, client: Int) -> Int {
+  require 0 <= client < @accounts.size
+
+  @accounts[client].balance
+}
+
 // Returns the client that this one has to hand a turn to, or none if it keeps the turn.
 pub fn Debts.receiver_for(self, picked: Int) -> Int? {
   require 0 <= picked < @accounts.size
   claim (result is not none) == @must_hand_over(picked)
   claim if result is some(receiver) { @is_first_in_line(receiver) }
 
-  first = try @creditors.first()
-  if @owed(picked) < 0 { first.key.1 } else { none }
+  first = try @awake_creditors.first()
+  if @balance(picked) < 0 { first.key.1 } else { none }
 }
 
-pub fn Debts.set_awake(edit self, client: Int, is_awake: Bool) {
+pub fn Debts.set_presence(edit self, client: Int, presence: Presence) {
   claim @accounts
-    == (old @accounts).with_item_at(client, Account { ..(old @accounts)[client], is_awake })
+    == (old @accounts).with_item_at(client, Account { ..(old @accounts)[client], presence })
 
-  @replace_account(client, Account { ..@accounts[client], is_awake })
+  @replace_account(client, Account { ..@accounts[client], presence })
 }
 
 // Records time that the payer's base tickets won, and that was spent on the user's work.
@@ -81,7 +119,8 @@ pub fn Debts.record(edit self, payer: Int, user: Int, time: Int) {
   claim every client, account in @accounts {
     before = (old @accounts)[client]
     account.owed == before.owed + owed_for(client, payer, user, time)
-      and account.is_awake == before.is_awake
+      and account.balance == before.balance + owed_for(client, payer, user, time)
+      and account.presence == before.presence
   }
 
   if payer == user { return }
@@ -89,16 +128,60 @@ pub fn Debts.record(edit self, payer: Int, user: Int, time: Int) {
   @replace_account(user, @accounts[user].plus(-time))
 }
 
-fn Account.plus(self, time: Int) -> Account { Account { ..self, owed: @owed + time } }
+// Cancels the finished clients' debts, and as much credit, the most first. The debts are added up
+// first, since taking them one at a time would spread them over other creditors.
+pub fn Debts.write_off(edit self) {
+  if @bad_debtors.is_empty() { return }
+  var left = 0
+  while @bad_debtors.first()?.key is some(client) {
+    left -= @balance(client)
+    @replace_account(client, Account { ..@accounts[client], balance: 0 })
+  }
 
-fn Account.is_in_line(self) -> Bool { @is_awake and @owed > 0 }
+  while left > 0 {
+    client = @largest_creditor() else panic("there's as much credit as debt")
+    credit = @balance(client)
+    canceled = min(left, credit)
+    @replace_account(client, Account { ..@accounts[client], balance: credit - canceled })
+    left -= canceled
+  }
+}
 
-fn Debts.replace_account(edit self, client: Int, account: Account) {
+// Returns the client with the most credit, awake or not, and the first on a tie.
+fn Debts.largest_creditor(edit self) -> Int? {
+  if @all_creditors is none { @all_creditors = line_of(@accounts) }
+  (try @all_creditors?.first()).key.1
+}
+
+fn line_of(accounts: [Account]) -> Line {
+  var line: Line = SortedMap.new()
+  for client, account in accounts {
+    if account.balance > 0 { _ = line.put((-account.balance, client), ()) }
+  }
+
+  line
+}
+
+fn Account.plus(self, time: Int) -> Account {
+  Account { ..self, owed: @owed + time, balance: @balance + time }
+}
+
+fn Account.can_be_repaid(self) -> Bool { @presence is :awake and @balance > 0 }
+
+fn Account.has_bad_debt(self) -> Bool { @presence is :finished and @balance < 0 }
+
+inline fn Debts.replace_account(edit self, client: Int, account: Account) {
   claim 0 <= client < @accounts.size and @accounts == (old @accounts).with_item_at(client, account)
 
   before = @accounts[client]
-  if account == before { return }
-  if before.is_in_line() { _ = @creditors.remove((-before.owed, client)) }
-  if account.is_in_line() { _ = @creditors.put((-account.owed, client), ()) }
+  if before.can_be_repaid() { _ = @awake_creditors.remove((-before.balance, client)) }
+  if account.can_be_repaid() { _ = @awake_creditors.put((-account.balance, client), ()) }
+  if edit @all_creditors is some(line) and account.balance != before.balance {
+    if before.balance > 0 { _ = line.remove((-before.balance, client)) }
+    if account.balance > 0 { _ = line.put((-account.balance, client), ()) }
+  }
+
+  if before.has_bad_debt() { _ = @bad_debtors.remove(client) }
+  if account.has_bad_debt() { _ = @bad_debtors.put(client, ()) }
   @accounts[client] = account
 }

@@ -6,7 +6,7 @@
 // with credit, if any is awake.
 import random
 import ./currency { Currency, Holder, Standing, Tickets, TurnLength, max_issued }
-import ./debts { Debts, owed_for }
+import ./debts { Debts, Presence, owed_for }
 
 // A base ticket is divided this finely so that the smallest holding in the largest swarm is still
 // worth at least one part.
@@ -34,8 +34,8 @@ pub type Kernel {
   // A client's base tickets are in the draw for just as long as any of its own tickets are.
   claim @base.holders.size == @currencies.size == @debts.accounts.size
   claim every client, own in @currencies {
-    @base.holders[client].is_active() == own.has_active_holder()
-      and @debts.accounts[client].is_awake == own.has_active_holder()
+    @base.holders[client].standing == (if own.has_active_holder() { :ready } else { :asleep })
+      and @debts.accounts[client].presence == presence_of(own)
   }
 
   // Whatever one client is owed, others owe.
@@ -81,9 +81,9 @@ pub spec fn Kernel.is_held_by(self, ticket: Ticket, task: TaskId) -> Bool {
 pub spec fn Kernel.is_handed_rightly(self, ticket: Ticket) -> Bool {
   0 <= ticket.first_pick() < @currencies.size
     and if ticket.repayment is some(repayment) {
-      @debts.owed(repayment.giver) < 0
+      @debts.balance(repayment.giver) < 0
         and @debts.is_first_in_line(ticket.client)
-        and repayment.limit == min(-@debts.owed(repayment.giver), @debts.owed(ticket.client))
+        and repayment.limit == min(-@debts.balance(repayment.giver), @debts.balance(ticket.client))
     } else {
       not @debts.must_hand_over(ticket.client)
     }
@@ -112,11 +112,13 @@ fn roll(take rng: random.Rng, limit: Int) -> Roll {
 pub fn Kernel.new(clients: [Funding], quantum: TurnLength) -> Kernel {
   claim result.base.holders.map(holder => holder.tickets) == clients.map(client => client.backing)
 
-  Kernel {
-    base: Currency.new(clients.map(client => client.backing), quantum),
-    currencies: clients.map(client => Currency.new(client.holdings, quantum)),
-    debts: Debts.new(clients.size),
-  }
+  currencies = clients.map(client => Currency.new(client.holdings, quantum))
+  debts = Debts.new(currencies.map(presence_of))
+  Kernel { base: Currency.new(clients.map(client => client.backing), quantum), currencies, debts }
+}
+
+fn presence_of(own: Currency) -> Presence {
+  if own.is_active() { :awake } else if own.has_finished() { :finished } else { :asleep }
 }
 
 pub fn Kernel.holder(self, task: TaskId) -> Holder { @currencies[task.client].holders[task.slot] }
@@ -148,9 +150,10 @@ pub fn Kernel.set_standing(edit self, task: TaskId, standing: Standing) {
 
   edit own = @currencies[task.client]
   own.set_standing(task.slot, standing)
-  is_awake = own.is_active()
-  @base.set_standing(task.client, if is_awake { :ready } else { :asleep })
-  @debts.set_awake(task.client, is_awake)
+  presence = presence_of(own)
+  if presence == @debts.accounts[task.client].presence { return }
+  @base.set_standing(task.client, if presence is :awake { :ready } else { :asleep })
+  @debts.set_presence(task.client, presence)
 }
 
 // Lends all of a task's tickets, and its compensation, to the service that it calls.
@@ -215,6 +218,8 @@ pub fn Kernel.record_use(edit self, payer: Int, user: Int, time: TurnLength) {
   @debts.record(payer, user, time)
 }
 
+pub fn Kernel.write_off(edit self) { @debts.write_off() }
+
 // Returns none if no tickets are active.
 pub fn Kernel.draw(self, edit rng: random.Rng) -> Ticket? {
   claim (result is none) == every own in @currencies { not own.has_active_holder() }
@@ -240,7 +245,11 @@ pub fn Kernel.draw(self, edit rng: random.Rng) -> Ticket? {
   if not @base.is_active() { return none }
   picked = @base.holder_at(rng.below(@base.total_weight()))
   if @debts.receiver_for(picked) is some(client) {
-    repayment = Repayment { giver: picked, limit: min(-@debts.owed(picked), @debts.owed(client)) }
+    repayment = Repayment {
+      giver: picked,
+      limit: min(-@debts.balance(picked), @debts.balance(client)),
+    }
+
     return Ticket { client, part: rng.below(@backing(client)), repayment }
   }
 

@@ -34,6 +34,7 @@ pub data Model {
   tasks: List<Task>,
   client_last_turns: List<Int>,
   won: List<Int>,                   // by each client's base tickets
+  written_off: List<Int>,           // credit above zero, and debt below
   job_times: List<List<JobTimes>>,  // by client, and then by position
   turns: List<Turn> = [],
   now: Int = 0,
@@ -54,6 +55,7 @@ pub fn simulate_plainly(workload: Workload, end: Int, seed: u64) -> Model {
     tasks,
     client_last_turns: List.filled(workload.clients.size, quantum),
     won: List.filled(workload.clients.size, 0),
+    written_off: List.filled(workload.clients.size, 0),
     job_times: workload.clients.map(client => client.jobs.map(_ => JobTimes {})),
   }
 
@@ -61,6 +63,7 @@ pub fn simulate_plainly(workload: Workload, end: Int, seed: u64) -> Model {
     model.wake()
     if model.now == end or model.tasks.all(task => task.finished is not none) { return model }
     if model.tasks.any(task => task.is_awake()) {
+      model.write_off()
       (picked, winner) = model.draw(edit rng)
       model.run_turn(picked, winner, end)
     } else {
@@ -188,6 +191,27 @@ pub fn Model.owed(self, client: Int) -> Int {
   @won[client] - @tasks.sum(task => if task.client == client { task.actual } else { 0 })
 }
 
+// Credit is above zero, and debt below.
+pub fn Model.balance(self, client: Int) -> Int { @owed(client) - @written_off[client] }
+
+fn Model.write_off(edit self) {
+  var debts = 0
+  for client in 0..@won.size {
+    has_finished = @tasks.all(task => task.client != client or task.finished is not none)
+    if has_finished and @balance(client) < 0 {
+      debts -= @balance(client)
+      @written_off[client] = @owed(client)
+    }
+  }
+
+  if debts == 0 { return }
+  for client in List.filled_by(@won.size, at => at).sorted_by(at => (-@balance(at), at)) {
+    canceled = min(debts, max(@balance(client), 0))
+    @written_off[client] += canceled
+    debts -= canceled
+  }
+}
+
 fn pick(weights: [Int], edit rng: random.Rng) -> Int {
   var number = rng.below(weights.sum()), at = 0
   while number >= weights[at] {
@@ -207,10 +231,10 @@ fn Model.draw(self, edit rng: random.Rng) -> (Int, Int) {
 
   picked = pick(weights, edit rng)
   var client = picked, most_credit = 0
-  if @owed(picked) < 0 {
+  if @balance(picked) < 0 {
     for task in @tasks {
-      if task.is_awake() and @owed(task.client) > most_credit {
-        (client, most_credit) = (task.client, @owed(task.client))
+      if task.is_awake() and @balance(task.client) > most_credit {
+        (client, most_credit) = (task.client, @balance(task.client))
       }
     }
   }
@@ -228,7 +252,10 @@ fn Model.run_turn(edit self, picked: Int, winner: Int, end: Int) {
 
   var length = min(min(@workload.quantum, @tasks[worked_for].work_left), end - @now)
   receiver = @tasks[winner].client
-  if receiver != picked { length = min(length, min(-@owed(picked), @owed(receiver))) }
+  if receiver != picked {
+    length = min(length, min(-@balance(picked), @balance(receiver)))
+  }
+
   @turns.push(Turn { start: @now, length, picked, winner, service, worked_for })
   @share_out(length)
   for _ in 0..length {

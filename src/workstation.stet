@@ -4,7 +4,7 @@ import random
 import ./alarms { Alarms }
 import ./awake_time { AwakeTime }
 import ./currency { Holder, Standing }
-import ./debts { owed_for }
+import ./debts { Debts, owed_for }
 import ./fair_share { FairShare }
 import ./kernel { Funding, Kernel, TaskId, Ticket }
 import ./pipeline { Pipeline }
@@ -340,29 +340,28 @@ spec fn Workstation.has_finished(self, client: Int, time: Int) -> Bool {
 }
 
 // Whether the client is in debt, while one with credit has a task that's awake at this time.
-spec fn Workstation.must_repay(self, client: Int, time: Int) -> Bool {
-  @kernel.debts.owed(client) < 0 and any id: TaskId {
-    @kernel.has(id) and @stage(id).is_awake_at(time) and @kernel.debts.owed(id.client) > 0
+spec fn Workstation.must_repay(self, debts: Debts, client: Int, time: Int) -> Bool {
+  debts.balance(client) < 0 and any id: TaskId {
+    @kernel.has(id) and @stage(id).is_awake_at(time) and debts.balance(id.client) > 0
   }
 }
 
 // Whether the client has credit, and no other that has a task awake at this time has more, or has
 // as much and comes before it.
-spec fn Workstation.is_repaid_first(self, client: Int, time: Int) -> Bool {
-  credit = @kernel.debts.owed(client)
+spec fn Workstation.is_repaid_first(self, debts: Debts, client: Int, time: Int) -> Bool {
+  credit = debts.balance(client)
   credit > 0 and every id: TaskId {
     if @kernel.has(id) and @stage(id).is_awake_at(time) {
-      other = @kernel.debts.owed(id.client)
+      other = debts.balance(id.client)
       other < credit or (other == credit and client <= id.client)
     }
   }
 }
 
 // The longest that this turn may be, however much work and time are left.
-spec fn Workstation.longest(self, turn: Turn) -> Int {
+spec fn Workstation.longest(self, debts: Debts, turn: Turn) -> Int {
   repayment = turn.ticket.repayment else return @workload.quantum
-  debt = -@kernel.debts.owed(repayment.giver)
-  min(@workload.quantum, min(debt, @kernel.debts.owed(turn.winner.client)))
+  min(@workload.quantum, min(-debts.balance(repayment.giver), debts.balance(turn.winner.client)))
 }
 
 spec fn are_tasks_of(client: Client, tasks: [Task]) -> Bool {
@@ -492,7 +491,9 @@ pub inline fn Workstation.next_turn(edit self) -> Turn? {
   // released.
   claim if result is some(turn) {
     stage = (old self).stage(turn.worked_for)
-    turn.length == min(min((old self).longest(turn), stage.work_left), @end - turn.start)
+    last Kernel.draw(drawn_from, _) returned _
+      and turn.length
+        == min(min((old self).longest(drawn_from.debts, turn), stage.work_left), @end - turn.start)
       and @now == turn.start + turn.length
       and @stage(turn.worked_for) == stage.after_turn(@job_of(turn.worked_for), turn.length, @now)
   }
@@ -513,25 +514,27 @@ pub inline fn Workstation.next_turn(edit self) -> Turn? {
   // A client in debt keeps no turn while one with credit is awake, and any other keeps its turn.
   claim if result is some(turn) {
     picked = turn.ticket.first_pick()
-    0 <= picked < @tasks.size
+    last Kernel.draw(drawn_from, _) returned _
+      and 0 <= picked < @tasks.size
       and if turn.ticket.repayment is none {
-        turn.winner.client == picked and not (old self).must_repay(picked, turn.start)
+        turn.winner.client == picked
+          and not (old self).must_repay(drawn_from.debts, picked, turn.start)
       } else {
-        (old @kernel).debts.owed(picked) < 0
-          and (old self).is_repaid_first(turn.winner.client, turn.start)
+        drawn_from.debts.balance(picked) < 0
+          and (old self).is_repaid_first(drawn_from.debts, turn.winner.client, turn.start)
       }
   }
 
   // At every draw, no finished client is in debt.
   claim if result is some(turn) {
     last Kernel.draw(drawn_from, _) returned _ and every client in 0..@tasks.size {
-      if (old self).has_finished(client, turn.start) { drawn_from.debts.owed(client) >= 0 }
+      if (old self).has_finished(client, turn.start) { drawn_from.debts.balance(client) >= 0 }
     }
   }
 
   // Nobody repays more than their debt, and nobody falls into debt by being repaid.
   claim if result is some(turn) and turn.ticket.repayment is some(repayment) {
-    @kernel.debts.owed(repayment.giver) <= 0 <= @kernel.debts.owed(turn.winner.client)
+    @kernel.debts.balance(repayment.giver) <= 0 <= @kernel.debts.balance(turn.winner.client)
   }
 
   // A loan pays for the lender's own call, unless a serial service has another one to finish.
@@ -550,7 +553,8 @@ pub inline fn Workstation.next_turn(edit self) -> Turn? {
       and drawn_from.is_held_by(ticket, turn.winner)
       and every id: TaskId {
         if @kernel.has(id) and (old self).stage(id).is_awake_at(turn.start) {
-          drawn_from.has_a_chance(id) or (old self).must_repay(id.client, turn.start)
+          drawn_from.has_a_chance(id)
+            or (old self).must_repay(drawn_from.debts, id.client, turn.start)
         }
       }
   }
@@ -575,6 +579,32 @@ pub inline fn Workstation.next_turn(edit self) -> Turn? {
     }
   }
 
+  // Debts are only written off when there's a draw, so those of an idle stretch are added up.
+  if not @wait_for_work() { return none }
+  @kernel.write_off()
+  prove every id: TaskId {
+    if @kernel.has(id) and @stage(id).is_awake_at(@now) {
+      @kernel.has_a_chance(id) or @kernel.debts.must_hand_over(id.client)
+    }
+  } by {
+    awake_task_has_a_chance(self, id)
+  }
+
+  prove every client in 0..@tasks.size {
+    debts = @kernel.debts
+    debts.must_hand_over(client) == (old self).must_repay(debts, client, @now)
+      and if debts.is_first_in_line(client) { (old self).is_repaid_first(debts, client, @now) }
+  } by {
+    debts_follow_the_stages(self, old self, client)
+  }
+
+  @run_turn(@kernel.draw(edit @rng) else panic("a task is awake"))
+}
+
+// Idles until a task is awake. Returns false if the time is up first, or every task has finished.
+inline fn Workstation.wait_for_work(edit self) -> Bool {
+  proved require @is_settled() and @is_in_order()
+
   loop {
     invariant @is_settled() and @has_stages_of(old self) and identical(@servers, old @servers)
     invariant @has_charged(old self, none)
@@ -585,30 +615,16 @@ pub inline fn Workstation.next_turn(edit self) -> Turn? {
 
     @wake_sleepers()
     proof order_is_kept(old self, self)
-    if @now >= @end { return none }
-    prove every id: TaskId {
-      if @kernel.has(id) and @stage(id).is_awake_at(@now) {
-        @kernel.has_a_chance(id) or @kernel.debts.must_hand_over(id.client)
-      }
-    } by {
-      awake_task_has_a_chance(self, id)
-    }
-
-    prove every client in 0..@tasks.size {
-      @kernel.debts.must_hand_over(client) == (old self).must_repay(client, @now)
-        and if @kernel.debts.is_first_in_line(client) { (old self).is_repaid_first(client, @now) }
-    } by {
-      debts_follow_the_stages(self, old self, client)
-    }
-
-    if @kernel.draw(edit @rng) is some(ticket) { return @run_turn(ticket) }
+    if @now >= @end { return false }
+    if @kernel.base.is_active() { return true }
     prove every id: TaskId {
       if @kernel.has(id) and @is_spent() { not @stage(id).is_held() }
     } by {
       no_task_is_held_forever(self, id)
     }
 
-    until = min((try @alarms.first()).time, @end)
+    alarm = @alarms.first() else return false
+    until = min(alarm.time, @end)
     @idle += until - @now
     @now = until
   }
@@ -629,7 +645,8 @@ inline fn Workstation.run_turn(edit self, ticket: Ticket) -> Turn {
 
   spec stage = (old self).stage(result.worked_for)
   claim @has_served(old self, result, result.length == stage.work_left)
-  claim result.length == min(min((old self).longest(result), stage.work_left), @end - result.start)
+  spec longest = (old self).longest((old @kernel).debts, result)
+  claim result.length == min(min(longest, stage.work_left), @end - result.start)
   claim @stage(result.worked_for)
     == stage.after_turn(@job_of(result.worked_for), result.length, @now)
   claim @holder(result.worked_for).standing == @stage(result.worked_for).standing_at(@now)

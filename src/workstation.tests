@@ -360,6 +360,7 @@ fn expect_same_as_model(workload: Workload, end: Span, seed: u64) {
 
     expect rounds_to(expected, station.expected_by_client(client))
     expect station.kernel.debts.owed(client) == plain.owed(client)
+    expect station.kernel.debts.balance(client) == plain.balance(client)
   }
 }
 

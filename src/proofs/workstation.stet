@@ -96,12 +96,8 @@ proof fn debts_follow_the_stages(station: Workstation, before: Workstation, clie
   require station.has_charged(before, none), 0 <= client < station.tasks.size
 
   spec debts = station.kernel.debts
-  claim debts.must_hand_over(client) == before.must_repay(client, station.now)
-  claim if debts.is_first_in_line(client) { before.is_repaid_first(client, station.now) }
-
-  prove every other in 0..station.tasks.size {
-    debts.owed(other) == before.kernel.debts.owed(other)
-  }
+  claim debts.must_hand_over(client) == before.must_repay(debts, client, station.now)
+  claim if debts.is_first_in_line(client) { before.is_repaid_first(debts, client, station.now) }
 
   prove every id: TaskId {
     if before.kernel.has(id) {
@@ -111,11 +107,12 @@ proof fn debts_follow_the_stages(station: Workstation, before: Workstation, clie
 
   prove every id: TaskId {
     if before.kernel.has(id) and before.stage(id).is_awake_at(station.now) {
-      debts.accounts[id.client].is_awake
+      debts.accounts[id.client].presence is :awake
     }
   }
 
-  if debts.accounts.find_where(account => account.is_awake and account.owed > 0) is some(creditor) {
+  if debts.accounts.find_where(account => account.presence is :awake and account.balance > 0)
+      is some(creditor) {
     holders = station.kernel.currencies[creditor].holders
     if holders.find_where(holder => holder.is_active()) is some(slot) {
       id = TaskId { client: creditor, slot }
