@@ -218,6 +218,25 @@ test "no client lives off others that stay awake" (small: SmallWorkload, seed: u
   }
 }
 
+// x and y finish at different times, while all the others sleep. If their debts were written off
+// one at a time, r would keep 100 ms, and p only 100.
+test "the debts of clients that finish while the processor is idle are added up" {
+  station = finished(
+    "service s serial; service u serial;"
+      + "client p 1000000; task t start 10ms: call s 10ms, sleep 2s;"
+      + "client q 1000000; task t start 610ms: call u 10ms, sleep 2s;"
+      + "client x 1; task t rounds 1: call s 310ms, sleep 1.2s;"
+      + "client y 1; task t rounds 1 start 600ms: call u 210ms, sleep 1s;"
+      + "client r 1000000; task t start 910ms: call u 10ms, sleep 2s;"
+      + "client z 1; task t start 900ms: call u 410ms, sleep 1h",
+    3000,
+  )
+
+  expect station.kernel.debts.accounts.map(account => account.owed)
+    == [300, 200, -300, -200, 400, -400]
+  expect station.kernel.debts.accounts.map(account => account.balance) == [200, 200, 0, 0, 0, -400]
+}
+
 type LongCall = Int where 500 <= it <= 2000
 
 // A client that makes one long call to a serial service, and may sleep before it finishes.
