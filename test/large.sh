@@ -35,6 +35,16 @@ timeout 120 "$PROGRAM" queue --for 1h > out
 awk '/^c[0-9]/ { gsub(/[,.s]/, ""); actual += $6; owed += $10; creditors += $10 + 0 > 0 }
      END { exit !(actual == 3600000 && owed == 0 && creditors > 250000) }' out
 
+# Half a million clients run up a debt, one after another. Three in four then finish, and the rest
+# sleep, as the creditors do. A write-off that looked at every creditor would never finish in time.
+awk 'BEGIN { print "service s serial"
+             for (n = 0; n < 500000; n++) {
+               print "client gone" n " 1\ntask t rounds 1 start " 40 * n "ms: call s 30ms" (n % 4 ? "" : ", sleep 1d")
+               print "client nap" n " 1999\ntask t start " 40 * n + 1 "ms: call s 10ms, sleep 1d" } }' > leavers
+timeout 120 "$PROGRAM" leavers --for 6h > out
+awk '/^(gone|nap)[0-9]/ { gsub(/[,.s]/, ""); actual += $6; owed += $10; debtors += $10 + 0 < 0 }
+     END { exit !(actual == 20000000 && owed == 0 && debtors > 499000) }' out
+
 # A million copies that each step down three times, from the currency's limit to their last ticket.
 printf 'client a 1\ntask t copies 1000000 tickets 1000 rounds 3: run 1ms, tickets 5%%\n' > fading
 timeout 120 "$PROGRAM" fading --for 1h --tasks > out
