@@ -55,6 +55,50 @@ pub spec fn owed_for(client: Int, payer: Int, user: Int, time: Int) -> Int {
 
 pub spec fn Debts.total(self) -> Int { @accounts.sum(account => account.owed) }
 
+// All the credit, less all the debt.
+pub spec fn Debts.net_credit(self) -> Int { @accounts.sum(account => account.balance) }
+
+// Whether nothing more has been written off for any client.
+pub spec fn Debts.has_write_offs_of(self, before: Debts) -> Bool {
+  @accounts.size == before.accounts.size and every client, account in @accounts {
+    account.owed - account.balance == before.accounts[client].owed - before.accounts[client].balance
+  }
+}
+
+// Whether the finished clients' debts are gone, every other debt is as it was, and credit has only
+// been taken, the most first and not below zero.
+pub spec fn Debts.is_written_off_from(self, before: Debts) -> Bool {
+  @accounts.size == before.accounts.size
+    and (every client, account in @accounts {
+      was = before.accounts[client].balance
+      if was > 0 {
+        0 <= account.balance <= was
+      } else {
+        account.balance == if account.presence is :finished { 0 } else { was }
+      }
+    })
+    and every client, account in @accounts {
+      every other, ahead in @accounts {
+        if account.balance < before.accounts[client].balance and before.is_ahead(other, client) {
+          ahead.balance == 0
+        }
+      }
+    }
+}
+
+// Whether the client has more credit than the other, or has as much and comes before it.
+spec fn Debts.is_ahead(self, client: Int, other: Int) -> Bool {
+  @balance(client) > @balance(other) or (@balance(client) == @balance(other) and client < other)
+}
+
+// Whether only balances have changed.
+pub spec fn Debts.has_clients_of(self, before: Debts) -> Bool {
+  @accounts.size == before.accounts.size and every client, account in @accounts {
+    account.owed == before.accounts[client].owed
+      and account.presence == before.accounts[client].presence
+  }
+}
+
 // Whether the client is in debt while one with credit is awake.
 pub spec fn Debts.must_hand_over(self, client: Int) -> Bool {
   @balance(client) < 0
@@ -116,6 +160,7 @@ pub fn Debts.set_presence(edit self, client: Int, presence: Presence) {
 // Records time that the payer's base tickets won, and that was spent on the user's work.
 pub fn Debts.record(edit self, payer: Int, user: Int, time: Int) {
   claim @accounts.size == (old @accounts).size and @total() == (old self).total()
+  claim @net_credit() == (old self).net_credit()
   claim every client, account in @accounts {
     before = (old @accounts)[client]
     account.owed == before.owed + owed_for(client, payer, user, time)
@@ -131,14 +176,33 @@ pub fn Debts.record(edit self, payer: Int, user: Int, time: Int) {
 // Cancels the finished clients' debts, and as much credit, the most first. The debts are added up
 // first, since taking them one at a time would spread them over other creditors.
 pub fn Debts.write_off(edit self) {
-  if @bad_debtors.is_empty() { return }
+  claim @is_written_off_from(old self) and @has_clients_of(old self)
+  claim @net_credit() == (old self).net_credit() and @total() == (old self).total()
+
+  if @bad_debtors.first() is none { return }
   var left = 0
   while @bad_debtors.first()?.key is some(client) {
+    invariant @has_clients_of(old self) and @total() == (old self).total()
+    invariant left >= 0 and @net_credit() == (old self).net_credit() + left
+    invariant every at, account in @accounts {
+      was = (old @accounts)[at]
+      account.balance == was.balance or (was.has_bad_debt() and account.balance == 0)
+    }
+
     left -= @balance(client)
     @replace_account(client, Account { ..@accounts[client], balance: 0 })
   }
 
   while left > 0 {
+    invariant @has_clients_of(old self) and @total() == (old self).total()
+    invariant left >= 0 and @net_credit() == (old self).net_credit() + left
+    invariant @is_written_off_from(old self)
+    invariant every at, account in @accounts {
+      if left > 0 {
+        account.balance == 0 or account.balance == (old @accounts)[at].balance
+      }
+    }
+
     client = @largest_creditor() else panic("there's as much credit as debt")
     credit = @balance(client)
     canceled = min(left, credit)
@@ -149,13 +213,25 @@ pub fn Debts.write_off(edit self) {
 
 // Returns the client with the most credit, awake or not, and the first on a tie.
 fn Debts.largest_creditor(edit self) -> Int? {
+  claim identical(@accounts, old @accounts)
+  claim (result is none) == every account in @accounts { account.balance <= 0 }
+  claim if result is some(client) {
+    0 <= client < @accounts.size
+      and @balance(client) > 0
+      and every other in 0..@accounts.size { not @is_ahead(other, client) }
+  }
+
   if @all_creditors is none { @all_creditors = line_of(@accounts) }
   (try @all_creditors?.first()).key.1
 }
 
 fn line_of(accounts: [Account]) -> Line {
+  claim lines_up(result, accounts, false)
+
   var line: Line = SortedMap.new()
   for client, account in accounts {
+    invariant lines_up(line, accounts[..client], false)
+
     if account.balance > 0 { _ = line.put((-account.balance, client), ()) }
   }
 

@@ -41,6 +41,9 @@ pub type Kernel {
   // Whatever one client is owed, others owe.
   claim @debts.total() == 0
 
+  // Whatever has been written off, all the credit equals all the debt.
+  claim @debts.net_credit() == 0
+
   // Nothing that a task does can change any client's base tickets.
   claim every method {
     @base.holders.size == (old @base.holders).size and every client, holder in @base.holders {
@@ -118,6 +121,9 @@ pub fn Kernel.new(clients: [Funding], quantum: TurnLength) -> Kernel {
 }
 
 fn presence_of(own: Currency) -> Presence {
+  claim (result is :awake) == own.has_active_holder()
+  claim (result is :finished) == every holder in own.holders { holder.standing is :finished }
+
   if own.is_active() { :awake } else if own.has_finished() { :finished } else { :asleep }
 }
 
@@ -141,6 +147,7 @@ pub fn Kernel.set_standing(edit self, task: TaskId, standing: Standing) {
   claim @holder(task) == Holder { ..(old self).holder(task), standing }
   claim @has_others_as_in(old self, task)
   claim every client in 0..@currencies.size { @debts.owed(client) == (old @debts).owed(client) }
+  claim @debts.has_write_offs_of(old @debts)
 
   // The base currency only learns whether the client has a task awake.
   claim @base.holders == (old @base.holders).with_item_at(task.client, Holder {
@@ -211,6 +218,7 @@ pub fn Kernel.record_turn(edit self, picked: Int, winner: TaskId, length: TurnLe
 // Records time that the payer's base tickets won, and that was spent on the user's work.
 pub fn Kernel.record_use(edit self, payer: Int, user: Int, time: TurnLength) {
   claim identical(@base, old @base) and identical(@currencies, old @currencies)
+  claim @debts.has_write_offs_of(old @debts)
   claim every client in 0..@currencies.size {
     @debts.owed(client) == (old @debts).owed(client) + owed_for(client, payer, user, time)
   }
@@ -218,7 +226,13 @@ pub fn Kernel.record_use(edit self, payer: Int, user: Int, time: TurnLength) {
   @debts.record(payer, user, time)
 }
 
-pub fn Kernel.write_off(edit self) { @debts.write_off() }
+// Cancels the finished clients' debts, and as much credit.
+pub fn Kernel.write_off(edit self) {
+  claim identical(@base, old @base) and identical(@currencies, old @currencies)
+  claim @debts.is_written_off_from(old @debts) and @debts.has_clients_of(old @debts)
+
+  @debts.write_off()
+}
 
 // Returns none if no tickets are active.
 pub fn Kernel.draw(self, edit rng: random.Rng) -> Ticket? {

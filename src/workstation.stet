@@ -264,7 +264,7 @@ spec fn ClientTally.after(self, turn: Turn, client: Int) -> ClientTally {
 
 // Whether this turn has been counted and compensated for, and nothing else has. With no turn,
 // nothing has.
-spec fn Workstation.has_charged(self, before: Workstation, turn: Turn?) -> Bool {
+spec fn Workstation.has_counted(self, before: Workstation, turn: Turn?) -> Bool {
   @tasks.size == before.tasks.size
     and (every client in 0..@tasks.size {
       tally = before.client_tally(client)
@@ -277,6 +277,11 @@ spec fn Workstation.has_charged(self, before: Workstation, turn: Turn?) -> Bool 
           @task_tally(id) == if turn is some(ran) { tally.after(ran, id) } else { tally }
         }
     }
+}
+
+// The same, and nothing has been written off.
+spec fn Workstation.has_charged(self, before: Workstation, turn: Turn?) -> Bool {
+  @has_counted(before, turn) and @kernel.debts.has_write_offs_of(before.kernel.debts)
 }
 
 // Whether the service that ran in this turn, if one did, worked on the right call and counted it.
@@ -334,8 +339,8 @@ spec fn Workstation.is_entered_in(self, drawn_from: Kernel, time: Int) -> Bool {
 
 // Whether all of the client's tasks have finished by this time.
 spec fn Workstation.has_finished(self, client: Int, time: Int) -> Bool {
-  every slot in 0..@tasks[client].size {
-    @stage(TaskId { client, slot }).standing_at(time) is :finished
+  every id: TaskId {
+    if @kernel.has(id) and id.client == client { @stage(id).standing_at(time) is :finished }
   }
 }
 
@@ -343,6 +348,17 @@ spec fn Workstation.has_finished(self, client: Int, time: Int) -> Bool {
 spec fn Workstation.must_repay(self, debts: Debts, client: Int, time: Int) -> Bool {
   debts.balance(client) < 0 and any id: TaskId {
     @kernel.has(id) and @stage(id).is_awake_at(time) and debts.balance(id.client) > 0
+  }
+}
+
+// Whether every task that's awake at this time has a chance in this kernel's draw, unless its
+// client would hand the turn over.
+spec fn Workstation.has_its_chances_in(self, drawn_from: Kernel, time: Int) -> Bool {
+  drawn_from.debts.accounts.size == @tasks.size and every id: TaskId {
+    if @kernel.has(id) and @stage(id).is_awake_at(time) {
+      drawn_from.has(id)
+        and (drawn_from.has_a_chance(id) or @must_repay(drawn_from.debts, id.client, time))
+    }
   }
 }
 
@@ -509,7 +525,7 @@ pub inline fn Workstation.next_turn(edit self) -> Turn? {
     if @kernel.has(id) { @holder(id).standing == @stage(id).standing_at(time) }
   }
 
-  claim @has_charged(old self, result)
+  claim @has_counted(old self, result)
 
   // A client in debt keeps no turn while one with credit is awake, and any other keeps its turn.
   claim if result is some(turn) {
@@ -527,9 +543,24 @@ pub inline fn Workstation.next_turn(edit self) -> Turn? {
 
   // At every draw, no finished client is in debt.
   claim if result is some(turn) {
-    last Kernel.draw(drawn_from, _) returned _ and every client in 0..@tasks.size {
-      if (old self).has_finished(client, turn.start) { drawn_from.debts.balance(client) >= 0 }
-    }
+    last Kernel.draw(drawn_from, _) returned _
+      and every client, account in drawn_from.debts.accounts {
+        if (old self).has_finished(client, turn.start) { account.balance >= 0 }
+      }
+  }
+
+  // Just the finished clients' debts were written off before the draw, against the most credit, and
+  // as much credit is left as debt. Nothing is written off at any other time.
+  claim if result is some(turn) {
+    last Kernel.draw(drawn_from, _) returned _
+      and drawn_from.debts.is_written_off_from((old @kernel).debts)
+      and drawn_from.debts.net_credit() == 0
+      and @kernel.debts.has_write_offs_of(drawn_from.debts)
+      and every client, account in drawn_from.debts.accounts {
+        (account.presence is :finished) == (old self).has_finished(client, turn.start)
+      }
+  } else {
+    @kernel.debts.has_write_offs_of((old @kernel).debts)
   }
 
   // Nobody repays more than their debt, and nobody falls into debt by being repaid.
@@ -551,12 +582,11 @@ pub inline fn Workstation.next_turn(edit self) -> Turn? {
     last Kernel.draw(drawn_from, _) returned some(ticket)
       and turn.ticket == ticket
       and drawn_from.is_held_by(ticket, turn.winner)
-      and every id: TaskId {
-        if @kernel.has(id) and (old self).stage(id).is_awake_at(turn.start) {
-          drawn_from.has_a_chance(id)
-            or (old self).must_repay(drawn_from.debts, id.client, turn.start)
-        }
-      }
+  }
+
+  claim if result is some(turn) {
+    last Kernel.draw(drawn_from, _) returned _
+      and (old self).has_its_chances_in(drawn_from, turn.start)
   }
 
   // That draw used every client's backing and every awake task's tickets, with the compensation
@@ -581,29 +611,29 @@ pub inline fn Workstation.next_turn(edit self) -> Turn? {
 
   // Debts are only written off when there's a draw, so those of an idle stretch are added up.
   if not @wait_for_work() { return none }
-  @kernel.write_off()
-  prove every id: TaskId {
-    if @kernel.has(id) and @stage(id).is_awake_at(@now) {
-      @kernel.has_a_chance(id) or @kernel.debts.must_hand_over(id.client)
-    }
-  } by {
-    awake_task_has_a_chance(self, id)
-  }
-
-  prove every client in 0..@tasks.size {
-    debts = @kernel.debts
-    debts.must_hand_over(client) == (old self).must_repay(debts, client, @now)
-      and if debts.is_first_in_line(client) { (old self).is_repaid_first(debts, client, @now) }
-  } by {
-    debts_follow_the_stages(self, old self, client)
-  }
-
+  spec waited = self
+  @write_off()
+  proof write_off_follows_the_last_turn(self, waited, old self)
+  proof draw_follows_the_stages(self, old self)
   @run_turn(@kernel.draw(edit @rng) else panic("a task is awake"))
 }
 
 // Idles until a task is awake. Returns false if the time is up first, or every task has finished.
 inline fn Workstation.wait_for_work(edit self) -> Bool {
   proved require @is_settled() and @is_in_order()
+  claim @is_settled() and @is_in_order() and @is_punctual() and @has_stages_of(old self)
+  claim @has_charged(old self, none) and identical(@servers, old @servers)
+  claim @now >= old @now and @idle == old @idle + @now - old @now
+  claim every id: TaskId {
+    if @kernel.has(id) and @now > old @now { not @stage(id).is_awake_at(@now - 1) }
+  }
+
+  claim if result { @now < @end and @kernel.base.has_active_holder() }
+  claim if not result and @now < @end {
+    every id: TaskId {
+      if @kernel.has(id) { @holder(id).standing is :finished }
+    }
+  }
 
   loop {
     invariant @is_settled() and @has_stages_of(old self) and identical(@servers, old @servers)
@@ -628,6 +658,18 @@ inline fn Workstation.wait_for_work(edit self) -> Bool {
     @idle += until - @now
     @now = until
   }
+}
+
+inline fn Workstation.write_off(edit self) {
+  proved require @is_settled() and @is_in_order() and @is_punctual()
+  claim @is_settled() and @is_in_order() and @is_punctual() and @has_stages_of(old self)
+  claim identical(self, Workstation { ..old self, kernel: @kernel })
+    and @has_counted(old self, none)
+  claim identical(@kernel.base, old @kernel.base)
+  claim @kernel.debts.is_written_off_from((old @kernel).debts)
+
+  @kernel.write_off()
+  proof order_is_kept(old self, self)
 }
 
 inline fn Workstation.run_turn(edit self, ticket: Ticket) -> Turn {

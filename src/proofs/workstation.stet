@@ -89,15 +89,64 @@ spec fn Workstation.is_new(self, id: TaskId) -> Bool {
     and @holder(id).tickets == @job_of(id).tickets
 }
 
+// Waiting changes no balance, so a write-off starts from those that the last turn left.
+proof fn write_off_follows_the_last_turn(
+  station: Workstation,
+  waited: Workstation,
+  before: Workstation,
+) {
+  require waited.has_charged(before, none)
+  require station.kernel.debts.is_written_off_from(waited.kernel.debts)
+  claim station.kernel.debts.is_written_off_from(before.kernel.debts)
+
+  prove every client, account in waited.kernel.debts.accounts {
+    account.balance == before.kernel.debts.accounts[client].balance
+  } by {
+    prove waited.client_tally(client) == before.client_tally(client)
+  }
+}
+
+// Once the sleepers have woken, the kernel has just what the tasks' stages say that a draw should.
+proof fn draw_follows_the_stages(station: Workstation, before: Workstation) {
+  require station.is_settled(), station.is_punctual(), station.has_stages_of(before)
+  require station.has_counted(before, none)
+
+  spec debts = station.kernel.debts
+  claim before.is_entered_in(station.kernel, station.now)
+  claim before.has_its_chances_in(station.kernel, station.now)
+  claim every client, account in debts.accounts {
+    debts.must_hand_over(client) == before.must_repay(debts, client, station.now)
+      and (account.presence is :finished) == before.has_finished(client, station.now)
+      and if debts.is_first_in_line(client) { before.is_repaid_first(debts, client, station.now) }
+  } by {
+    debts_follow_the_stages(station, before, client)
+  }
+
+  prove every id: TaskId {
+    if before.kernel.has(id) and before.stage(id).is_awake_at(station.now) {
+      station.kernel.has_a_chance(id) or before.must_repay(debts, id.client, station.now)
+    }
+  } by {
+    awake_task_has_a_chance(station, id)
+    debts_follow_the_stages(station, before, id.client)
+  }
+}
+
 // Once the sleepers have woken, the debts know just which clients have a task awake. So they choose
 // whom to repay as the tasks' stages say.
 proof fn debts_follow_the_stages(station: Workstation, before: Workstation, client: Int) {
   require station.is_settled(), station.is_punctual(), station.has_stages_of(before)
-  require station.has_charged(before, none), 0 <= client < station.tasks.size
+  require station.has_counted(before, none), 0 <= client < station.tasks.size
 
   spec debts = station.kernel.debts
   claim debts.must_hand_over(client) == before.must_repay(debts, client, station.now)
   claim if debts.is_first_in_line(client) { before.is_repaid_first(debts, client, station.now) }
+  claim (debts.accounts[client].presence is :finished) == before.has_finished(client, station.now)
+
+  prove every slot, holder in station.kernel.currencies[client].holders {
+    id = TaskId { client, slot }
+    before.kernel.has(id) and before.stage(id).standing_at(station.now) == holder.standing
+  }
 
   prove every id: TaskId {
     if before.kernel.has(id) {
