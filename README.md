@@ -108,13 +108,19 @@ A job *begins* at the latest of its `start` and the finishes of the jobs that it
 
 ## Repayment
 
-A loan that waits at a serial service pays for the call in its way, even another client's, and that time is paid back. A client is *owed* the time that its base tickets have won, less the time spent on its own tasks' work. Above zero that's credit, and below zero it's debt. Neither lapses. A client in debt hands the turns that it wins to those with credit, and its own tasks have no chance while it does.
+A loan that waits at a serial service pays for the call in its way, even another client's, and that time is paid back. A client is *owed* the time that its base tickets have won, less the time spent on its own tasks' work. What's left of that after write-offs is credit if it's above zero, and debt if it's below. A client in debt hands the turns that it wins to those with credit, and its own tasks have no chance while it does.
 
-Repayment has a limit: it needs both clients to be awake. A client that sleeps too much to use its credit stays owed. A client in debt repays nothing while it sleeps, and never repays once its tasks have finished. The report's `owed` column shows what's left.
+A client has *finished* when all its tasks have. Its debt can then never be repaid, so it's *written off*. One that's asleep, or has a job still to begin, keeps its debt. Before each draw, the debts of the clients that have finished since the last draw are added up, and that much credit is canceled. It's taken from the client with the most credit, down to zero if need be, then from the next most, and so on. Sleeping and finished clients count, and the first in the file goes first on a tie. No credit lapses otherwise.
+
+A write-off takes no time, uses no random number and prints nothing. The report's `owed` keeps showing what was written off, so a client can be in debt while its `owed` is positive.
+
+Repayment has limits:
+- It needs both clients to be awake. A client that sleeps too much to use its credit stays owed, and a client in debt repays nothing while it sleeps. Time that's written off never comes back.
+- Repayment and write-offs go by the most credit, and not by who paid. So a write-off can take credit that another client's call earned, and a sleeping debtor's debt can still fall on a bystander: while its creditor has the most credit, that one gets the turns that would have repaid the bystander.
 
 ## How a turn is drawn
 
-1. The kernel picks a client by its base tickets, among those that have a task awake.
+1. The kernel writes off the debts of clients that have finished. Then it picks a client by its base tickets, among those that have a task awake.
 2. If that client is in debt, and any client with credit has a task awake, it hands the turn to whichever of those has the most credit, the first in the file on a tie. A task in a call is awake.
 3. The kernel picks one part of the backing of the client that now has the turn. A base ticket has a trillion parts, which the client's active tickets divide in the order of the file, each passing its remainder to the next.
 4. The holder of that part runs, or the service that it lent its tickets to, until the quantum or the step ends. A handed turn also lasts no longer than the giver's debt or the receiver's credit.
@@ -133,10 +139,12 @@ These rules hold for every accepted workload, every seed and every turn. The pro
 - A client's awake tasks are worth exactly its backing. They divide it by their weights, to within a trillionth of a base ticket each, and the second pick follows that division.
 - Each turn has one draw, which uses the current tickets, compensation and debts. Every task that's awake has a chance in it, unless its client would hand the turn over.
 
-**Repayment.** These don't say that a debt is ever paid off.
+**Repayment.** These don't say that the debt of a client that hasn't finished is ever paid off.
 - A client in debt keeps no turn while a client with credit has a task awake. The turn goes to the one of those with the most credit, the first in the file on a tie. Any other client keeps its turn.
 - Nobody repays more than their debt, and nobody falls into debt by being repaid.
-- What a client is owed changes only when a turn that it won does another client's work, or the other way around, and then by that turn's length.
+- What a client is owed changes only when a turn that it won does another client's work, or the other way around, and then by that turn's length. Its credit or debt changes with it, and otherwise only by a write-off just before a draw.
+- At every draw, no finished client is in debt, and all the credit equals all the debt.
+- A write-off cancels exactly the finished clients' debts and as much credit, and puts nobody in debt. It takes a client's credit only if nobody who had more, or as much and is earlier in the file, has any left.
 
 **Sleeps, loans and turns**
 - A task wins no turn before its start, while it sleeps, or after it has finished. It's in the first draw after its sleeps end, if it has work left.
