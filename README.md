@@ -64,7 +64,7 @@ A file named `-` is standard input. The exit code is 1 for a mistake in the work
 | `tickets N` | Issues or destroys tickets in its client's currency, so that it holds N. |
 | `tickets N%` | Keeps N percent of the tickets that it holds, rounded down, and destroys the rest. It always keeps at least one, so that it can still win. N is a whole number from 1 to 100. |
 
-A percentage lets a long job give way to its client's fresh work, as in `task soak copies 4 rounds 5: run 10s, tickets 50%`. Each step rounds by itself and carries into the next round, so 10 tickets and `tickets 75%` give 7, then 5, then 3. Compensation isn't counted among the tickets that a task holds.
+A percentage lets a long job give way to its client's fresh work, as in `task soak copies 4 rounds 5: run 10s, tickets 50%`. Each step rounds by itself and carries into the next round, so 10 tickets and `tickets 75%` give 7, then 5, then 3. Compensation isn't counted among the tickets that a task holds. A job that makes long calls to a serial service doesn't give way to work that calls it too: see the limits under Repayment.
 
 Times are whole milliseconds, written like `5ms`, `1.5s` or `2h`, and any other is refused. Zero means at once after `start`, and is refused elsewhere. A workload can have a million tasks. A client or a task can hold a million tickets, and a currency can have a billion.
 
@@ -117,6 +117,7 @@ A write-off takes no time, uses no random number and prints nothing. The report'
 Repayment has limits:
 - It needs both clients to be awake. A client that sleeps too much to use its credit stays owed, and a client in debt repays nothing while it sleeps. Time that's written off never comes back.
 - Repayment and write-offs go by the most credit, and not by who paid. So a write-off can take credit that another client's call earned, and a sleeping debtor's debt can still fall on a bystander: while its creditor has the most credit, that one gets the turns that would have repaid the bystander.
+- Tasks don't repay each other, so a serial service overturns the tickets within a client. With `task urgent tickets 900: run 50ms, call s 5ms` beside `task bg: call s 5s` for 10m, urgent holds 90% of the tickets and gets 11.710s of an expected 540s, since its loans pay for bg's calls. This also defeats `tickets N%`. The client's row looks right, and `--tasks` shows it. The remedy is to make them separate clients: backed by 90 and 10, the two get 540s and 60s.
 
 ## How a turn is drawn
 

@@ -1012,6 +1012,32 @@ test "a client with a job still to begin keeps its debt" with scenarios {
   expect_report("--for 200ms --trace", workload, report)
 }
 
+test "a serial service overturns the tickets within a client, and --tasks shows it" with scenarios {
+  workload = """
+    service s serial
+    client a 100
+      task urgent tickets 900: run 50ms, call s 5ms
+      task bg: call s 5s
+    """
+
+  report = """
+    Simulated 600.000s in 60,106 turns, and was idle for 0.000s.
+
+    client  backing  tasks   turns  expected    actual  off by   share   on loan    owed
+    a           100      2  60,106  600.000s  600.000s    0.0%  100.0%  589.350s  0.000s
+
+    service  calls      time  share
+    s          329  589.350s  98.2%
+
+    task      state      tickets            worth   turns  expected    actual   off by
+    a/urgent  lent to s      900  90.000000000000   1,277  540.000s   11.710s   -97.8%
+    a/bg      lent to s      100  10.000000000000  58,829   60.000s  588.290s  +880.5%
+
+    """
+
+  expect_report("--for 10m --tasks", workload, report)
+}
+
 const readme: [u8] = embed "../README.md"
 const staged_example: [u8] = embed "../examples/release.txt"
 

@@ -285,6 +285,26 @@ test "a sleeper stays owed, and the others still win time in proportion to their
   expect debts.owed(0) == 0 and debts.owed(2) > 10_000
 }
 
+test "tasks that a serial service sets against each other get their shares as clients" {
+  station = finished(
+    "service s serial; client urgent 90; task t: run 50ms, call s 5ms; client bg 10; task t: call s 5s",
+    600_000,
+  )
+
+  expect (actual_time(station, 0), actual_time(station, 1)) == (540_000, 60_000)
+}
+
+test "a serial service keeps a job that has stepped down from giving way" {
+  (service, finish) = each(("service s", 127_650), ("service s serial", 335_000))
+  station = finished(
+    "{service}; client a 100; task soak copies 4: call s 10s, tickets 50%;"
+      + "task lint start 2m rounds 50: run 95ms, call s 5ms",
+    600_000,
+  )
+
+  expect station.pipelines[0].finish(1) == finish
+}
+
 test "a swarm can't build a queue in front of a serial service" {
   station = finished(
     "service s serial; client busy 1; task t copies 500: call s 10ms;"
