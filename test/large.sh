@@ -50,6 +50,13 @@ printf 'client a 1\ntask t copies 1000000 tickets 1000 rounds 3: run 1ms, ticket
 timeout 120 "$PROGRAM" fading --for 1h --tasks > out
 [ "$(grep -c '^a/t#[0-9]*  *finished  *1 ' out)" = 1000000 ]
 
+# A million copies that never get past the first of their 200,000 last sleeps.
+awk 'BEGIN { printf "client a 1\ntask x copies 1000000 rounds 1: run 1ms"
+             for (n = 0; n < 200000; n++) printf ", sleep 1h"
+             print "" }' > sleepy
+timeout 30 "$PROGRAM" sleepy --for 30m > out
+grep -q '^Simulated 1,800.000s in 1,000,000 turns' out
+
 # Nearly the longest time.
 printf 'client a 1\ntask t: run 1ms, sleep 36000y\n' | "$PROGRAM" - --for 36500y > out
 grep -q '^Simulated 1,151,064,000,000.000s in 2 turns' out
