@@ -2,7 +2,7 @@
 //
 // A copy's finish is known as soon as its last work is done, since only sleeps can follow that. So
 // the times here may be still to come.
-import ./workload { Copies, Job, are_in_order, job_positions }
+import ./workload { Copies, Ending, Job, are_in_order, job_positions }
 
 // When one job's copies finish.
 type Finishes {
@@ -32,6 +32,7 @@ fn Finishes.record(edit self, at: Int, time: Int) {
 
 data Progress {
   first_slot: Int,  // A job's copies have consecutive slots.
+  ending: Ending,   // This is worked out once, since a job may have many copies and many steps.
   finishes: Finishes,
   cleared: Int = 0,           // how many of its `after`s, from the first, have a known finish
   followers: List<Int> = [],  // the jobs that are after this one
@@ -42,6 +43,7 @@ pub type Pipeline { pub readonly jobs: ProofOnly<List<Job>>, progress: List<Prog
   claim @progress.size == @jobs.size and are_in_order(@jobs)
   claim every job, own in @progress {
     own.first_slot == job_positions(@jobs[..job]).size
+      and @jobs[job].ends_with(own.ending)
       and own.finishes.times.size == @jobs[job].copies
       and 0 <= own.cleared <= @jobs[job].after.size
       and every at in 0..own.cleared { @job_finish(@jobs[job].after[at]) is not none }
@@ -67,6 +69,7 @@ spec fn are_linked(progress: [Progress], jobs: [Job], count: Int, partly: [Int])
 spec fn are_new(progress: [Progress], jobs: [Job]) -> Bool {
   progress.size <= jobs.size and every job, own in progress {
     own.first_slot == job_positions(jobs[..job]).size
+      and jobs[job].ends_with(own.ending)
       and own.cleared == 0
       and own.finishes.working == own.finishes.times.size == jobs[job].copies
       and every time in own.finishes.times { time is none }
@@ -120,7 +123,7 @@ pub fn Pipeline.new(jobs: [Job]) -> Pipeline {
     invariant progress.size == index and are_new(progress, jobs)
     invariant first_slot == job_positions(jobs[..index]).size
 
-    progress.push(Progress { first_slot, finishes: Finishes.new(job.copies) })
+    progress.push(Progress { first_slot, ending: job.ending(), finishes: Finishes.new(job.copies) })
     first_slot += job.copies
   }
 
@@ -138,6 +141,12 @@ pub fn Pipeline.new(jobs: [Job]) -> Pipeline {
 }
 
 pub fn Pipeline.first_slot(self, job: Int) -> Int { @progress[job].first_slot }
+
+pub fn Pipeline.ending(self, job: Int) -> Ending {
+  claim 0 <= job < @jobs.size and @jobs[job].ends_with(result)
+
+  @progress[job].ending
+}
 
 // Returns none until every copy's finish has been recorded.
 pub fn Pipeline.finish(self, job: Int) -> Int? {

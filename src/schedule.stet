@@ -85,6 +85,10 @@ pub spec fn stepped_down(tickets: Int, percent: Int) -> Int {
   if tickets * percent < 100 { 1 } else { tickets * percent / 100 }
 }
 
+pub spec fn time_asleep(steps: [Step]) -> Int {
+  steps.sum(step => if step is :sleep(length) { length } else { 0 })
+}
+
 spec fn has_work_from(steps: [Step], at: Int) -> Bool {
   any later in max(at, 0)..steps.size { steps[later] is :run(_) | :call(_, _) }
 }
@@ -139,6 +143,26 @@ pub proof fn work_comes_first(job: Job, time: Int, rounds_done: Int, at: Int, ti
       :hold(held) => work_comes_first(job, time, rounds_done, at + 1, held)
       :keep(percent) =>
         work_comes_first(job, time, rounds_done, at + 1, stepped_down(tickets, percent))
+      :run(_) | :call(_, _) => {}
+    }
+  }
+}
+
+// With no work left in its last round, a task finishes when its sleeps are over.
+pub proof fn only_sleeps_are_left(job: Job, time: Int, rounds_done: Int, at: Int, tickets: Int) {
+  require 0 <= at <= job.steps.size, not has_work_from(job.steps, at)
+  require job.rounds is some(rounds) and rounds == rounds_done + 1
+  decreases job.steps.size - at
+
+  spec stage = next_stage(job, time, rounds_done, at, tickets)
+  claim stage.standing is :finished and stage.time == time + time_asleep(job.steps[at..])
+
+  if at < job.steps.size {
+    match job.steps[at] {
+      :sleep(length) => only_sleeps_are_left(job, time + length, rounds_done, at + 1, tickets)
+      :hold(held) => only_sleeps_are_left(job, time, rounds_done, at + 1, held)
+      :keep(percent) =>
+        only_sleeps_are_left(job, time, rounds_done, at + 1, stepped_down(tickets, percent))
       :run(_) | :call(_, _) => {}
     }
   }

@@ -1,6 +1,6 @@
 // What the simulated workstation is asked to do. Every time is a whole number of milliseconds.
 import ./currency { Tickets, TurnLength, max_issued }
-import ./schedule { next_stage, stepped_down }
+import ./schedule { next_stage, stepped_down, time_asleep }
 
 pub const max_tasks = 1_000_000
 pub const max_span = (1 << 60) / 1000  // This is the longest Duration, about 36,000 years.
@@ -105,55 +105,54 @@ pub fn tickets_kept(held: Tickets, percent: Percent) -> Tickets {
   max(held * percent / 100, 1)
 }
 
-// Returns when a copy finishes, if it gets to the step at this position at `time`. Returns none if
+// The position of a job's last step that uses the processor, and the length of all the sleeps after
+// it, which is none if they outlast the longest run.
+pub data Ending { last_work: Int, sleep: Int? }
+
+pub spec fn Job.ends_with(self, ending: Ending) -> Bool {
+  0 <= ending.last_work < @steps.size
+    and @steps[ending.last_work].is_work()
+    and (every at in ending.last_work + 1..@steps.size { not @steps[at].is_work() })
+    and if ending.sleep is some(sleep) {
+      sleep == time_asleep(@steps[ending.last_work + 1..]) <= max_span
+    } else {
+      time_asleep(@steps[ending.last_work + 1..]) > max_span
+    }
+}
+
+pub fn Job.ending(self) -> Ending {
+  claim @ends_with(result)
+
+  last_work = @steps.find_last_where(step => step.is_work()) else panic("every job has work")
+  var total = 0
+  for at in last_work + 1..@steps.size {
+    invariant total == time_asleep(@steps[last_work + 1..at]) and 0 <= total <= max_span
+
+    if @steps[at] is :sleep(length) { total += length }
+    if total > max_span { return Ending { last_work, sleep: none } }
+  }
+
+  Ending { last_work, sleep: total }
+}
+
+// Returns when a copy finishes, if the work of the step before `at` ends at `time`. Returns none if
 // it has more work to do first, or if its sleeps outlast the longest run.
-pub fn Job.finish_from(self, rounds_done: Int, at: Int, time: Int) -> Int? {
-  proved require @has_work() and at >= 0 and time <= max_span
+pub fn Job.finish_from(self, ending: Ending, rounds_done: Int, at: Int, time: Int) -> Int? {
+  proved require @ends_with(ending) and 1 <= at <= @steps.size and @steps[at - 1].is_work()
+  proved require 0 <= time <= max_span
   claim every tickets: Int {
     result == next_stage(self, time, rounds_done, at, tickets).finish()
-  }
-
-  if @rounds != rounds_done + 1 {
-    prove every tickets: Int {
-      next_stage(self, time, rounds_done, at, tickets).finish() is none
-    } by {
+  } by {
+    if @rounds == rounds_done + 1 and at > ending.last_work {
+      schedule.only_sleeps_are_left(self, time, rounds_done, at, tickets)
+    } else {
       schedule.work_comes_first(self, time, rounds_done, at, tickets)
     }
-
-    return none
   }
 
-  prove every tickets: Int {
-    next_stage(self, time, rounds_done, at, tickets).finish()
-      == next_stage(self, time, rounds_done, at, @tickets).finish()
-  } by {
-    schedule.tickets_change_no_timing(self, time, rounds_done, at, tickets, @tickets)
-  }
-
-  var finish = time
-  for position in at..@steps.size {
-    invariant every tickets: Int {
-      next_stage(self, time, rounds_done, at, tickets).finish()
-        == next_stage(self, finish, rounds_done, position, @tickets).finish()
-    }
-
-    prove every tickets: Int {
-      next_stage(self, finish, rounds_done, position + 1, tickets).finish()
-        == next_stage(self, finish, rounds_done, position + 1, @tickets).finish()
-    } by {
-      schedule.tickets_change_no_timing(self, finish, rounds_done, position + 1, tickets, @tickets)
-    }
-
-    match @steps[position] {
-      :run(_) | :call(_, _) => return none
-      :sleep(length) => finish += length
-      :hold(_) | :keep(_) => {}
-    }
-
-    if finish > max_span { return none }
-  }
-
-  finish
+  if @rounds != rounds_done + 1 or at <= ending.last_work { return none }
+  finish = time + try ending.sleep
+  if finish <= max_span { finish } else { none }
 }
 
 // The most tickets that the job's tasks can hold at once.

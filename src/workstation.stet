@@ -179,10 +179,15 @@ pub spec fn Workstation.is_settled(self) -> Bool {
 spec fn Workstation.has_settled(self, id: TaskId) -> Bool {
   task = @task(id)
   match @holder(id).standing {
-    :ready | :lent(_) => task.since <= @now and task.work_left > 0
+    :ready | :lent(_) => task.since <= @now and task.work_left > 0 and @is_at_work(id)
     :asleep => (@alarms.time_of(id) else task.since) == task.since
     :finished => task.since <= @now
   }
+}
+
+// Whether the last step that the task took is one that uses the processor.
+spec fn Workstation.is_at_work(self, id: TaskId) -> Bool {
+  @task(id).next_step >= 1 and @job_of(id).steps[@task(id).next_step - 1].is_work()
 }
 
 // Whether the pipelines know of just the finishes that the tasks' stages have, and just the tasks
@@ -810,6 +815,7 @@ fn Workstation.wake(edit self, id: TaskId, time: Int) {
 // jobs.
 fn Workstation.end_work(edit self, id: TaskId) {
   proved require @is_free(id) and @holder(id).standing is :ready and @task(id).since <= @now
+  proved require @is_at_work(id)
   proved require @is_in_order() and every other: TaskId {
     if @kernel.has(other) and other != id { @has_settled(other) }
   }
@@ -829,7 +835,10 @@ fn Workstation.end_work(edit self, id: TaskId) {
   if @kernel.holder(id).is_active() { return }
   @awake_time.stop_copy(id.client, job, @now)
   proof step_keeps_order(old self, self, id)
-  if @job(id).finish_from(rounds_done, next_step, @now) is some(time) { @record_finish(id, time) }
+  ending = @pipelines[id.client].ending(job)
+  if @job(id).finish_from(ending, rounds_done, next_step, @now) is some(time) {
+    @record_finish(id, time)
+  }
 }
 
 fn Workstation.record_finish(edit self, id: TaskId, time: Int) {
