@@ -1038,6 +1038,25 @@ test "a serial service overturns the tickets within a client, and --tasks shows 
   expect_report("--for 10m --tasks", workload, report)
 }
 
+test "the message for an unknown step lists the percentage step too" with scenarios {
+  with_tool(() => {
+    expect run_command("-", input: "client a 1\n  task t: run 1ms, halve\n") == refused(
+      1,
+      "line 2: expected run TIME, sleep TIME, call SERVICE TIME, tickets N or tickets N%, "
+        + "but found 'halve'",
+    )
+  })
+}
+
+test "the message for a wrong start allows zero" with scenarios {
+  with_tool(() => {
+    expect run_command("-", input: "client a 1\n  task t start soon: run 1ms\n") == refused(
+      1,
+      "line 2: expected a time in whole milliseconds, such as 0s, 5ms or 1.5s, but found 'soon'",
+    )
+  })
+}
+
 const readme: [u8] = embed "../README.md"
 const staged_example: [u8] = embed "../examples/release.txt"
 
