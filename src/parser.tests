@@ -92,6 +92,30 @@ test "a mistake in a task is named" {
   expect task_problem("task t copies 2 copies 3: run 1ms") == "'copies' is given twice"
 }
 
+const readme: [u8] = embed "../README.md"
+
+// Returns the choices in a list such as "a, b or c".
+fn choices_in(list: Str) -> List<Text> {
+  list.replace(" or ", ", ").split_text(", ").map(item => copy item)
+}
+
+fn forms_offered(line: Str) -> List<Text> {
+  choices_in(task_problem(line).trim_prefix("expected ").cut_text(", but found").0)
+}
+
+test "a wrong step or option is answered with just those that the README gives" {
+  lines = readme.utf8_lossy().lines()
+  header = lines.find_where(line => line.starts_with("| Step |")) else panic("no table of steps")
+  rows = lines[header + 2..].split_where(line => line.is_empty()).first() else panic("no rows")
+  steps: List<Text> = rows.map(row => row.cut('`').1?.cut('`').0 else "")
+  expect forms_offered("task t: halve").sorted() == steps.sorted()
+
+  task_row = lines.first_where(line => line.starts_with("| `task NAME")) else panic("no task row")
+  quoted = task_row.cut_text("The options are").1?.split('`').list() else panic("no options")
+  options: List<Text> = List.filled_by(quoted.size / 2, at => quoted[2 * at + 1])
+  expect forms_offered("task t twice: run 1ms").sorted() == options.sorted()
+}
+
 test "after names jobs of its own client, in any order with the other options" {
   workload = parse(
     "client a 1\ntask y rounds 1: run 1ms\n"
@@ -224,6 +248,14 @@ fn with_time(place: Place, word: Str) -> Text {
 
 fn bad_time(word: Str) -> Text {
   "3: expected a positive time in whole milliseconds, such as 5ms or 1.5s, but found '{word}'"
+}
+
+test "a wrong time's message offers zero where it's accepted, and else asks for a positive time" {
+  place = each(Place.all)
+  message = problem_in(with_time(place, "soon"))
+  takes_zero = problem_in(with_time(place, "0s")) == "no problem"
+  examples = choices_in(message.cut_text("such as ").1?.cut_text(", but found").0 else "")
+  expect examples.has("0s") == takes_zero and message.contains("positive") != takes_zero
 }
 
 // Writes the milliseconds in each unit, with these digits after their decimal point.
