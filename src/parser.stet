@@ -174,7 +174,8 @@ fn parse_step(text: Str, services: Map<Text, Int>) -> Step {
         else fail Problem { message: "there's no service named '{name}' above this line" }
       :call(service, parse_span(work))
     }
-    else => fail expected("run TIME, sleep TIME, call SERVICE TIME or tickets N", text.trim())
+    else =>
+      fail expected("run TIME, sleep TIME, call SERVICE TIME, tickets N or tickets N%", text.trim())
   }
 }
 
@@ -213,7 +214,12 @@ fn parse_count(word: Str, limit: Int) -> Int {
 
 // Returns none for a task that starts at once.
 fn parse_start(word: Str) -> Span? {
-  if exact_duration(word) == 0s { none } else { parse_span(word) }
+  if exact_duration(word) is some(duration) {
+    if duration == 0s { return none }
+    if span_of(duration) is some(span) { return span }
+  }
+
+  fail expected("a time in whole milliseconds, such as 0s, 5ms or 1.5s", word)
 }
 
 fn parse_span(word: Str) -> Span {

@@ -85,7 +85,7 @@ test "a mistake in a task is named" {
   expect task_problem("task t run 1ms") == "expected task NAME: STEP, STEP"
   expect task_problem("task t: sleep 1ms") == "a task needs a step that uses the processor"
   expect task_problem("task t: run 1ms, walk 2ms")
-    == "expected run TIME, sleep TIME, call SERVICE TIME or tickets N, but found 'walk 2ms'"
+    == "expected run TIME, sleep TIME, call SERVICE TIME, tickets N or tickets N%, but found 'walk 2ms'"
   expect task_problem("task t: call s 1ms") == "there's no service named 's' above this line"
   expect task_problem("task t copies: run 1ms")
     == "expected copies N, tickets N, start TIME, rounds N, after NAME or due TIME, but found 'copies'"
@@ -202,7 +202,7 @@ test "any other percentage is refused" {
 
 test "a percentage has its sign right after it, and only stands in a step" {
   expect task_problem("task t: run 1ms, tickets 50 %")
-    == "expected run TIME, sleep TIME, call SERVICE TIME or tickets N, but found 'tickets 50 %'"
+    == "expected run TIME, sleep TIME, call SERVICE TIME, tickets N or tickets N%, but found 'tickets 50 %'"
   expect task_problem("task t: run 1ms, tickets %50")
     == "expected a number from 1 to 1,000,000, but found '%50'"
   expect task_problem("task t tickets 50%: run 1ms")
@@ -246,7 +246,11 @@ fn with_time(place: Place, word: Str) -> Text {
   }
 }
 
-fn bad_time(word: Str) -> Text {
+fn bad_time(place: Place, word: Str) -> Text {
+  if place is :start {
+    return "3: expected a time in whole milliseconds, such as 0s, 5ms or 1.5s, but found '{word}'"
+  }
+
   "3: expected a positive time in whole milliseconds, such as 5ms or 1.5s, but found '{word}'"
 }
 
@@ -282,7 +286,7 @@ test "a time is read exactly or refused" (ms: UpToASecond, zeros: Zeros, digit: 
     }
 
     for word in spellings(ms, "{"0".repeat(zeros)}{digit}") {
-      expect problem_in(with_time(place, word)) == bad_time(word)
+      expect problem_in(with_time(place, word)) == bad_time(place, word)
     }
   }
 }
@@ -291,7 +295,7 @@ test "however zero is written, it's at once after start, and refused elsewhere" 
   for word in spellings(0, "0".repeat(zeros)) + ["0", "0s", "0m", "0h0m", "0d", "0ns"] {
     expect parse(with_time(:start, word)) == parse("service s\nclient a 1\ntask t: run 1ms")
     for place in Place.all.filter(place => place != :start) {
-      expect problem_in(with_time(place, word)) == bad_time(word)
+      expect problem_in(with_time(place, word)) == bad_time(place, word)
     }
   }
 }
@@ -299,8 +303,8 @@ test "however zero is written, it's at once after start, and refused elsewhere" 
 test "a time that's only near zero isn't taken for it" (zeros: Zeros, digit: Digit) {
   for word in spellings(0, "{"0".repeat(zeros)}{digit}") + ["{digit}ns", "{digit}us"] {
     for place in Place.all {
-      expect problem_in(with_time(place, word)) == bad_time(word)
-      expect problem_in(with_time(place, "-{word}")) == bad_time("-{word}")
+      expect problem_in(with_time(place, word)) == bad_time(place, word)
+      expect problem_in(with_time(place, "-{word}")) == bad_time(place, "-{word}")
     }
   }
 }
