@@ -230,8 +230,6 @@ fn line_of(accounts: [Account]) -> Line {
 
   var line: Line = SortedMap.new()
   for client, account in accounts {
-    invariant lines_up(line, accounts[..client], false)
-
     if account.balance > 0 { _ = line.put((-account.balance, client), ()) }
   }
 

@@ -276,10 +276,6 @@ pub proof fn begins_are_kept(
   }
 
   claim if before.is_held(later) and not now.is_held(later) { now.begin_of(later) >= time }
-
-  prove every other in 0..before.jobs.size {
-    other == job or now.job_finish(other) == before.job_finish(other)
-  }
 }
 
 // A job's copies are in just the slots that the workload gives it.

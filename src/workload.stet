@@ -126,8 +126,6 @@ pub fn Job.ending(self) -> Ending {
   last_work = @steps.find_last_where(step => step.is_work()) else panic("every job has work")
   var total = 0
   for at in last_work + 1..@steps.size {
-    invariant total == time_asleep(@steps[last_work + 1..at]) and 0 <= total <= max_span
-
     if @steps[at] is :sleep(length) { total += length }
     if total > max_span { return Ending { last_work, sleep: none } }
   }

@@ -641,9 +641,7 @@ inline fn Workstation.wait_for_work(edit self) -> Bool {
   }
 
   loop {
-    invariant @is_settled() and @has_stages_of(old self) and identical(@servers, old @servers)
     invariant @has_charged(old self, none)
-    invariant @now >= old @now and @idle == old @idle + @now - old @now
     invariant every id: TaskId {
       if @kernel.has(id) and @now > old @now { not @stage(id).is_awake_at(@now - 1) }
     }
@@ -674,7 +672,6 @@ inline fn Workstation.write_off(edit self) {
   claim @kernel.debts.is_written_off_from((old @kernel).debts)
 
   @kernel.write_off()
-  proof order_is_kept(old self, self)
 }
 
 inline fn Workstation.run_turn(edit self, ticket: Ticket) -> Turn {

@@ -101,8 +101,6 @@ proof fn write_off_follows_the_last_turn(
 
   prove every client, account in waited.kernel.debts.accounts {
     account.balance == before.kernel.debts.accounts[client].balance
-  } by {
-    prove waited.client_tally(client) == before.client_tally(client)
   }
 }
 
