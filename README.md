@@ -174,9 +174,10 @@ These rules hold for every accepted workload, every seed and every turn. The pro
 
 - That wins follow the tickets over many draws, and that clients that stay awake win time in proportion to their backing, however short their turns are. The proofs say who wins for each random number. They don't say that the numbers are evenly spread, that each draw gets fresh ones, or that `--seed` chooses them.
 - That debts stay small while every client is awake: none gets ahead by more than one call to each serial service. So those clients' own work follows their backing too.
+- That a client that starts after the debtors have finished doesn't pay for them, and that a write-off uses no random number and prints nothing.
 - Expected time. Generated workloads are compared with a plain model, for that and for every turn.
 - A job's `done`, how its time is split between `waited` and `slept`, and that those are zero until it begins. The same model counts them a millisecond at a time.
 - `spare`, and that `due` and `--jobs` change no draw.
 - The report's text, its counts and percentages, the `--tasks` table and the trace. The printed times of generated workloads are read back and added up.
 - That a correct workload is accepted and read as it's written, and that a wrong `after`, `due` or percentage is refused, as are too many tasks or base tickets.
-- The options and exit codes, that two runs print the same report, and speed at the largest sizes.
+- The options and exit codes, that two runs print the same report, and speed at the largest sizes, with many write-offs, and with many steps that a run never reaches.
