@@ -397,6 +397,7 @@ pub fn Workstation.new(take workload: Workload, end: Span, seed: u64) -> Worksta
   claim result.is_settled() and result.is_in_order()
   claim every holder in result.kernel.base.holders { holder.last_turn == workload.quantum }
   claim every time in result.won { time == 0 }
+  claim every account in result.kernel.debts.accounts { account.balance == account.owed }
   claim every id: TaskId {
     if result.kernel.has(id) {
       result.stage(id) == first_stage(result.job_of(id))

@@ -69,6 +69,7 @@ spec fn Workstation.is_launched_up_to(self, client: Int, slot: Int) -> Bool {
   @now == 0
     and (every pipeline in @pipelines { pipeline.is_new() })
     and (every time in @won { time == 0 })
+    and (every account in @kernel.debts.accounts { account.balance == account.owed })
     and (every holder in @kernel.base.holders { holder.last_turn == @workload.quantum })
     and every id: TaskId {
       if @kernel.has(id) {
