@@ -179,6 +179,7 @@ pub fn Debts.write_off(edit self) {
   claim @is_written_off_from(old self) and @has_clients_of(old self)
   claim @net_credit() == (old self).net_credit() and @total() == (old self).total()
 
+  // This runs before every draw, and there's seldom anything to do.
   if @bad_debtors.first() is none { return }
   var left = 0
   while @bad_debtors.first()?.key is some(client) {
@@ -244,6 +245,7 @@ fn Account.can_be_repaid(self) -> Bool { @presence is :awake and @balance > 0 }
 
 fn Account.has_bad_debt(self) -> Bool { @presence is :finished and @balance < 0 }
 
+// A turn that does another client's work is a few percent slower unless this is inline.
 inline fn Debts.replace_account(edit self, client: Int, account: Account) {
   claim 0 <= client < @accounts.size and @accounts == (old @accounts).with_item_at(client, account)
 
