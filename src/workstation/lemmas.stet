@@ -1,66 +1,104 @@
-// The terms and lemmas that tie the pipelines to the tasks' stages.
+// The lemmas that the other parts are proved with. None of them is a promise.
 part of workstation
 
-// Whether no time has passed, none was charged and the services are as they were.
-spec fn Workstation.is_same_moment(self, before: Workstation) -> Bool {
-  @has_jobs_of(before)
-    and identical(@servers, before.servers)
-    and (@now, @idle, @end) == (before.now, before.idle, before.end)
-    and @has_charged(before, none)
-}
+// The draw
 
-spec fn Workstation.has_jobs_of(self, before: Workstation) -> Bool {
-  identical(@workload, before.workload) and every id: TaskId {
-    @kernel.has(id) == before.kernel.has(id)
-      and if @kernel.has(id) { @task(id).job == before.task(id).job }
+// Waiting changes no balance, so a write-off starts from those that the last turn left.
+proof fn write_off_follows_the_last_turn(
+  station: Workstation,
+  waited: Workstation,
+  before: Workstation,
+) {
+  require waited.has_charged(before, none)
+  require station.kernel.debts.is_written_off_from(waited.kernel.debts)
+  claim station.kernel.debts.is_written_off_from(before.kernel.debts)
+
+  prove every client, account in waited.kernel.debts.accounts {
+    account.balance == before.kernel.debts.accounts[client].balance
   }
 }
 
-spec fn Workstation.has_holders_of(self, before: Workstation) -> Bool {
-  @is_same_moment(before) and every id: TaskId {
-    if @kernel.has(id) { @holder(id) == before.holder(id) }
+// Once the sleepers have woken, the kernel has just what the tasks' stages say that a draw should.
+proof fn draw_follows_the_stages(station: Workstation, before: Workstation) {
+  require station.is_settled(), station.is_punctual(), station.has_stages_of(before)
+  require station.has_counted(before, none)
+
+  spec debts = station.kernel.debts
+  claim before.is_entered_in(station.kernel, station.now)
+  claim before.has_its_chances_in(station.kernel, station.now)
+  claim every client, account in debts.accounts {
+    debts.must_hand_over(client) == before.must_repay(debts, client, station.now)
+      and (account.presence is :finished) == before.has_finished(client, station.now)
+      and if debts.is_first_in_line(client) { before.is_repaid_first(debts, client, station.now) }
+  } by {
+    debts_follow_the_stages(station, before, client)
+  }
+
+  prove every id: TaskId {
+    if before.kernel.has(id) and before.stage(id).is_awake_at(station.now) {
+      station.kernel.has_a_chance(id) or before.must_repay(debts, id.client, station.now)
+    }
+  } by {
+    awake_task_has_a_chance(station, id)
+    debts_follow_the_stages(station, before, id.client)
   }
 }
 
-// Whether the tasks of these jobs have been released, and nothing else has happened to any task.
-spec fn Workstation.has_released(self, before: Workstation, client: Int, jobs: [Int]) -> Bool {
-  @has_holders_of(before) and every id: TaskId {
-    if @kernel.has(id) {
-      @stage(id)
-        == if id.client == client and jobs.has(@task(id).job) {
-          begun_stage(@job_of(id), @begin_of(id))
-        } else {
-          before.stage(id)
-        }
+// Once the sleepers have woken, the debts know just which clients have a task awake. So they choose
+// whom to repay as the tasks' stages say.
+proof fn debts_follow_the_stages(station: Workstation, before: Workstation, client: Int) {
+  require station.is_settled(), station.is_punctual(), station.has_stages_of(before)
+  require station.has_counted(before, none), 0 <= client < station.tasks.size
+
+  spec debts = station.kernel.debts
+  claim debts.must_hand_over(client) == before.must_repay(debts, client, station.now)
+  claim if debts.is_first_in_line(client) { before.is_repaid_first(debts, client, station.now) }
+  claim (debts.accounts[client].presence is :finished) == before.has_finished(client, station.now)
+
+  prove every slot, holder in station.kernel.currencies[client].holders {
+    id = TaskId { client, slot }
+    before.kernel.has(id) and before.stage(id).standing_at(station.now) == holder.standing
+  }
+
+  prove every id: TaskId {
+    if before.kernel.has(id) {
+      before.stage(id).is_awake_at(station.now) == station.holder(id).is_active()
+    }
+  }
+
+  prove every id: TaskId {
+    if before.kernel.has(id) and before.stage(id).is_awake_at(station.now) {
+      debts.accounts[id.client].presence is :awake
+    }
+  }
+
+  if debts.accounts.find_where(account => account.presence is :awake and account.balance > 0)
+      is some(creditor) {
+    holders = station.kernel.currencies[creditor].holders
+    if holders.find_where(holder => holder.is_active()) is some(slot) {
+      id = TaskId { client: creditor, slot }
+      prove before.kernel.has(id) and before.stage(id).is_awake_at(station.now)
     }
   }
 }
 
-spec fn Workstation.has_held_job(self, client: Int, job: Int) -> Bool {
-  0 <= client < @pipelines.size and 0 <= job < @pipelines[client].jobs.size and every id: TaskId {
-    if @is_copy_of(id, client, job) { @stage(id) == held_stage(@job_of(id)) }
+proof fn holdings_are_bounded(jobs: [Job], count: Int, holders: [Holder]) {
+  require 0 <= count <= jobs.size, holders.size == job_positions(jobs[..count]).size
+  require every slot, holder in holders {
+    holder.tickets <= jobs[job_positions(jobs[..count])[slot]].most_held()
+  }
+
+  claim holders.sum(holder => holder.tickets)
+    <= jobs[..count].sum(job => job.copies * job.most_held())
+
+  if count > 0 {
+    first = holders.size - jobs[count - 1].copies
+    holdings_are_bounded(jobs, count - 1, holders[..first])
+    prove every holder in holders[first..] { holder.tickets <= jobs[count - 1].most_held() }
   }
 }
 
-// Whether all would be in order, but that this task has just done its last work.
-spec fn Workstation.has_unrecorded_finish(self, id: TaskId, time: Int) -> Bool {
-  opaque
-  @kernel.has(id) and @stage(id).finish() == time and every other: TaskId {
-    if @kernel.has(other) {
-      @keeps_order(
-        other,
-        if other == id { Stage { ..@stage(id), standing: :ready } } else { @stage(other) },
-      )
-    }
-  }
-}
-
-// Whether every task has finished or is held.
-spec fn Workstation.is_spent(self) -> Bool {
-  every id: TaskId {
-    if @kernel.has(id) { @stage(id).is_held() or @stage(id).finish() is not none }
-  }
-}
+// The order of the jobs
 
 proof fn first_stages_are_in_order(station: Workstation) {
   require every pipeline in station.pipelines { pipeline.is_new() }
@@ -188,23 +226,6 @@ proof fn finish_restores_order(
         == if other == id { time } else { was.copy_finish(job, other.slot) }
       prove released.has(job) == (was.is_held(job) and not own.is_held(job))
       schedule.task_begins_with_work(station.job_of(other), station.begin_of(other))
-    }
-  }
-}
-
-pub proof fn job_finishes_with_its_tasks(station: Workstation, client: Int, job: Int) {
-  require station.is_in_order()
-  require 0 <= client < station.pipelines.size, 0 <= job < station.pipelines[client].jobs.size
-  claim station.is_finish_of(client, job, station.pipelines[client].job_finish(job))
-
-  own = station.pipelines[client]
-  job_has_its_slots(station, client, job)
-  pipeline.job_finishes_with_its_last_copy(own, job)
-  prove every slot: Int {
-    id = TaskId { client, slot }
-    if own.has_copy(job, slot) {
-      station.is_copy_of(id, client, job)
-        and station.stage(id).finish() == own.copy_finish(job, slot)
     }
   }
 }

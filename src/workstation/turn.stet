@@ -1,0 +1,332 @@
+// One turn, in the order that it happens: wait for a task to be awake, write off debts, draw a
+// ticket, do the work and charge for it.
+part of workstation
+
+// Runs one turn. Returns none if the time is up, or every task has finished. A turn takes about a
+// tenth longer unless this and `run_turn` are inline.
+pub inline fn Workstation.next_turn(edit self) -> Turn? {
+  proved require @is_settled() and @is_in_order()
+  claim @is_settled()
+    and @is_in_order()
+    and identical(@workload, old @workload)
+    and @end == old @end
+
+  // The winner's sleeps were over, and so were those of the task that was worked for. A service ran
+  // just if the winner's step was a call of it, and then it worked on one of its own calls.
+  claim if result is some(turn) {
+    @kernel.has(turn.winner)
+      and @kernel.has(turn.worked_for)
+      and (old self).stage(turn.winner).can_run(turn.start, turn.service)
+      and (old self).stage(turn.worked_for).can_run(turn.start, turn.service)
+  }
+
+  // No task wins, or has work done, before every copy of every job that it's after has finished.
+  claim every other: TaskId {
+    if result is some(turn)
+        and ((old self).is_after(turn.winner, other)
+          or (old self).is_after(turn.worked_for, other)) {
+      (old self).stage(other).finish() is some(time) and time <= turn.start
+    }
+  } by {
+    if result is some(turn) {
+      jobs_begin_in_order(old self, turn.winner)
+      jobs_begin_in_order(old self, turn.worked_for)
+    }
+  }
+
+  // No task wins before the alarm that it had.
+  claim if result is some(turn) and (old @alarms).time_of(turn.winner) is some(time) {
+    time <= turn.start
+  }
+
+  // The turn did as much of that work as it could. If that was the last of it, the task's next
+  // sleep or work is timed from the end of the turn. No other task moves on, but held ones may be
+  // released.
+  claim if result is some(turn) {
+    stage = (old self).stage(turn.worked_for)
+    last Kernel.draw(drawn_from, _) returned _
+      and turn.length
+        == min(min((old self).longest(drawn_from.debts, turn), stage.work_left), @end - turn.start)
+      and @now == turn.start + turn.length
+      and @stage(turn.worked_for) == stage.after_turn(@job_of(turn.worked_for), turn.length, @now)
+  }
+
+  claim every id: TaskId {
+    if @kernel.has(id) and result?.worked_for != id { @is_same_or_released(old self, id) }
+  }
+
+  // Each task is asleep until its sleeps are over, and then lent for just as long as its call has
+  // work left. One whose sleep ended during this turn wakes before the next.
+  claim every id: TaskId {
+    time = if result is some(turn) and turn.worked_for != id { turn.start } else { @now }
+    if @kernel.has(id) { @holder(id).standing == @stage(id).standing_at(time) }
+  }
+
+  claim @has_counted(old self, result)
+
+  // A client in debt keeps no turn while one with credit is awake, and any other keeps its turn.
+  claim if result is some(turn) {
+    picked = turn.ticket.first_pick()
+    last Kernel.draw(drawn_from, _) returned _
+      and 0 <= picked < @tasks.size
+      and if turn.ticket.repayment is none {
+        turn.winner.client == picked
+          and not (old self).must_repay(drawn_from.debts, picked, turn.start)
+      } else {
+        drawn_from.debts.balance(picked) < 0
+          and (old self).is_repaid_first(drawn_from.debts, turn.winner.client, turn.start)
+      }
+  }
+
+  // At every draw, no finished client is in debt.
+  claim if result is some(turn) {
+    last Kernel.draw(drawn_from, _) returned _
+      and every client, account in drawn_from.debts.accounts {
+        if (old self).has_finished(client, turn.start) { account.balance >= 0 }
+      }
+  }
+
+  // Just the finished clients' debts were written off before the draw, against the most credit, and
+  // as much credit is left as debt. Nothing is written off at any other time.
+  claim if result is some(turn) {
+    last Kernel.draw(drawn_from, _) returned _
+      and drawn_from.debts.is_written_off_from((old @kernel).debts)
+      and drawn_from.debts.net_credit() == 0
+      and @kernel.debts.has_write_offs_of(drawn_from.debts)
+      and every client, account in drawn_from.debts.accounts {
+        (account.presence is :finished) == (old self).has_finished(client, turn.start)
+      }
+  } else {
+    @kernel.debts.has_write_offs_of((old @kernel).debts)
+  }
+
+  // Nobody repays more than their debt, and nobody falls into debt by being repaid.
+  claim if result is some(turn) and turn.ticket.repayment is some(repayment) {
+    @kernel.debts.balance(repayment.giver) <= 0 <= @kernel.debts.balance(turn.winner.client)
+  }
+
+  // A loan pays for the lender's own call, unless a serial service has another one to finish.
+  claim if result is some(turn) {
+    @has_served(old self, turn, turn.length == (old self).stage(turn.worked_for).work_left)
+  } else {
+    identical(@servers, old @servers)
+  }
+
+  // The turn goes to the first ticket that's drawn, and every task that was awake had a chance,
+  // unless its client would have handed the turn over.
+  claim before Kernel.draw(_, _) { not Kernel.draw returned some(_) }
+  claim if result is some(turn) {
+    last Kernel.draw(drawn_from, _) returned some(ticket)
+      and turn.ticket == ticket
+      and drawn_from.is_held_by(ticket, turn.winner)
+  }
+
+  claim if result is some(turn) {
+    last Kernel.draw(drawn_from, _) returned _
+      and (old self).has_its_chances_in(drawn_from, turn.start)
+  }
+
+  // That draw used every client's backing and every awake task's tickets, with the compensation
+  // from their last turns, and what each client was owed.
+  claim if result is some(turn) {
+    last Kernel.draw(drawn_from, _) returned _ and (old self).is_entered_in(drawn_from, turn.start)
+  }
+
+  // The processor is only idle while no task is awake, and the run never ends early.
+  claim @idle >= old @idle and @now - @idle == old @now - old @idle + (result?.length else 0)
+  claim every id: TaskId {
+    if @kernel.has(id) and @idle > old @idle {
+      not (old self).stage(id).is_awake_at(old @now + @idle - old @idle - 1)
+    }
+  }
+
+  claim if result is none and @now < @end {
+    every id: TaskId {
+      if @kernel.has(id) { @holder(id).standing is :finished }
+    }
+  }
+
+  // Debts are only written off when there's a draw, so those of an idle stretch are added up.
+  if not @wait_for_work() { return none }
+  spec waited = self
+  @write_off()
+  proof write_off_follows_the_last_turn(self, waited, old self)
+  proof draw_follows_the_stages(self, old self)
+  @run_turn(@kernel.draw(edit @rng) else panic("a task is awake"))
+}
+
+// Idles until a task is awake. Returns false if the time is up first, or every task has finished.
+inline fn Workstation.wait_for_work(edit self) -> Bool {
+  proved require @is_settled() and @is_in_order()
+  claim @is_settled() and @is_in_order() and @is_punctual() and @has_stages_of(old self)
+  claim @has_charged(old self, none) and identical(@servers, old @servers)
+  claim @now >= old @now and @idle == old @idle + @now - old @now
+  claim every id: TaskId {
+    if @kernel.has(id) and @now > old @now { not @stage(id).is_awake_at(@now - 1) }
+  }
+
+  claim if result { @now < @end and @kernel.base.has_active_holder() }
+  claim if not result and @now < @end {
+    every id: TaskId {
+      if @kernel.has(id) { @holder(id).standing is :finished }
+    }
+  }
+
+  loop {
+    invariant @has_charged(old self, none)
+    invariant every id: TaskId {
+      if @kernel.has(id) and @now > old @now { not @stage(id).is_awake_at(@now - 1) }
+    }
+
+    @wake_sleepers()
+    proof order_is_kept(old self, self)
+    if @now >= @end { return false }
+    if @kernel.base.is_active() { return true }
+    prove every id: TaskId {
+      if @kernel.has(id) and @is_spent() { not @stage(id).is_held() }
+    } by {
+      no_task_is_held_forever(self, id)
+    }
+
+    alarm = @alarms.first() else return false
+    until = min(alarm.time, @end)
+    @idle += until - @now
+    @now = until
+  }
+}
+
+fn Workstation.wake_sleepers(edit self) {
+  proved require @is_settled()
+  claim @is_settled() and @is_punctual() and @has_stages_of(old self)
+  claim @has_charged(old self, none)
+  claim (@now, @idle) == (old @now, old @idle) and identical(@servers, old @servers)
+
+  while @alarms.take_due(@now) is some(alarm) {
+    invariant @is_settled() and @has_stages_of(old self) and @has_charged(old self, none)
+
+    @wake(alarm.task, alarm.time)
+  }
+}
+
+inline fn Workstation.write_off(edit self) {
+  proved require @is_settled() and @is_in_order() and @is_punctual()
+  claim @is_settled() and @is_in_order() and @is_punctual() and @has_stages_of(old self)
+  claim identical(self, Workstation { ..old self, kernel: @kernel })
+    and @has_counted(old self, none)
+  claim identical(@kernel.base, old @kernel.base)
+  claim @kernel.debts.is_written_off_from((old @kernel).debts)
+
+  @kernel.write_off()
+}
+
+inline fn Workstation.run_turn(edit self, ticket: Ticket) -> Turn {
+  proved require @is_settled() and @now < @end and @kernel.is_handed_rightly(ticket)
+  proved require @is_in_order()
+  claim @is_settled() and @is_in_order() and identical(@workload, old @workload)
+  claim (@now, @idle, @end) == (old @now + result.length, old @idle, old @end)
+  claim @has_charged(old self, result)
+  claim result.start == old @now and result.ticket == ticket
+  claim (old @kernel).is_held_by(ticket, result.winner)
+  claim every id: TaskId { @kernel.has(id) == (old @kernel).has(id) }
+  claim @kernel.has(result.winner) and @kernel.has(result.worked_for)
+  claim (old self).stage(result.winner).can_run(result.start, result.service)
+  claim (old self).stage(result.worked_for).can_run(result.start, result.service)
+
+  spec stage = (old self).stage(result.worked_for)
+  claim @has_served(old self, result, result.length == stage.work_left)
+  spec longest = (old self).longest((old @kernel).debts, result)
+  claim result.length == min(min(longest, stage.work_left), @end - result.start)
+  claim @stage(result.worked_for)
+    == stage.after_turn(@job_of(result.worked_for), result.length, @now)
+  claim @holder(result.worked_for).standing == @stage(result.worked_for).standing_at(@now)
+  claim every id: TaskId {
+    if @kernel.has(id) and id != result.worked_for {
+      @is_same_or_released(old self, id) and @holder(id).standing == (old self).holder(id).standing
+    }
+  }
+
+  winner = @kernel.holder_of(ticket)
+  service: Int? = match @kernel.holder(winner).standing {
+    :ready => none
+    :lent(borrower) => borrower
+    :asleep | :finished => panic("only active tickets win")
+  }
+
+  worked_for = if service is some(called) { @choose_call(called, winner) } else { winner }
+  edit task = @tasks[worked_for.client][worked_for.slot]
+  var length = min(min(@workload.quantum, task.work_left), @end - @now)
+  if ticket.repayment is some(repayment) { length = min(length, repayment.limit) }
+  task.work_left -= length
+  is_step_done = task.work_left == 0
+  turn = Turn { start: @now, length, ticket, winner, service, worked_for }
+  @charge(turn)
+  if is_step_done {
+    if service is some(called) { @end_call(worked_for, called) }
+    proof order_is_kept(old self, self)
+    @end_work(worked_for)
+  } else {
+    proof order_is_kept(old self, self)
+  }
+
+  turn
+}
+
+// Returns the caller that a service works for in a turn that this lender's tickets have won. A
+// serial service that's free takes the lender's call, so its callers go in by lottery, and a swarm
+// can't build a queue in front of anyone.
+fn Workstation.choose_call(edit self, service: Int, lender: TaskId) -> TaskId {
+  proved require @is_calling(lender, service)
+  claim @is_calling(result, service)
+  claim identical(self, Workstation { ..old self, servers: @servers })
+  claim 0 <= service < @servers.size
+    and if @workload.services[service].is_serial {
+      result == ((old @servers)[service].busy_with else lender)
+        and @has_advanced(old self, service, 0, 0, result)
+    } else {
+      result == lender and @has_advanced(old self, service, 0, 0, none)
+    }
+
+  if not @workload.services[service].is_serial { return lender }
+  caller = @servers[service].busy_with else lender
+  @servers[service].busy_with = caller
+  caller
+}
+
+fn Workstation.charge(edit self, turn: Turn) {
+  proved require 0 <= turn.length <= @end - @now
+  proved require turn.service is not none or turn.worked_for == turn.winner
+  proved require @kernel.has(turn.winner) and @kernel.has(turn.worked_for)
+  proved require 0 <= turn.ticket.first_pick() < @tasks.size
+  claim @has_charged(old self, turn) and @has_progress_of(old self)
+  claim (@now, @idle) == (old @now + turn.length, old @idle)
+  claim if turn.service is some(service) {
+    0 <= service < @servers.size
+      and @has_advanced(old self, service, turn.length, 0, (old @servers)[service].busy_with)
+  } else {
+    identical(@servers, old @servers)
+  }
+
+  @now += turn.length
+  picked = turn.ticket.first_pick()
+  @kernel.record_turn(picked, turn.winner, turn.length)
+  @kernel.record_use(picked, turn.worked_for.client, turn.length)
+  @won = proof_only(@won.with_item_at(picked, @won[picked] + turn.length))
+  edit task = @tasks[turn.worked_for.client][turn.worked_for.slot]
+  task.turns += 1
+  task.actual += turn.length
+  if turn.service is some(service) {
+    task.on_loan += turn.length
+    @servers[service].time += turn.length
+  }
+}
+
+fn Workstation.end_call(edit self, caller: TaskId, service: Int) {
+  proved require @is_calling(caller, service)
+  claim @is_free(caller) and @has_others_as_in(old self, caller)
+  claim identical(@tasks, old @tasks) and @has_advanced(old self, service, 0, 1, none)
+  claim @holder(caller) == Holder { ..(old self).holder(caller), standing: :ready }
+
+  @kernel.repay(caller)
+  @servers[service].calls_done += 1
+  @servers[service].busy_with = none
+}
