@@ -4,6 +4,12 @@ part of workstation
 
 // Shares
 
+// The kernel that the turn's ticket was drawn from, which is this one after any idling, waking and
+// write-off. `next_turn` claims that every turn has such a draw.
+spec fn Workstation.at_draw(self) -> Kernel {
+  if last Kernel.draw(drawn_from, _) returned _ { drawn_from } else { @kernel }
+}
+
 // Whether this kernel has just the tickets, compensation and debts that a draw at this time should.
 spec fn Workstation.is_entered_in(self, drawn_from: Kernel, time: Int) -> Bool {
   drawn_from.base.quantum == @workload.quantum
@@ -74,6 +80,8 @@ spec fn Workstation.is_repaid_first(self, debts: Debts, client: Int, time: Int) 
     }
   }
 }
+
+// Write-offs
 
 // Whether all of the client's tasks have finished by this time.
 spec fn Workstation.has_finished(self, client: Int, time: Int) -> Bool {

@@ -11,48 +11,77 @@ pub inline fn Workstation.next_turn(edit self) -> Turn? {
     and identical(@workload, old @workload)
     and @end == old @end
 
+  // The rest are README.md's promises, under its headings. Their terms are in promises.stet.
+  spec was = old self
+
+  // Shares
+  // A turn has one draw, and goes to the holder of the ticket that's drawn.
+  claim before Kernel.draw(_, _) { not Kernel.draw returned some(_) }
+  claim if result is some(turn) {
+    last Kernel.draw returned some(ticket)
+      and turn.ticket == ticket
+      and was.at_draw().is_held_by(ticket, turn.winner)
+  }
+
+  // That draw used every client's backing and every awake task's tickets, with the compensation
+  // from their last turns, and what each client was owed.
+  claim if result is some(turn) { was.is_entered_in(was.at_draw(), turn.start) }
+
+  // Every task that was awake had a chance, unless its client would have handed the turn over.
+  claim if result is some(turn) { was.has_its_chances_in(was.at_draw(), turn.start) }
+
+  // Repayment
+  // A client in debt keeps no turn while one with credit is awake, and any other keeps its turn.
+  claim if result is some(turn) {
+    (picked, debts) = (turn.ticket.first_pick(), was.at_draw().debts)
+    0 <= picked < @tasks.size
+      and if turn.ticket.repayment is none {
+        turn.winner.client == picked and not was.must_repay(debts, picked, turn.start)
+      } else {
+        debts.balance(picked) < 0 and was.is_repaid_first(debts, turn.winner.client, turn.start)
+      }
+  }
+
+  // Nobody repays more than their debt, and nobody falls into debt by being repaid.
+  claim if result is some(turn) and turn.ticket.repayment is some(repayment) {
+    @kernel.debts.balance(repayment.giver) <= 0 <= @kernel.debts.balance(turn.winner.client)
+  }
+
+  // Write-offs
+  // At every draw, no finished client is in debt.
+  claim if result is some(turn) {
+    every client, account in was.at_draw().debts.accounts {
+      if was.has_finished(client, turn.start) { account.balance >= 0 }
+    }
+  }
+
+  // Just the finished clients' debts were written off before the draw, against the most credit, and
+  // as much credit is left as debt. Nothing is written off at any other time.
+  claim if result is some(turn) {
+    debts = was.at_draw().debts
+    debts.is_written_off_from(was.kernel.debts)
+      and debts.net_credit() == 0
+      and @kernel.debts.has_write_offs_of(debts)
+      and every client, account in debts.accounts {
+        (account.presence is :finished) == was.has_finished(client, turn.start)
+      }
+  } else {
+    @kernel.debts.has_write_offs_of(was.kernel.debts)
+  }
+
+  // Sleeps, loans and turns
   // The winner's sleeps were over, and so were those of the task that was worked for. A service ran
   // just if the winner's step was a call of it, and then it worked on one of its own calls.
   claim if result is some(turn) {
     @kernel.has(turn.winner)
       and @kernel.has(turn.worked_for)
-      and (old self).stage(turn.winner).can_run(turn.start, turn.service)
-      and (old self).stage(turn.worked_for).can_run(turn.start, turn.service)
-  }
-
-  // No task wins, or has work done, before every copy of every job that it's after has finished.
-  claim every other: TaskId {
-    if result is some(turn)
-        and ((old self).is_after(turn.winner, other)
-          or (old self).is_after(turn.worked_for, other)) {
-      (old self).stage(other).finish() is some(time) and time <= turn.start
-    }
-  } by {
-    if result is some(turn) {
-      jobs_begin_in_order(old self, turn.winner)
-      jobs_begin_in_order(old self, turn.worked_for)
-    }
+      and was.stage(turn.winner).can_run(turn.start, turn.service)
+      and was.stage(turn.worked_for).can_run(turn.start, turn.service)
   }
 
   // No task wins before the alarm that it had.
-  claim if result is some(turn) and (old @alarms).time_of(turn.winner) is some(time) {
+  claim if result is some(turn) and was.alarms.time_of(turn.winner) is some(time) {
     time <= turn.start
-  }
-
-  // The turn did as much of that work as it could. If that was the last of it, the task's next
-  // sleep or work is timed from the end of the turn. No other task moves on, but held ones may be
-  // released.
-  claim if result is some(turn) {
-    stage = (old self).stage(turn.worked_for)
-    last Kernel.draw(drawn_from, _) returned _
-      and turn.length
-        == min(min((old self).longest(drawn_from.debts, turn), stage.work_left), @end - turn.start)
-      and @now == turn.start + turn.length
-      and @stage(turn.worked_for) == stage.after_turn(@job_of(turn.worked_for), turn.length, @now)
-  }
-
-  claim every id: TaskId {
-    if @kernel.has(id) and result?.worked_for != id { @is_same_or_released(old self, id) }
   }
 
   // Each task is asleep until its sleeps are over, and then lent for just as long as its call has
@@ -62,81 +91,28 @@ pub inline fn Workstation.next_turn(edit self) -> Turn? {
     if @kernel.has(id) { @holder(id).standing == @stage(id).standing_at(time) }
   }
 
-  claim @has_counted(old self, result)
-
-  // A client in debt keeps no turn while one with credit is awake, and any other keeps its turn.
-  claim if result is some(turn) {
-    picked = turn.ticket.first_pick()
-    last Kernel.draw(drawn_from, _) returned _
-      and 0 <= picked < @tasks.size
-      and if turn.ticket.repayment is none {
-        turn.winner.client == picked
-          and not (old self).must_repay(drawn_from.debts, picked, turn.start)
-      } else {
-        drawn_from.debts.balance(picked) < 0
-          and (old self).is_repaid_first(drawn_from.debts, turn.winner.client, turn.start)
-      }
-  }
-
-  // At every draw, no finished client is in debt.
-  claim if result is some(turn) {
-    last Kernel.draw(drawn_from, _) returned _
-      and every client, account in drawn_from.debts.accounts {
-        if (old self).has_finished(client, turn.start) { account.balance >= 0 }
-      }
-  }
-
-  // Just the finished clients' debts were written off before the draw, against the most credit, and
-  // as much credit is left as debt. Nothing is written off at any other time.
-  claim if result is some(turn) {
-    last Kernel.draw(drawn_from, _) returned _
-      and drawn_from.debts.is_written_off_from((old @kernel).debts)
-      and drawn_from.debts.net_credit() == 0
-      and @kernel.debts.has_write_offs_of(drawn_from.debts)
-      and every client, account in drawn_from.debts.accounts {
-        (account.presence is :finished) == (old self).has_finished(client, turn.start)
-      }
-  } else {
-    @kernel.debts.has_write_offs_of((old @kernel).debts)
-  }
-
-  // Nobody repays more than their debt, and nobody falls into debt by being repaid.
-  claim if result is some(turn) and turn.ticket.repayment is some(repayment) {
-    @kernel.debts.balance(repayment.giver) <= 0 <= @kernel.debts.balance(turn.winner.client)
-  }
-
   // A loan pays for the lender's own call, unless a serial service has another one to finish.
   claim if result is some(turn) {
-    @has_served(old self, turn, turn.length == (old self).stage(turn.worked_for).work_left)
+    @has_served(was, turn, turn.length == was.stage(turn.worked_for).work_left)
   } else {
-    identical(@servers, old @servers)
+    identical(@servers, was.servers)
   }
 
-  // The turn goes to the first ticket that's drawn, and every task that was awake had a chance,
-  // unless its client would have handed the turn over.
-  claim before Kernel.draw(_, _) { not Kernel.draw returned some(_) }
+  // The turn did as much work as it could. If that was the last of its step, the task's next sleep
+  // or work is timed from the end of the turn, and only the steps in between change its tickets.
   claim if result is some(turn) {
-    last Kernel.draw(drawn_from, _) returned some(ticket)
-      and turn.ticket == ticket
-      and drawn_from.is_held_by(ticket, turn.winner)
-  }
-
-  claim if result is some(turn) {
-    last Kernel.draw(drawn_from, _) returned _
-      and (old self).has_its_chances_in(drawn_from, turn.start)
-  }
-
-  // That draw used every client's backing and every awake task's tickets, with the compensation
-  // from their last turns, and what each client was owed.
-  claim if result is some(turn) {
-    last Kernel.draw(drawn_from, _) returned _ and (old self).is_entered_in(drawn_from, turn.start)
+    stage = was.stage(turn.worked_for)
+    longest = was.longest(was.at_draw().debts, turn)
+    turn.length == min(min(longest, stage.work_left), @end - turn.start)
+      and @now == turn.start + turn.length
+      and @stage(turn.worked_for) == stage.after_turn(@job_of(turn.worked_for), turn.length, @now)
   }
 
   // The processor is only idle while no task is awake, and the run never ends early.
-  claim @idle >= old @idle and @now - @idle == old @now - old @idle + (result?.length else 0)
+  claim @idle >= was.idle and @now - @idle == was.now - was.idle + (result?.length else 0)
   claim every id: TaskId {
-    if @kernel.has(id) and @idle > old @idle {
-      not (old self).stage(id).is_awake_at(old @now + @idle - old @idle - 1)
+    if @kernel.has(id) and @idle > was.idle {
+      not was.stage(id).is_awake_at(was.now + @idle - was.idle - 1)
     }
   }
 
@@ -145,6 +121,30 @@ pub inline fn Workstation.next_turn(edit self) -> Turn? {
       if @kernel.has(id) { @holder(id).standing is :finished }
     }
   }
+
+  // Stages
+  // No task wins, or has work done, before every copy of every job that it's after has finished.
+  claim every other: TaskId {
+    if result is some(turn)
+        and (was.is_after(turn.winner, other) or was.is_after(turn.worked_for, other)) {
+      was.stage(other).finish() is some(time) and time <= turn.start
+    }
+  } by {
+    if result is some(turn) {
+      jobs_begin_in_order(was, turn.winner)
+      jobs_begin_in_order(was, turn.worked_for)
+    }
+  }
+
+  // Only the task that was worked for moves on, but held ones may be released.
+  claim every id: TaskId {
+    if @kernel.has(id) and result?.worked_for != id { @is_same_or_released(was, id) }
+  }
+
+  // The report
+  // The turn counts for the task whose work it did, compensates its two picks, and is owed to the
+  // client that won it. Nothing else is counted.
+  claim @has_counted(was, result)
 
   // Debts are only written off when there's a draw, so those of an idle stretch are added up.
   if not @wait_for_work() { return none }
@@ -219,6 +219,7 @@ inline fn Workstation.write_off(edit self) {
   @kernel.write_off()
 }
 
+// Does as much work as the ticket has won, and moves the task on if that ends its step.
 inline fn Workstation.run_turn(edit self, ticket: Ticket) -> Turn {
   proved require @is_settled() and @now < @end and @kernel.is_handed_rightly(ticket)
   proved require @is_in_order()
@@ -243,6 +244,10 @@ inline fn Workstation.run_turn(edit self, ticket: Ticket) -> Turn {
     if @kernel.has(id) and id != result.worked_for {
       @is_same_or_released(old self, id) and @holder(id).standing == (old self).holder(id).standing
     }
+  }
+
+  claim if ticket.repayment is some(repayment) {
+    @kernel.debts.balance(repayment.giver) <= 0 <= @kernel.debts.balance(ticket.client)
   }
 
   winner = @kernel.holder_of(ticket)
@@ -292,6 +297,7 @@ fn Workstation.choose_call(edit self, service: Int, lender: TaskId) -> TaskId {
   caller
 }
 
+// Moves the clock on, and adds the turn to the compensation, the debts and the report's totals.
 fn Workstation.charge(edit self, turn: Turn) {
   proved require 0 <= turn.length <= @end - @now
   proved require turn.service is not none or turn.worked_for == turn.winner
