@@ -8,10 +8,16 @@ pub fn started(workload: Str, end: Span) -> Workstation {
   Workstation.new(parser.parse(workload.replace(";", "\n")), end, 1)
 }
 
-pub fn finished(workload: Str, end: Span) -> Workstation {
-  var station = started(workload, end)
+pub fn after_run(workload: Str, end: Span) -> Workstation { run_to_end(started(workload, end)) }
+
+// Runs until the time is up, or every task has finished.
+pub fn run_to_end(take station: Workstation) -> Workstation {
   while station.next_turn() is not none {}
   station
+}
+
+pub fn unknown_step_message(step: Str) -> Text {
+  "expected run TIME, sleep TIME, call SERVICE TIME, tickets N or tickets N%, but found '{step}'"
 }
 
 pub fn actual_time(station: Workstation, client: Int) -> Int {

@@ -39,9 +39,9 @@ test "the report sets actual time beside expected time" with scenarios {
 
     """
 
+  expect_report("", pair, report)
   with_tool(() => {
     expect run_command("pair") == CommandResult { stdout: report }
-    expect run_command("-", input: pair) == CommandResult { stdout: report }
   })
 }
 
@@ -78,10 +78,7 @@ test "--trace prints every turn, and --tasks every task" with scenarios {
 
     """
 
-  with_tool(() => {
-    expect run_command("- --trace --tasks --for 40ms", input: workload)
-      == CommandResult { stdout: report }
-  })
+  expect_report("--trace --tasks --for 40ms", workload, report)
 }
 
 test "--jobs adds its table, and changes nothing else" with scenarios {
@@ -131,10 +128,7 @@ test "every name and number is its own client's or service's" with scenarios {
 
     """
 
-  with_tool(() => {
-    expect run_command("- --trace --tasks --for 35ms", input: workload)
-      == CommandResult { stdout: report }
-  })
+  expect_report("--trace --tasks --for 35ms", workload, report)
 }
 
 test "a task with start 0s runs at once" with scenarios {

@@ -1,3 +1,5 @@
+import ./helpers { unknown_step_message }
+
 fn problem_in(text: Str) -> Text {
   _ = parse(text) catch e { return "{e.number}: {e.problem}" }
   "no problem"
@@ -84,8 +86,7 @@ fn task_problem(line: Str) -> Text { problem_in("client a 1\n{line}").trim_prefi
 test "a mistake in a task is named" {
   expect task_problem("task t run 1ms") == "expected task NAME: STEP, STEP"
   expect task_problem("task t: sleep 1ms") == "a task needs a step that uses the processor"
-  expect task_problem("task t: run 1ms, walk 2ms")
-    == "expected run TIME, sleep TIME, call SERVICE TIME, tickets N or tickets N%, but found 'walk 2ms'"
+  expect task_problem("task t: run 1ms, walk 2ms") == unknown_step_message("walk 2ms")
   expect task_problem("task t: call s 1ms") == "there's no service named 's' above this line"
   expect task_problem("task t copies: run 1ms")
     == "expected copies N, tickets N, start TIME, rounds N, after NAME or due TIME, but found 'copies'"
@@ -201,8 +202,7 @@ test "any other percentage is refused" {
 }
 
 test "a percentage has its sign right after it, and only stands in a step" {
-  expect task_problem("task t: run 1ms, tickets 50 %")
-    == "expected run TIME, sleep TIME, call SERVICE TIME, tickets N or tickets N%, but found 'tickets 50 %'"
+  expect task_problem("task t: run 1ms, tickets 50 %") == unknown_step_message("tickets 50 %")
   expect task_problem("task t: run 1ms, tickets %50")
     == "expected a number from 1 to 1,000,000, but found '%50'"
   expect task_problem("task t tickets 50%: run 1ms")

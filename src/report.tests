@@ -1,4 +1,4 @@
-import ./helpers { SmallWorkload, finished }
+import ./helpers { SmallWorkload, after_run, run_to_end }
 import ./model
 import ./workload { Workload }
 
@@ -58,8 +58,7 @@ test "every job's times are the model's" (small: SmallWorkload, longest: RunLeng
 
 fn expect_jobs_as_in_model(workload: Workload, end: RunLength, seed: u64) {
   plain = model.simulate_plainly(workload, end, seed)
-  var station = Workstation.new(workload, end, seed)
-  while station.next_turn() is not none {}
+  station = run_to_end(Workstation.new(workload, end, seed))
   for client, job_times in plain.job_times {
     usages = usage_by_job(station, client)
     expect usages.size == job_times.size
@@ -80,16 +79,16 @@ fn expect_jobs_as_in_model(workload: Workload, end: RunLength, seed: u64) {
 
 // Each copy wakes 6 ms into the other's turn, which ends with that one falling asleep.
 test "a job doesn't sleep while its copies take over from each other" {
-  station = finished("client a 1; task t copies 2 rounds 2: run 10ms, sleep 6ms", 100)
+  station = after_run("client a 1; task t copies 2 rounds 2: run 10ms, sleep 6ms", 100)
   expect usage_by_job(station, 0)
     == [JobUsage { done: 2, began: 0, finished: 46, actual: 40, waited: 0, slept: 6 }]
 }
 
 test "a job whose last sleep ends with the run has finished, and the next has begun" {
   workload = "client a 1; task t rounds 1: run 1ms, sleep 9ms; task u after t: run 1ms"
-  expect usage_by_job(finished(workload, 9), 0)
+  expect usage_by_job(after_run(workload, 9), 0)
     == [JobUsage { began: 0, actual: 1, slept: 8 }, JobUsage {}]
-  expect usage_by_job(finished(workload, 10), 0)
+  expect usage_by_job(after_run(workload, 10), 0)
     == [JobUsage { done: 1, began: 0, finished: 10, actual: 1, slept: 9 }, JobUsage { began: 10 }]
 }
 
@@ -100,8 +99,7 @@ test "spare is what was left of the due time, and missed once an unfinished job 
 }
 
 test "the jobs' printed times add up" (small: SmallWorkload, end: RunLength, seed: u64) {
-  var station = Workstation.new(small.staged(), end, seed)
-  while station.next_turn() is not none {}
+  station = run_to_end(Workstation.new(small.staged(), end, seed))
   var rows = jobs(station).lines()[1..].map(times_in).reversed()
   for client, wanted in times_in_column(clients(station), 1) {
     var total = 0
@@ -129,8 +127,8 @@ test "a time reads back as the milliseconds that it was" (ms: Size) {
   expect times_in(seconds(ms)) == [ms] and times_in(seconds(-ms)) == [-ms]
 }
 
-test "each state has its word, and a task with no copies has no number" {
-  station = finished(
+test "each state has its word, and a task with one copy has no number" {
+  station = after_run(
     "service s; client a 3; task done rounds 1: run 5ms; task late start 1h: run 1ms;"
       + "task busy start 10ms: run 1h; task caller tickets 200 start 10ms: call s 1h",
     10,
@@ -147,7 +145,7 @@ test "each state has its word, and a task with no copies has no number" {
 }
 
 test "a client's expected time is its share of the turn, whoever won it" {
-  station = finished("client a 1; task t: run 1h; client b 4; task t: run 1h", 10)
+  station = after_run("client a 1; task t: run 1h; client b 4; task t: run 1h", 10)
   expect clients(station) == """
     client  backing  tasks  turns  expected  actual   off by   share  on loan    owed
     a             1      1      0    0.002s  0.000s  -100.0%    0.0%   0.000s  0.000s
@@ -157,7 +155,7 @@ test "a client's expected time is its share of the turn, whoever won it" {
 }
 
 test "a run that was all idle has no shares" {
-  station = finished("client a 1; task t start 1h: run 1ms", 2000)
+  station = after_run("client a 1; task t start 1h: run 1ms", 2000)
   expect summary(station) == "Simulated 2.000s in 0 turns, and was idle for 2.000s.\n"
   expect clients(station) == """
     client  backing  tasks  turns  expected  actual  off by  share  on loan    owed

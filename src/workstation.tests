@@ -1,4 +1,4 @@
-import ./helpers { SmallWorkload, actual_time, finished, started }
+import ./helpers { SmallWorkload, actual_time, after_run, started }
 import ./model
 import ./parser
 
@@ -17,15 +17,15 @@ test "a turn ends with the quantum, the step or the simulation" {
 test "the processor is idle while every task sleeps" {
   workload = "client a 1; task t start 7ms: run 3ms, sleep 20ms"
   expect timeline(workload, 40) == [(7, 10), (30, 33)]
-  station = finished(workload, 40)
+  station = after_run(workload, 40)
   expect station.now == 40 and station.idle == 34
 }
 
 test "the simulation stops when the last task finishes" {
-  station = finished("client a 1; task t copies 3 rounds 2: run 15ms; client empty 5", 1000)
+  station = after_run("client a 1; task t copies 3 rounds 2: run 15ms; client empty 5", 1000)
   expect station.now == 90 and station.idle == 0
   expect station.tasks[0].all(task => task.actual == 30 and task.turns == 4)
-  expect finished("", 1000).now == 0
+  expect after_run("", 1000).now == 0
 }
 
 test "a sleep is timed from the end of the one before, even if that was during a turn" {
@@ -48,13 +48,13 @@ test "a job waits for every round of every copy, and for its start" {
 
 test "a job's last sleeps may add up to more than an Int holds" {
   first = "client a 1; task first rounds 1: run 1ms{", sleep 36000y".repeat(9000)}"
-  station = finished("{first}; task t after first: run 1ms", 1000)
+  station = after_run("{first}; task t after first: run 1ms", 1000)
   expect station.now == 1000 and station.idle == 999
 }
 
 test "a job can begin at the very end of the longest run" {
   end = (1 << 60) / 1000
-  station = finished(
+  station = after_run(
     "client a 1; task first rounds 1: run 1ms, sleep {end - 1}ms; task t after first: run 1ms",
     end,
   )
@@ -62,7 +62,7 @@ test "a job can begin at the very end of the longest run" {
 }
 
 test "a held task lends nothing, expects nothing and takes no step" {
-  station = finished(
+  station = after_run(
     "service s; client a 1; task first rounds 1: run 1h; task t after first: tickets 7, call s 1ms",
     1000,
   )
@@ -73,7 +73,7 @@ test "a held task lends nothing, expects nothing and takes no step" {
 }
 
 test "a swarm leaves the other client its share" {
-  station = finished(
+  station = after_run(
     "client calm 100; task t tickets 1: run 1h; client busy 100; task t copies 5000: run 1h",
     200_000,
   )
@@ -82,8 +82,10 @@ test "a swarm leaves the other client its share" {
 }
 
 test "a client that comes late expects its share from then on" {
-  station =
-    finished("client a 100; task t: run 1h; client b 300; task t copies 3 start 6s: run 1h", 10_000)
+  station = after_run(
+    "client a 100; task t: run 1h; client b 300; task t copies 3 start 6s: run 1h",
+    10_000,
+  )
   expect station.expected_by_client(0) == 7000 and station.expected_by_client(1) == 3000
   expect station.expected_by_task(TaskId { client: 1, slot: 2 }) == 1000
 }
@@ -91,7 +93,7 @@ test "a client that comes late expects its share from then on" {
 // Without compensation, turns of 2 ms would get a sixth of the time.
 test "a client neither gains nor loses by short turns" {
   steps = each("run 2ms", "run 1ms, run 10ms", "run 13ms")
-  station = finished("client a 1; task t: run 1h; client b 1; task t: {steps}", 200_000)
+  station = after_run("client a 1; task t: run 1h; client b 1; task t: {steps}", 200_000)
   expect (actual_time(station, 1) - 100_000).abs() < 3000
 }
 
@@ -104,7 +106,7 @@ test "clients that stay awake win and get their backing's share, whatever their 
     "task t tickets 1: run 1h; task swarm copies 200 tickets 1000: run 1ms, sleep 7ms",
   )
 
-  station = finished(
+  station = after_run(
     "quantum 20ms; service shared; service queue serial; client a 100; task t: run 1h;"
       + "client b 200; task t: run 7ms, call queue 22ms; client c 500; {tasks}",
     400_000,
@@ -127,7 +129,7 @@ test "clients that stay awake keep their share and their proportion beside one t
     "task t copies 20: run 1ms, sleep 50ms",
   )
 
-  station = finished(
+  station = after_run(
     "client a 100; task t: run 1h; client b 200; task t: {steps}; client c 700; {sleeper}",
     400_000,
   )
@@ -138,7 +140,7 @@ test "clients that stay awake keep their share and their proportion beside one t
 }
 
 test "a task's short turns cost neither its neighbor nor its client" {
-  station = finished(
+  station = after_run(
     "client a 1; task t: run 1h; client b 1; task long: run 1h; task short: run 2ms",
     200_000,
   )
@@ -147,7 +149,8 @@ test "a task's short turns cost neither its neighbor nor its client" {
 }
 
 test "a task that sleeps after each short turn gets the time that it expects" {
-  station = finished("client a 1; task t: run 1h; client b 1; task t: run 2ms, sleep 20ms", 600_000)
+  station =
+    after_run("client a 1; task t: run 1h; client b 1; task t: run 2ms, sleep 20ms", 600_000)
   expect (actual_time(station, 1) - station.expected_by_client(1)).abs() < 2000
 }
 
@@ -155,7 +158,7 @@ test "a shorter quantum keeps a swarm's long turns from a client that sleeps oft
   pair = "client nap 100; task t: run 1ms, sleep 1ms; client busy 100; task t: run 1ms"
   swarmed = "{pair}; task swarm copies 500: run 1h"
   for (workload, share) in [(pair, 33_333), (swarmed, 8333), ("quantum 1ms; {swarmed}", 33_333)] {
-    expect (actual_time(finished(workload, 100_000), 0) - share).abs() < 600
+    expect (actual_time(after_run(workload, 100_000), 0) - share).abs() < 600
   }
 }
 
@@ -170,7 +173,7 @@ test "a service runs on its caller's tickets until the call ends" {
 }
 
 test "a swarm of calls leaves the other client its share of a service" {
-  station = finished(
+  station = after_run(
     "service s; client calm 1; task t: call s 25ms; client busy 1; task t copies 500: call s 25ms",
     200_000,
   )
@@ -181,7 +184,7 @@ test "a swarm of calls leaves the other client its share of a service" {
 
 // On its own ticket, the poor client's call would take some 1,000 seconds.
 test "a rich client that waits for a serial service hurries the call in its way" {
-  station = finished(
+  station = after_run(
     "service s serial; client poor 1; task t rounds 1: call s 1s;"
       + "client rich 1000; task t start 10ms rounds 1: call s 50ms;"
       + "client hog 1000; task t start 10ms: run 1h",
@@ -195,7 +198,7 @@ test "a rich client that waits for a serial service hurries the call in its way"
 }
 
 test "a swarm of long calls to a serial service leaves the other client half for its own work" {
-  station = finished(
+  station = after_run(
     "service s serial; client calm 100; task t: run 50ms, call s 5ms;"
       + "client swarm 100; task t copies 500: call s 500ms",
     600_000,
@@ -221,7 +224,7 @@ test "no client lives off others that stay awake" (small: SmallWorkload, seed: u
 // x and y finish at different times, while all the others sleep. If their debts were written off
 // one at a time, r would keep 100 ms, and p only 100.
 test "the debts of clients that finish while the processor is idle are added up" {
-  station = finished(
+  station = after_run(
     "service s serial; service u serial;"
       + "client p 1000000; task t start 10ms: call s 10ms, sleep 2s;"
       + "client q 1000000; task t start 610ms: call u 10ms, sleep 2s;"
@@ -272,7 +275,7 @@ test "no latecomer pays for clients that have finished" (
 
 // The sleeper needs 1 ms a second, so it can't use what it spends on the swarm's calls.
 test "a sleeper stays owed, and the others still win time in proportion to their backing" {
-  station = finished(
+  station = after_run(
     "service s serial; client a 100; task t: run 1h; client swarm 200; task t copies 50: call s 503ms;"
       + "client nap 700; task t: call s 1ms, sleep 1s",
     400_000,
@@ -286,7 +289,7 @@ test "a sleeper stays owed, and the others still win time in proportion to their
 }
 
 test "tasks that a serial service sets against each other get their shares as clients" {
-  station = finished(
+  station = after_run(
     "service s serial; client urgent 90; task t: run 50ms, call s 5ms; client bg 10; task t: call s 5s",
     600_000,
   )
@@ -296,7 +299,7 @@ test "tasks that a serial service sets against each other get their shares as cl
 
 test "a serial service keeps a job that has stepped down from giving way" {
   (service, finish) = each(("service s", 127_650), ("service s serial", 335_000))
-  station = finished(
+  station = after_run(
     "{service}; client a 100; task soak copies 4: call s 10s, tickets 50%;"
       + "task lint start 2m rounds 50: run 95ms, call s 5ms",
     600_000,
@@ -306,7 +309,7 @@ test "a serial service keeps a job that has stepped down from giving way" {
 }
 
 test "a swarm can't build a queue in front of a serial service" {
-  station = finished(
+  station = after_run(
     "service s serial; client busy 1; task t copies 500: call s 10ms;"
       + "client calm 1; task t start 50ms rounds 1: call s 10ms",
     200,
@@ -317,8 +320,8 @@ test "a swarm can't build a queue in front of a serial service" {
 
 test "a task that issues itself tickets only takes time from its own client" {
   others = "client a 1; task t: run 1h; client b 1; task modest: run 1h;"
-  plain = finished("{others} task greedy: run 1s, run 1h", 100_000)
-  inflated = finished("{others} task greedy: run 1s, tickets 1000000, run 1h", 100_000)
+  plain = after_run("{others} task greedy: run 1s, run 1h", 100_000)
+  inflated = after_run("{others} task greedy: run 1s, tickets 1000000, run 1h", 100_000)
   expect actual_time(inflated, 0) == actual_time(plain, 0)
   expect inflated.tasks[1][0].actual < 1500 and plain.tasks[1][0].actual > 20_000
   expect inflated.expected_by_task(TaskId { client: 1, slot: 0 }) < 1500
@@ -349,7 +352,7 @@ test "a percentage step never takes a copy's last ticket" {
 }
 
 test "copies that have stepped all the way down still finish, and release the next stage" {
-  station = finished(
+  station = after_run(
     "client a 1; task soak copies 3 rounds 20: tickets 1%, run 10ms; task hog tickets 3: run 1h;"
       + "task ship rounds 1 after soak: run 5ms",
     10_000,

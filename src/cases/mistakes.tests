@@ -1,14 +1,12 @@
 // Workloads that are refused. parser.tests has many more, without the command around them.
 import server/scenarios { run_command }
+import ../helpers { unknown_step_message }
 import ../main { refused, with_tool }
 
 test "the message for an unknown step lists the percentage step too" with scenarios {
   with_tool(() => {
-    expect run_command("-", input: "client a 1\n  task t: run 1ms, halve\n") == refused(
-      1,
-      "line 2: expected run TIME, sleep TIME, call SERVICE TIME, tickets N or tickets N%, "
-        + "but found 'halve'",
-    )
+    expect run_command("-", input: "client a 1\n  task t: run 1ms, halve\n")
+      == refused(1, "line 2: {unknown_step_message("halve")}")
   })
 }
 

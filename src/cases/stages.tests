@@ -7,15 +7,6 @@ const readme: [u8] = embed "../../README.md"
 const staged_example: [u8] = embed "../../examples/release.txt"
 
 test "a build runs in stages, and a late job doesn't change the exit code" with scenarios {
-  workload = """
-    service signer serial
-    client acme 300
-      task compile copies 3 rounds 1: run 2s
-      task assets rounds 1 after compile: sleep 5s, run 1s
-      task test copies 2 rounds 2 after compile due 10s: run 1s
-      task release rounds 1 after test after assets due 12s: run 500ms, call signer 1s
-    """
-
   report = """
     Simulated 13.500s in 1,250 turns, and was idle for 1.000s.
 
@@ -33,7 +24,7 @@ test "a build runs in stages, and a late job doesn't change the exit code" with 
 
     """
 
-  expect_report("--for 1h --jobs", workload, report)
+  expect_report("--for 1h --jobs", staged_example.utf8_lossy(), report)
 }
 
 test "the README shows the staged example's own table" with scenarios {
