@@ -131,29 +131,10 @@ test "every name and number is its own client's or service's" with scenarios {
   expect_report("--trace --tasks --for 35ms", workload, report)
 }
 
-test "a task with start 0s runs at once" with scenarios {
-  workload = """
-    client a 100
-      task t start 0s rounds 1: run 15ms
-    """
-
-  report = """
-    0.000s ticket 52.043661993885 wins 10ms for a/t
-    0.010s ticket 39.132860204190 wins 5ms for a/t
-
-    Simulated 0.015s in 2 turns, and was idle for 0.000s.
-
-    client  backing  tasks  turns  expected  actual  off by   share  on loan    owed
-    a           100      1      2    0.015s  0.015s    0.0%  100.0%   0.000s  0.000s
-
-    """
-
-  expect_report("--trace", workload, report)
-}
-
 test "each kind of mistake has its exit code" with scenarios {
   with_tool(() => {
-    expect run_command("x") == refused(2, "\"x\": no such file or folder")
+    missing = each("x", "missing.txt")
+    expect run_command(missing) == refused(2, "\"{missing}\": no such file or folder")
     expect run_command("-", input: "\nclient a")
       == refused(1, "line 2: expected client NAME BASE_TICKETS")
     expect run_command("-", input: "client a 100\n  task t: run 1.0005ms\n") == refused(

@@ -70,3 +70,22 @@ test "a wrong percentage, or one before the colon, is reported with its line" wi
       == refused(1, "line 3: expected a number from 1 to 1,000,000, but found '50%'")
   })
 }
+
+test "the tickets that a step issues count toward a currency's limit" with scenarios {
+  with_tool(() => {
+    expect run_command("-", input: "client a 1\n  task t copies 1001: run 1ms, tickets 1000000\n")
+      == refused(1, "line 2: there can't be more than 1,000,000,000 tickets in one currency")
+  })
+}
+
+test "a job can't be after the same one twice" with scenarios {
+  workload = """
+    client a 1
+      task x: run 1ms
+      task y due 1s after x after x: run 1ms
+    """
+
+  with_tool(() => {
+    expect run_command("-", input: workload) == refused(1, "line 3: 'after x' is given twice")
+  })
+}

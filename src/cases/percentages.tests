@@ -141,3 +141,29 @@ test "a percentage step waits for the sleep before it, and for its job to begin"
 
   expect_report("--for 500ms --tasks", workload, report)
 }
+
+test "a copy that's down to its last ticket finishes, and the next job begins" with scenarios {
+  workload = """
+    client acme 100
+      task soak tickets 3 rounds 4: run 10ms, tickets 50%
+      task ship rounds 1 after soak due 40ms: run 5ms
+    """
+
+  report = """
+    Simulated 0.045s in 5 turns, and was idle for 0.000s.
+
+    client  backing  tasks  turns  expected  actual  off by   share  on loan    owed
+    acme        100      2      5    0.045s  0.045s    0.0%  100.0%   0.000s  0.000s
+
+    job        copies  done   began  finished  actual  waited   slept     due    spare
+    acme/soak       1     1  0.000s    0.040s  0.040s  0.000s  0.000s       -        -
+    acme/ship       1     1  0.040s    0.045s  0.005s  0.000s  0.000s  0.040s  -0.005s
+
+    task       state     tickets           worth  turns  expected  actual  off by
+    acme/soak  finished        1  0.000000000000      4    0.040s  0.040s    0.0%
+    acme/ship  finished      100  0.000000000000      1    0.005s  0.005s    0.0%
+
+    """
+
+  expect_report("--for 1s --jobs --tasks", workload, report)
+}

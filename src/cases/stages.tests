@@ -207,3 +207,29 @@ test "a swarm in a later stage leaves another client's build its share" with sce
 
   expect_report("--for 15s --jobs", workload, report)
 }
+
+test "a job misses a due time that's before its start, even in a file from Windows" with scenarios {
+  workload = "\u{feff}# Nothing starts in time.\r\nservice cache\r\nclient empty 5\r\n"
+    + "client acme 1000  # the only one with work\r\n"
+    + "  task late start 1h rounds 1 due 1s: call cache 1ms\r\n"
+
+  report = """
+    Simulated 2.000s in 0 turns, and was idle for 2.000s.
+
+    client  backing  tasks  turns  expected  actual  off by  share  on loan    owed
+    empty         5      0      0    0.000s  0.000s       -      -   0.000s  0.000s
+    acme      1,000      1      0    0.000s  0.000s       -      -   0.000s  0.000s
+
+    service  calls    time  share
+    cache        0  0.000s      -
+
+    job        copies  done  began  finished  actual  waited   slept     due   spare
+    acme/late       1     0      -         -  0.000s  0.000s  0.000s  1.000s  missed
+
+    task       state   tickets           worth  turns  expected  actual  off by
+    acme/late  asleep      100  0.000000000000      0    0.000s  0.000s       -
+
+    """
+
+  expect_report("--for 2s --jobs --tasks", workload, report)
+}

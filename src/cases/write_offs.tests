@@ -225,3 +225,62 @@ test "a client with a job still to begin keeps its debt" with scenarios {
 
   expect_report("--for 200ms --trace", workload, report)
 }
+
+// x and y finish at different times. Together their debts take all of r's credit, and 10 ms of p's.
+test "debts that end in one idle stretch are written off together" with scenarios {
+  workload = """
+    service s serial
+    client p 100
+      task t start 10ms: call s 10ms, sleep 150ms, run 1s
+    client q 100
+      task t start 60ms: call s 10ms, sleep 110ms, run 1s
+    client r 100
+      task t start 100ms: call s 10ms, sleep 50ms, run 1s
+    client x 1
+      task t rounds 1: call s 40ms, sleep 120ms
+    client y 1
+      task t rounds 1 start 50ms: call s 30ms, sleep 90ms
+    client z 100
+      task t start 90ms: call s 50ms, sleep 60ms, run 1s
+    """
+
+  report = """
+    0.000s ticket 0.796101004471 wins 10ms for x/t, lent to s
+    0.010s ticket 87.866043706679 wins 10ms for p/t, lent to s, which is busy with x/t
+    0.020s ticket 53.387972516418 wins 10ms for p/t, lent to s, which is busy with x/t
+    0.030s ticket 6.047852175329 wins 10ms for p/t, lent to s, which is busy with x/t
+    0.040s ticket 82.486725462775 wins 10ms for p/t, lent to s
+    0.050s ticket 0.026102505858 wins 10ms for y/t, lent to s
+    0.060s ticket 32.589111282869 wins 10ms for q/t, lent to s, which is busy with y/t
+    0.070s ticket 77.147561619091 wins 10ms for q/t, lent to s, which is busy with y/t
+    0.080s ticket 27.526978505879 wins 10ms for q/t, lent to s
+    0.090s ticket 87.261321836072 wins 10ms for z/t, lent to s
+    0.100s ticket 27.784849609868 wins 10ms for r/t, lent to s, which is busy with z/t
+    0.110s ticket 95.147057870739 wins 10ms for r/t, lent to s, which is busy with z/t
+    0.120s ticket 63.807789884647 wins 10ms for r/t, lent to s, which is busy with z/t
+    0.130s ticket 21.315635696343 wins 10ms for r/t, lent to s, which is busy with z/t
+    0.140s ticket 64.931030146459 wins 10ms for r/t, lent to s
+    0.200s ticket 79.205470202152 wins 10ms for r/t
+    0.210s ticket 28.120629706588 wins 10ms for r/t
+    0.220s ticket 61.061827684163 wins 10ms for p/t, repaid by z
+    0.230s ticket 52.340664571352 wins 10ms for q/t, repaid by z
+    0.240s ticket 87.726263913048 wins 10ms for p/t, repaid by z
+    0.250s ticket 84.726867138071 wins 10ms for q/t, repaid by z
+
+    Simulated 0.260s in 21 turns, and was idle for 0.050s.
+
+    client  backing  tasks  turns  expected  actual   off by  share  on loan     owed
+    p           100      1      3    0.055s  0.030s   -45.5%  14.3%   0.010s   0.010s
+    q           100      1      3    0.045s  0.030s   -33.3%  14.3%   0.010s   0.000s
+    r           100      1      3    0.045s  0.030s   -33.3%  14.3%   0.010s   0.040s
+    x             1      1      4    0.010s  0.040s  +300.0%  19.0%   0.040s  -0.030s
+    y             1      1      3    0.010s  0.030s  +200.0%  14.3%   0.030s  -0.020s
+    z           100      1      5    0.045s  0.050s   +11.1%  23.8%   0.050s   0.000s
+
+    service  calls    time  share
+    s            6  0.150s  71.4%
+
+    """
+
+  expect_report("--for 260ms --seed 185 --trace", workload, report)
+}
