@@ -1,90 +1,68 @@
-// The terms that say what a method has left alone.
+// The one way in which a claim says that nothing else changed: `changes_only`, with a list of what
+// may have.
 part of workstation
 
-// The same, and nothing has been written off.
-spec fn Workstation.has_charged(self, before: Workstation, turn: Turn?) -> Bool {
-  @has_counted(before, turn) and @kernel.debts.has_write_offs_of(before.kernel.debts)
+spec type Change =
+  | clock         // `now` and `idle`
+  | tallies       // the work, wins, compensation and owed time that `has_counted` describes
+  | write_offs    // how much of any client's credit or debt has been canceled
+  | servers       // what any service has done, and whom it's busy with
+  | pipelines     // the finishes that have been recorded
+  | task(TaskId)  // one task's progress and its alarm
+  | alarms        // when any task is to wake
+  | waking        // any task's progress and its alarm, so long as its stage stays the same
+
+spec fn Workstation.changes_only(self, before: Workstation, changes: [Change]) -> Bool {
+  @is_same_run(before)
+    and (changes.has(:clock) or (@now, @idle) == (before.now, before.idle))
+    and (changes.has(:write_offs) or @kernel.debts.has_write_offs_of(before.kernel.debts))
+    and (changes.has(:servers) or identical(@servers, before.servers))
+    and (changes.has(:pipelines) or identical(@pipelines, before.pipelines))
+    and (changes.has(:tallies)
+      or every client in 0..@tasks.size { @client_tally(client) == before.client_tally(client) })
+    and every id: TaskId {
+      if @kernel.has(id) {
+        (changes.has(:tallies) or @task_tally(id) == before.task_tally(id))
+          and (changes.has(:task(id))
+            or if changes.has(:waking) {
+              @stage(id) == before.stage(id)
+            } else {
+              @progress(id) == before.progress(id)
+                and (changes.has(:alarms) or @wake_time(id) == before.wake_time(id))
+            })
+      }
+    }
 }
 
-spec fn Workstation.has_stages_of(self, before: Workstation) -> Bool {
+// Whether these have the same workload, length and tasks, which nothing changes.
+spec fn Workstation.is_same_run(self, before: Workstation) -> Bool {
   identical(@workload, before.workload)
-    and identical(@pipelines, before.pipelines)
     and @end == before.end
+    and @tasks.size == before.tasks.size
     and every id: TaskId {
       @kernel.has(id) == before.kernel.has(id)
         and if @kernel.has(id) {
-          @stage(id) == before.stage(id) and @task(id).job == before.task(id).job
+          @task(id).job == before.task(id).job and @task(id).number == before.task(id).number
         }
     }
 }
 
-// Whether every task is just where it was in its steps.
-spec fn Workstation.has_progress_of(self, before: Workstation) -> Bool {
-  identical(@workload, before.workload)
-    and identical(@alarms, before.alarms)
-    and identical(@pipelines, before.pipelines)
-    and @end == before.end
-    and every id: TaskId {
-      @kernel.has(id) == before.kernel.has(id)
-        and if @kernel.has(id) {
-          Task { job, next_step, rounds_done, work_left, since, .. } = before.task(id)
-          @task(id) == Task { ..@task(id), job, next_step, rounds_done, work_left, since }
-            and @holder(id).standing == before.holder(id).standing
-            and @holder(id).tickets == before.holder(id).tickets
-        }
-    }
+// Where a task is in its steps, and what they've left it with.
+spec data Progress {
+  rounds_done: Int,
+  next_step: Int,
+  work_left: Int,
+  tickets: Int,
+  standing: Standing,
 }
 
-// Whether nothing has changed for any task but this one, no time has passed and none was charged.
-spec fn Workstation.has_others_as_in(self, before: Workstation, id: TaskId) -> Bool {
-  @kernel.has(id)
-    and before.kernel.has(id)
-    and identical(@workload, before.workload)
-    and identical(@pipelines, before.pipelines)
-    and @has_charged(before, none)
-    and @task(id).job == before.task(id).job
-    and (@now, @idle, @end) == (before.now, before.idle, before.end)
-    and every other: TaskId {
-      @kernel.has(other) == before.kernel.has(other)
-        and if @kernel.has(other) and other != id {
-          @task(other) == before.task(other)
-            and @holder(other) == before.holder(other)
-            and @alarms.time_of(other) == before.alarms.time_of(other)
-        }
-    }
+spec fn Workstation.progress(self, id: TaskId) -> Progress {
+  Task { rounds_done, next_step, work_left, .. } = @task(id)
+  Holder { tickets, standing, .. } = @holder(id)
+  Progress { rounds_done, next_step, work_left, tickets, standing }
 }
 
-// Whether no time has passed, none was charged and the services are as they were.
-spec fn Workstation.is_same_moment(self, before: Workstation) -> Bool {
-  @has_jobs_of(before)
-    and identical(@servers, before.servers)
-    and (@now, @idle, @end) == (before.now, before.idle, before.end)
-    and @has_charged(before, none)
-}
-
-spec fn Workstation.has_jobs_of(self, before: Workstation) -> Bool {
-  identical(@workload, before.workload) and every id: TaskId {
-    @kernel.has(id) == before.kernel.has(id)
-      and if @kernel.has(id) { @task(id).job == before.task(id).job }
-  }
-}
-
-spec fn Workstation.has_holders_of(self, before: Workstation) -> Bool {
-  @is_same_moment(before) and every id: TaskId {
-    if @kernel.has(id) { @holder(id) == before.holder(id) }
-  }
-}
-
-// Whether the tasks of these jobs have been released, and nothing else has happened to any task.
-spec fn Workstation.has_released(self, before: Workstation, client: Int, jobs: [Int]) -> Bool {
-  @has_holders_of(before) and every id: TaskId {
-    if @kernel.has(id) {
-      @stage(id)
-        == if id.client == client and jobs.has(@task(id).job) {
-          begun_stage(@job_of(id), @begin_of(id))
-        } else {
-          before.stage(id)
-        }
-    }
-  }
+// A task's alarm, and when its last sleep or step ends.
+spec fn Workstation.wake_time(self, id: TaskId) -> (Int?, Int) {
+  (@alarms.time_of(id), @task(id).since)
 }

@@ -9,7 +9,7 @@ proof fn write_off_follows_the_last_turn(
   waited: Workstation,
   before: Workstation,
 ) {
-  require waited.has_charged(before, none)
+  require waited.changes_only(before, [:clock, :waking])
   require station.kernel.debts.is_written_off_from(waited.kernel.debts)
   claim station.kernel.debts.is_written_off_from(before.kernel.debts)
 
@@ -20,8 +20,8 @@ proof fn write_off_follows_the_last_turn(
 
 // Once the sleepers have woken, the kernel has just what the tasks' stages say that a draw should.
 proof fn draw_follows_the_stages(station: Workstation, before: Workstation) {
-  require station.is_settled(), station.is_punctual(), station.has_stages_of(before)
-  require station.has_counted(before, none)
+  require station.is_settled(), station.is_punctual()
+  require station.changes_only(before, [:clock, :waking, :write_offs])
 
   spec debts = station.kernel.debts
   claim before.is_entered_in(station.kernel, station.now)
@@ -47,8 +47,9 @@ proof fn draw_follows_the_stages(station: Workstation, before: Workstation) {
 // Once the sleepers have woken, the debts know just which clients have a task awake. So they choose
 // whom to repay as the tasks' stages say.
 proof fn debts_follow_the_stages(station: Workstation, before: Workstation, client: Int) {
-  require station.is_settled(), station.is_punctual(), station.has_stages_of(before)
-  require station.has_counted(before, none), 0 <= client < station.tasks.size
+  require station.is_settled(), station.is_punctual()
+  require station.changes_only(before, [:clock, :waking, :write_offs]),
+    0 <= client < station.tasks.size
 
   spec debts = station.kernel.debts
   claim debts.must_hand_over(client) == before.must_repay(debts, client, station.now)
@@ -118,7 +119,7 @@ proof fn first_stages_are_in_order(station: Workstation) {
 
 // Work on a step, and the end of a call, change nothing that the order depends on.
 proof fn order_is_kept(before: Workstation, station: Workstation) {
-  require before.is_in_order(), station.has_jobs_of(before)
+  require before.is_in_order(), station.is_same_run(before)
   require identical(station.pipelines, before.pipelines)
   require every id: TaskId {
     if station.kernel.has(id) {
@@ -135,7 +136,7 @@ proof fn order_is_kept(before: Workstation, station: Workstation) {
 }
 
 proof fn step_keeps_order(before: Workstation, station: Workstation, id: TaskId) {
-  require before.is_in_order(), station.has_others_as_in(before, id)
+  require before.is_in_order(), station.kernel.has(id), station.changes_only(before, [:task(id)])
   require before.stage(id).is_under_way(), not station.stage(id).is_held()
   require station.stage(id).time >= before.stage(id).time
   claim if station.stage(id).finish() is some(time) {

@@ -210,20 +210,14 @@ spec fn Workstation.is_same_or_released(self, before: Workstation, id: TaskId) -
 
 // The report
 
-// Whether this turn has been counted and compensated for, and nothing else has. With no turn,
-// nothing has.
-spec fn Workstation.has_counted(self, before: Workstation, turn: Turn?) -> Bool {
-  @tasks.size == before.tasks.size
+// Whether this turn has been counted and compensated for, and nothing else has.
+spec fn Workstation.has_counted(self, before: Workstation, turn: Turn) -> Bool {
+  @is_same_run(before)
     and (every client in 0..@tasks.size {
-      tally = before.client_tally(client)
-      @client_tally(client) == if turn is some(ran) { tally.after(ran, client) } else { tally }
+      @client_tally(client) == before.client_tally(client).after(turn, client)
     })
     and every id: TaskId {
-      @kernel.has(id) == before.kernel.has(id)
-        and if @kernel.has(id) {
-          tally = before.task_tally(id)
-          @task_tally(id) == if turn is some(ran) { tally.after(ran, id) } else { tally }
-        }
+      if @kernel.has(id) { @task_tally(id) == before.task_tally(id).after(turn, id) }
     }
 }
 

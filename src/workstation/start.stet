@@ -66,7 +66,7 @@ fn funding_of(client: Client, tasks: [Task]) -> Funding {
 
 fn Workstation.launch(edit self, id: TaskId) {
   proved require @is_new(id) and @now == 0
-  claim @has_others_as_in(old self, id) and identical(@servers, old @servers)
+  claim @changes_only(old self, [:task(id)])
   claim @has_settled(id) and @stage(id) == first_stage(@job_of(id))
 
   // It stays asleep, and has no alarm until it's released.

@@ -4,7 +4,7 @@ part of workstation
 // Moves a task on from its start, or from a sleep that ended at this time.
 fn Workstation.wake(edit self, id: TaskId, time: Int) {
   proved require @is_free(id) and time <= @now
-  claim @has_others_as_in(old self, id) and identical(@servers, old @servers)
+  claim @changes_only(old self, [:task(id)])
   claim @has_settled(id) and @stage(id) == (old self).stage_after(id, time)
 
   @begin_next_step(id, time)
@@ -22,13 +22,12 @@ fn Workstation.end_work(edit self, id: TaskId) {
     if @kernel.has(other) and other != id { @has_settled(other) }
   }
 
-  claim @is_settled() and @is_in_order() and @is_same_moment(old self)
+  claim @is_settled() and @is_in_order()
+  claim @changes_only(old self, [:task(id), :pipelines, :alarms])
   claim @stage(id) == (old self).stage_after(id, @now)
   claim @holder(id).standing == @stage(id).standing_at(@now)
   claim every other: TaskId {
-    if @kernel.has(other) and other != id {
-      @is_same_or_released(old self, other) and @holder(other) == (old self).holder(other)
-    }
+    if @kernel.has(other) and other != id { @is_same_or_released(old self, other) }
   }
 
   Task { job, rounds_done, next_step, .. } = @tasks[id.client][id.slot]
@@ -45,11 +44,9 @@ fn Workstation.end_work(edit self, id: TaskId) {
 
 fn Workstation.record_finish(edit self, id: TaskId, time: Int) {
   proved require @is_settled() and @has_unrecorded_finish(id, time) and time >= @now
-  claim @is_settled() and @is_in_order() and @is_same_moment(old self)
+  claim @is_settled() and @is_in_order() and @changes_only(old self, [:pipelines, :alarms])
   claim every other: TaskId {
-    if @kernel.has(other) {
-      @is_same_or_released(old self, other) and @holder(other) == (old self).holder(other)
-    }
+    if @kernel.has(other) { @is_same_or_released(old self, other) }
   }
 
   job = @tasks[id.client][id.slot].job
@@ -57,9 +54,11 @@ fn Workstation.record_finish(edit self, id: TaskId, time: Int) {
   released =
     @pipelines[id.client].finish_copy(@workload.clients[id.client].jobs, job, id.slot, time)
   for at, later in released {
+    invariant @changes_only(old self, [:pipelines, :alarms])
     invariant @has_released(old self, id.client, released[..at])
 
     proof held_tasks_wait(old self, id, time, later)
+    prove not released[..at].has(later)
     @release(id.client, later)
   }
 
@@ -68,7 +67,7 @@ fn Workstation.record_finish(edit self, id: TaskId, time: Int) {
 
 fn Workstation.release(edit self, client: Int, job: Int) {
   proved require @is_settled() and @has_held_job(client, job)
-  claim @is_settled() and identical(@pipelines, old @pipelines)
+  claim @is_settled() and @changes_only(old self, [:alarms])
   claim @has_released(old self, client, [job])
 
   begin = @pipelines[client].begin(@workload.clients[client].jobs, job)
@@ -77,7 +76,7 @@ fn Workstation.release(edit self, client: Int, job: Int) {
   end = first + @workload.clients[client].jobs[job].copies
   proof job_has_its_slots(self, client, job)
   for slot in first..end {
-    invariant @is_settled() and identical(@pipelines, old @pipelines) and @has_holders_of(old self)
+    invariant @is_settled() and @changes_only(old self, [:alarms])
     invariant every id: TaskId {
       if @kernel.has(id) {
         @stage(id)
@@ -96,7 +95,7 @@ fn Workstation.release(edit self, client: Int, job: Int) {
 // The last step ended at `time`, which is before now if it was a sleep that ended during a turn.
 fn Workstation.begin_next_step(edit self, id: TaskId, time: Int) {
   proved require @is_free(id) and time <= @now
-  claim @has_others_as_in(old self, id) and identical(@servers, old @servers)
+  claim @changes_only(old self, [:task(id)])
   claim @has_settled(id) and @stage(id) == (old self).stage_after(id, time)
   claim if @holder(id).standing is :asleep {
     @task(id).since > time
@@ -106,7 +105,7 @@ fn Workstation.begin_next_step(edit self, id: TaskId, time: Int) {
 
   @tasks[id.client][id.slot].since = proof_only(time)
   while @take_step(id) is some(step) {
-    invariant @has_others_as_in(old self, id) and identical(@servers, old @servers)
+    invariant @changes_only(old self, [:task(id)])
     invariant @is_free(id) and @task(id).since == time
     invariant @stage_after(id, time) == (old self).stage_after(id, time)
 
@@ -129,7 +128,7 @@ fn Workstation.begin_next_step(edit self, id: TaskId, time: Int) {
 // Returns none after the task's last round.
 fn Workstation.take_step(edit self, id: TaskId) -> Step? {
   proved require @kernel.has(id)
-  claim @has_others_as_in(old self, id) and identical(@servers, old @servers)
+  claim @changes_only(old self, [:task(id)])
   claim identical(@kernel, old @kernel) and identical(@alarms, old @alarms)
   claim @task(id).since == (old self).task(id).since
   claim if result is some(step) {
@@ -164,7 +163,7 @@ fn Workstation.step_down(edit self, id: TaskId, percent: Percent) {
 
   // It changes only this copy's tickets, and neither raises them nor takes the last.
   claim identical(self, Workstation { ..old self, kernel: @kernel })
-  claim @has_others_as_in(old self, id) and identical(@kernel.base, old @kernel.base)
+  claim @changes_only(old self, [:task(id)]) and identical(@kernel.base, old @kernel.base)
   claim 1 <= @holder(id).tickets <= (old self).holder(id).tickets
 
   spec was = (old self).holder(id)
@@ -175,7 +174,7 @@ fn Workstation.step_down(edit self, id: TaskId, percent: Percent) {
 
 fn Workstation.begin_work(edit self, id: TaskId, work: Span) {
   proved require @is_free(id)
-  claim @has_others_as_in(old self, id) and identical(@servers, old @servers)
+  claim @changes_only(old self, [:task(id)])
   claim @task(id) == Task { ..(old self).task(id), work_left: work }
   claim @holder(id) == Holder { ..(old self).holder(id), standing: :ready }
 
@@ -185,7 +184,7 @@ fn Workstation.begin_work(edit self, id: TaskId, work: Span) {
 
 fn Workstation.set_standing(edit self, id: TaskId, standing: Standing) {
   proved require @is_free(id)
-  claim @has_others_as_in(old self, id) and identical(@servers, old @servers)
+  claim @changes_only(old self, [:task(id)])
   claim identical(@tasks, old @tasks) and identical(@alarms, old @alarms)
   claim @holder(id) == Holder { ..(old self).holder(id), standing }
 
@@ -196,7 +195,7 @@ fn Workstation.set_standing(edit self, id: TaskId, standing: Standing) {
 
 fn Workstation.sleep_until(edit self, id: TaskId, time: Int) {
   proved require @is_free(id)
-  claim @has_others_as_in(old self, id) and identical(@servers, old @servers)
+  claim @changes_only(old self, [:task(id)])
   claim @task(id) == Task { ..(old self).task(id), since: proof_only(time) }
   claim @holder(id) == Holder { ..(old self).holder(id), standing: :asleep }
   claim @alarms.time_of(id) == time

@@ -133,6 +133,20 @@ spec fn Workstation.has_held_job(self, client: Int, job: Int) -> Bool {
   }
 }
 
+// Whether the tasks of these jobs have been released, and every other is at the same stage.
+spec fn Workstation.has_released(self, before: Workstation, client: Int, jobs: [Int]) -> Bool {
+  @is_same_run(before) and every id: TaskId {
+    if @kernel.has(id) {
+      @stage(id)
+        == if id.client == client and jobs.has(@task(id).job) {
+          begun_stage(@job_of(id), @begin_of(id))
+        } else {
+          before.stage(id)
+        }
+    }
+  }
+}
+
 // Whether every task has finished or is held.
 spec fn Workstation.is_spent(self) -> Bool {
   every id: TaskId {

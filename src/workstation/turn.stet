@@ -6,10 +6,8 @@ part of workstation
 // tenth longer unless this and `run_turn` are inline.
 pub inline fn Workstation.next_turn(edit self) -> Turn? {
   proved require @is_settled() and @is_in_order()
-  claim @is_settled()
-    and @is_in_order()
-    and identical(@workload, old @workload)
-    and @end == old @end
+  claim @is_settled() and @is_in_order() and @is_same_run(old self)
+  claim if result is none { @changes_only(old self, [:clock, :waking]) }
 
   // The rest are README.md's promises, under its headings. Their terms are in promises.stet.
   spec was = old self
@@ -65,8 +63,6 @@ pub inline fn Workstation.next_turn(edit self) -> Turn? {
       and every client, account in debts.accounts {
         (account.presence is :finished) == was.has_finished(client, turn.start)
       }
-  } else {
-    @kernel.debts.has_write_offs_of(was.kernel.debts)
   }
 
   // Sleeps, loans and turns
@@ -94,8 +90,6 @@ pub inline fn Workstation.next_turn(edit self) -> Turn? {
   // A loan pays for the lender's own call, unless a serial service has another one to finish.
   claim if result is some(turn) {
     @has_served(was, turn, turn.length == was.stage(turn.worked_for).work_left)
-  } else {
-    identical(@servers, was.servers)
   }
 
   // The turn did as much work as it could. If that was the last of its step, the task's next sleep
@@ -144,7 +138,7 @@ pub inline fn Workstation.next_turn(edit self) -> Turn? {
   // The report
   // The turn counts for the task whose work it did, compensates its two picks, and is owed to the
   // client that won it. Nothing else is counted.
-  claim @has_counted(was, result)
+  claim if result is some(turn) { @has_counted(was, turn) }
 
   // Debts are only written off when there's a draw, so those of an idle stretch are added up.
   if not @wait_for_work() { return none }
@@ -158,8 +152,8 @@ pub inline fn Workstation.next_turn(edit self) -> Turn? {
 // Idles until a task is awake. Returns false if the time is up first, or every task has finished.
 inline fn Workstation.wait_for_work(edit self) -> Bool {
   proved require @is_settled() and @is_in_order()
-  claim @is_settled() and @is_in_order() and @is_punctual() and @has_stages_of(old self)
-  claim @has_charged(old self, none) and identical(@servers, old @servers)
+  claim @is_settled() and @is_in_order() and @is_punctual()
+  claim @changes_only(old self, [:clock, :waking])
   claim @now >= old @now and @idle == old @idle + @now - old @now
   claim every id: TaskId {
     if @kernel.has(id) and @now > old @now { not @stage(id).is_awake_at(@now - 1) }
@@ -173,7 +167,7 @@ inline fn Workstation.wait_for_work(edit self) -> Bool {
   }
 
   loop {
-    invariant @has_charged(old self, none)
+    invariant @changes_only(old self, [:clock, :waking])
     invariant every id: TaskId {
       if @kernel.has(id) and @now > old @now { not @stage(id).is_awake_at(@now - 1) }
     }
@@ -197,12 +191,10 @@ inline fn Workstation.wait_for_work(edit self) -> Bool {
 
 fn Workstation.wake_sleepers(edit self) {
   proved require @is_settled()
-  claim @is_settled() and @is_punctual() and @has_stages_of(old self)
-  claim @has_charged(old self, none)
-  claim (@now, @idle) == (old @now, old @idle) and identical(@servers, old @servers)
+  claim @is_settled() and @is_punctual() and @changes_only(old self, [:waking])
 
   while @alarms.take_due(@now) is some(alarm) {
-    invariant @is_settled() and @has_stages_of(old self) and @has_charged(old self, none)
+    invariant @is_settled() and @changes_only(old self, [:waking])
 
     @wake(alarm.task, alarm.time)
   }
@@ -210,9 +202,9 @@ fn Workstation.wake_sleepers(edit self) {
 
 inline fn Workstation.write_off(edit self) {
   proved require @is_settled() and @is_in_order() and @is_punctual()
-  claim @is_settled() and @is_in_order() and @is_punctual() and @has_stages_of(old self)
+  claim @is_settled() and @is_in_order() and @is_punctual()
+  claim @changes_only(old self, [:write_offs])
   claim identical(self, Workstation { ..old self, kernel: @kernel })
-    and @has_counted(old self, none)
   claim identical(@kernel.base, old @kernel.base)
   claim @kernel.debts.is_written_off_from((old @kernel).debts)
 
@@ -223,12 +215,18 @@ inline fn Workstation.write_off(edit self) {
 inline fn Workstation.run_turn(edit self, ticket: Ticket) -> Turn {
   proved require @is_settled() and @now < @end and @kernel.is_handed_rightly(ticket)
   proved require @is_in_order()
-  claim @is_settled() and @is_in_order() and identical(@workload, old @workload)
-  claim (@now, @idle, @end) == (old @now + result.length, old @idle, old @end)
-  claim @has_charged(old self, result)
+  claim @is_settled() and @is_in_order() and @has_counted(old self, result)
+  claim @changes_only(old self, [
+    :clock,
+    :tallies,
+    :servers,
+    :task(result.worked_for),
+    :pipelines,
+    :alarms,
+  ])
+  claim (@now, @idle) == (old @now + result.length, old @idle)
   claim result.start == old @now and result.ticket == ticket
   claim (old @kernel).is_held_by(ticket, result.winner)
-  claim every id: TaskId { @kernel.has(id) == (old @kernel).has(id) }
   claim @kernel.has(result.winner) and @kernel.has(result.worked_for)
   claim (old self).stage(result.winner).can_run(result.start, result.service)
   claim (old self).stage(result.worked_for).can_run(result.start, result.service)
@@ -241,9 +239,7 @@ inline fn Workstation.run_turn(edit self, ticket: Ticket) -> Turn {
     == stage.after_turn(@job_of(result.worked_for), result.length, @now)
   claim @holder(result.worked_for).standing == @stage(result.worked_for).standing_at(@now)
   claim every id: TaskId {
-    if @kernel.has(id) and id != result.worked_for {
-      @is_same_or_released(old self, id) and @holder(id).standing == (old self).holder(id).standing
-    }
+    if @kernel.has(id) and id != result.worked_for { @is_same_or_released(old self, id) }
   }
 
   claim if ticket.repayment is some(repayment) {
@@ -303,7 +299,8 @@ fn Workstation.charge(edit self, turn: Turn) {
   proved require turn.service is not none or turn.worked_for == turn.winner
   proved require @kernel.has(turn.winner) and @kernel.has(turn.worked_for)
   proved require 0 <= turn.ticket.first_pick() < @tasks.size
-  claim @has_charged(old self, turn) and @has_progress_of(old self)
+  claim @changes_only(old self, [:clock, :tallies, :servers]) and identical(@alarms, old @alarms)
+  claim @has_counted(old self, turn)
   claim (@now, @idle) == (old @now + turn.length, old @idle)
   claim if turn.service is some(service) {
     0 <= service < @servers.size
@@ -328,7 +325,7 @@ fn Workstation.charge(edit self, turn: Turn) {
 
 fn Workstation.end_call(edit self, caller: TaskId, service: Int) {
   proved require @is_calling(caller, service)
-  claim @is_free(caller) and @has_others_as_in(old self, caller)
+  claim @is_free(caller) and @changes_only(old self, [:task(caller), :servers])
   claim identical(@tasks, old @tasks) and @has_advanced(old self, service, 0, 1, none)
   claim @holder(caller) == Holder { ..(old self).holder(caller), standing: :ready }
 
