@@ -32,10 +32,10 @@ fn Workstation.end_work(edit self, id: TaskId) {
 
   Task { job, rounds_done, next_step, .. } = @tasks[id.client][id.slot]
   @begin_next_step(id, @now)
+  is_awake = @kernel.holder(id).is_active()
+  if not is_awake { @awake_time.stop_copy(id.client, job, @now) }
   proof step_keeps_order(old self, self, id)
-  if @kernel.holder(id).is_active() { return }
-  @awake_time.stop_copy(id.client, job, @now)
-  proof step_keeps_order(old self, self, id)
+  if is_awake { return }
   ending = @pipelines[id.client].ending(job)
   if @job(id).finish_from(ending, rounds_done, next_step, @now) is some(time) {
     @record_finish(id, time)

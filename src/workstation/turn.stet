@@ -261,14 +261,9 @@ inline fn Workstation.run_turn(edit self, ticket: Ticket) -> Turn {
   is_step_done = task.work_left == 0
   turn = Turn { start: @now, length, ticket, winner, service, worked_for }
   @charge(turn)
-  if is_step_done {
-    if service is some(called) { @end_call(worked_for, called) }
-    proof order_is_kept(old self, self)
-    @end_work(worked_for)
-  } else {
-    proof order_is_kept(old self, self)
-  }
-
+  if is_step_done and service is some(called) { @end_call(worked_for, called) }
+  proof order_is_kept(old self, self)
+  if is_step_done { @end_work(worked_for) }
   turn
 }
 
