@@ -80,6 +80,17 @@ spec fn most_held_in(steps: [Step], at_first: Int) -> Int {
   if last is :hold(tickets) { max(before, tickets) } else { before }
 }
 
+// Whether a task of the job starts with this many tickets, or one of its steps can leave it them.
+pub spec fn Job.can_hold(self, tickets: Int) -> Bool {
+  tickets == @tickets or any step in @steps {
+    match step {
+      :hold(held) => tickets == held
+      :keep(percent) => tickets <= stepped_down(@most_held(), percent)
+      :run(_) | :call(_, _) | :sleep(_) => false
+    }
+  }
+}
+
 pub spec fn Job.has_work(self) -> Bool {
   any step in @steps { step is :run(_) | :call(_, _) }
 }

@@ -90,15 +90,11 @@ pub type Workstation {
     }
   }
 
-  // Without a percentage step, a task only ever holds a number of tickets that its job names, so no
-  // loan can have cost it any. With or without one, `next_turn` says just how many its stage has.
+  // A task's tickets come from its own line, even while it sleeps.
   claim every id: TaskId {
     if @kernel.has(id) {
       job = @workload.clients[id.client].jobs[@tasks[id.client][id.slot].job]
-      tickets = @kernel.currencies[id.client].holders[id.slot].tickets
-      tickets == job.tickets
-        or job.steps.has(:hold(tickets))
-        or any step in job.steps { step is :keep(_) }
+      job.can_hold(@kernel.currencies[id.client].holders[id.slot].tickets)
     }
   }
 
