@@ -112,7 +112,7 @@ pub fn Currency.set_tickets(edit self, slot: Int, tickets: Tickets) {
 }
 
 // Replaces the holder's compensation with what this turn has earned.
-pub fn Currency.record_turn(edit self, slot: Int, length: TurnLength) {
+pub fn Currency.compensate(edit self, slot: Int, length: TurnLength) {
   require length <= @quantum
 
   @replace_holder(slot, Holder { ..@holders[slot], last_turn: length })

@@ -25,13 +25,13 @@ test "new tickets dilute the old ones" {
 
 test "compensation outlasts a sleep, and ends with the next full turn" {
   var currency = all_ready([1, 1])
-  currency.record_turn(0, 2)
+  currency.compensate(0, 2)
   expect currency.worths(60) == [50, 10]
   currency.set_standing(0, :asleep)
   expect currency.worths(60) == [0, 60]
   currency.set_standing(0, :ready)
   expect currency.worths(60) == [50, 10]
-  currency.record_turn(0, 10)
+  currency.compensate(0, 10)
   expect currency.worths(60) == [30, 30]
 }
 

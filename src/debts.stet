@@ -53,10 +53,11 @@ pub spec fn owed_for(client: Int, payer: Int, user: Int, time: Int) -> Int {
   (if client == payer { time } else { 0 }) - (if client == user { time } else { 0 })
 }
 
-pub spec fn Debts.total(self) -> Int { @accounts.sum(account => account.owed) }
+// All that clients are owed, less all that they owe.
+pub spec fn Debts.sum_before_write_offs(self) -> Int { @accounts.sum(account => account.owed) }
 
 // All the credit, less all the debt.
-pub spec fn Debts.net_credit(self) -> Int { @accounts.sum(account => account.balance) }
+pub spec fn Debts.sum_after_write_offs(self) -> Int { @accounts.sum(account => account.balance) }
 
 // Whether nothing more has been written off for any client.
 pub spec fn Debts.has_write_offs_of(self, before: Debts) -> Bool {
@@ -159,8 +160,9 @@ pub fn Debts.set_presence(edit self, client: Int, presence: Presence) {
 
 // Records time that the payer's base tickets won, and that was spent on the user's work.
 pub fn Debts.record(edit self, payer: Int, user: Int, time: Int) {
-  claim @accounts.size == (old @accounts).size and @total() == (old self).total()
-  claim @net_credit() == (old self).net_credit()
+  claim @accounts.size == (old @accounts).size
+    and @sum_before_write_offs() == (old self).sum_before_write_offs()
+  claim @sum_after_write_offs() == (old self).sum_after_write_offs()
   claim every client, account in @accounts {
     before = (old @accounts)[client]
     account.owed == before.owed + owed_for(client, payer, user, time)
@@ -177,14 +179,16 @@ pub fn Debts.record(edit self, payer: Int, user: Int, time: Int) {
 // first, since taking them one at a time would spread them over other creditors.
 pub fn Debts.write_off(edit self) {
   claim @is_written_off_from(old self) and @has_clients_of(old self)
-  claim @net_credit() == (old self).net_credit() and @total() == (old self).total()
+  claim @sum_after_write_offs() == (old self).sum_after_write_offs()
+    and @sum_before_write_offs() == (old self).sum_before_write_offs()
 
   // This runs before every draw, and there's seldom anything to do.
   if @bad_debtors.first() is none { return }
   var left = 0
   while @bad_debtors.first()?.key is some(client) {
-    invariant @has_clients_of(old self) and @total() == (old self).total()
-    invariant left >= 0 and @net_credit() == (old self).net_credit() + left
+    invariant @has_clients_of(old self)
+      and @sum_before_write_offs() == (old self).sum_before_write_offs()
+    invariant left >= 0 and @sum_after_write_offs() == (old self).sum_after_write_offs() + left
     invariant every at, account in @accounts {
       was = (old @accounts)[at]
       account.balance == was.balance or (was.has_bad_debt() and account.balance == 0)
@@ -195,8 +199,9 @@ pub fn Debts.write_off(edit self) {
   }
 
   while left > 0 {
-    invariant @has_clients_of(old self) and @total() == (old self).total()
-    invariant left >= 0 and @net_credit() == (old self).net_credit() + left
+    invariant @has_clients_of(old self)
+      and @sum_before_write_offs() == (old self).sum_before_write_offs()
+    invariant left >= 0 and @sum_after_write_offs() == (old self).sum_after_write_offs() + left
     invariant @is_written_off_from(old self)
     invariant every at, account in @accounts {
       if left > 0 {

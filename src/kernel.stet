@@ -39,10 +39,10 @@ pub type Kernel {
   }
 
   // Whatever one client is owed, others owe.
-  claim @debts.total() == 0
+  claim @debts.sum_before_write_offs() == 0
 
   // Whatever has been written off, all the credit equals all the debt.
-  claim @debts.net_credit() == 0
+  claim @debts.sum_after_write_offs() == 0
 
   // Nothing that a task does can change any client's base tickets.
   claim every method {
@@ -173,7 +173,8 @@ pub fn Kernel.lend(edit self, task: TaskId, service: Int) {
   @currencies[task.client].set_standing(task.slot, :lent(service))
 }
 
-pub fn Kernel.repay(edit self, task: TaskId) {
+// Returns the tickets that a task lent for its call.
+pub fn Kernel.end_loan(edit self, task: TaskId) {
   require @holder(task).standing is :lent(_)
   claim @holder(task) == Holder { ..(old self).holder(task), standing: :ready }
   claim @has_others_as_in(old self, task) and identical(@base, old @base)
@@ -203,7 +204,7 @@ pub fn Kernel.set_tickets(edit self, task: TaskId, tickets: Tickets) {
 // The task is compensated in its client's currency, and the client in the base currency. With only
 // the first, the time that the task left unused would go to other clients. The client is that of
 // the draw's first pick, so after a handed turn it isn't the winner's.
-pub fn Kernel.record_turn(edit self, picked: Int, winner: TaskId, length: TurnLength) {
+pub fn Kernel.compensate(edit self, picked: Int, winner: TaskId, length: TurnLength) {
   claim @holder(winner) == Holder { ..(old self).holder(winner), last_turn: length }
   claim @has_others_as_in(old self, winner) and identical(@debts, old @debts)
   claim @base.holders == (old @base.holders).with_item_at(picked, Holder {
@@ -211,12 +212,12 @@ pub fn Kernel.record_turn(edit self, picked: Int, winner: TaskId, length: TurnLe
     last_turn: length,
   })
 
-  @currencies[winner.client].record_turn(winner.slot, length)
-  @base.record_turn(picked, length)
+  @currencies[winner.client].compensate(winner.slot, length)
+  @base.compensate(picked, length)
 }
 
 // Records time that the payer's base tickets won, and that was spent on the user's work.
-pub fn Kernel.record_use(edit self, payer: Int, user: Int, time: TurnLength) {
+pub fn Kernel.record_debt(edit self, payer: Int, user: Int, time: TurnLength) {
   claim identical(@base, old @base) and identical(@currencies, old @currencies)
   claim @debts.has_write_offs_of(old @debts)
   claim every client in 0..@currencies.size {

@@ -63,7 +63,7 @@ test "one ticket is still worth something beside the most tickets, with the most
   holdings.insert(slot, 1)
   var kernel = all_ready([Funding { backing: 1, holdings }])
   for other in 0..holdings.size {
-    if other != slot { kernel.record_turn(0, TaskId { client: 0, slot: other }, 1) }
+    if other != slot { kernel.compensate(0, TaskId { client: 0, slot: other }, 1) }
   }
 
   expect kernel.worth(TaskId { client: 0, slot }) >= 1
@@ -72,11 +72,11 @@ test "one ticket is still worth something beside the most tickets, with the most
 test "a loan keeps its worth, and comes back whole" (mine: Tickets, others: List<Tickets>) {
   var kernel = all_ready([Funding { backing: 7, holdings: [mine] + others }])
   caller = TaskId { client: 0, slot: 0 }
-  kernel.record_turn(0, caller, 3)
+  kernel.compensate(0, caller, 3)
   before = kernel
   kernel.lend(caller, 4)
   expect kernel.holder(caller).standing == :lent(4) and kernel.worth(caller) == before.worth(caller)
-  kernel.repay(caller)
+  kernel.end_loan(caller)
   expect kernel.holder(caller) == before.holder(caller)
     and kernel.worth(caller) == before.worth(caller)
 }

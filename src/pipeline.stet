@@ -2,7 +2,7 @@
 //
 // A copy's finish is known as soon as its last work is done, since only sleeps can follow that. So
 // the times here may be still to come.
-import ./workload { Copies, Ending, Job, are_in_order, job_positions }
+import ./workload { Copies, Ending, Job, are_in_order, jobs_by_slot }
 
 // When one job's copies finish.
 type Finishes {
@@ -42,7 +42,7 @@ data Progress {
 pub type Pipeline { pub readonly jobs: ProofOnly<List<Job>>, progress: List<Progress> }
   claim @progress.size == @jobs.size and are_in_order(@jobs)
   claim every job, own in @progress {
-    own.first_slot == job_positions(@jobs[..job]).size
+    own.first_slot == jobs_by_slot(@jobs[..job]).size
       and @jobs[job].ends_with(own.ending)
       and own.finishes.times.size == @jobs[job].copies
       and 0 <= own.cleared <= @jobs[job].after.size
@@ -68,7 +68,7 @@ spec fn are_linked(progress: [Progress], jobs: [Job], count: Int, partly: [Int])
 
 spec fn are_new(progress: [Progress], jobs: [Job]) -> Bool {
   progress.size <= jobs.size and every job, own in progress {
-    own.first_slot == job_positions(jobs[..job]).size
+    own.first_slot == jobs_by_slot(jobs[..job]).size
       and jobs[job].ends_with(own.ending)
       and own.cleared == 0
       and own.finishes.working == own.finishes.times.size == jobs[job].copies
@@ -121,7 +121,7 @@ pub fn Pipeline.new(jobs: [Job]) -> Pipeline {
   progress.reserve(jobs.size)
   for index, job in jobs {
     invariant progress.size == index and are_new(progress, jobs)
-    invariant first_slot == job_positions(jobs[..index]).size
+    invariant first_slot == jobs_by_slot(jobs[..index]).size
 
     progress.push(Progress { first_slot, ending: job.ending(), finishes: Finishes.new(job.copies) })
     first_slot += job.copies
@@ -282,7 +282,7 @@ pub proof fn begins_are_kept(
 pub proof fn copies_have_their_slots(pipeline: Pipeline, job: Int, slot: Int) {
   require 0 <= job < pipeline.jobs.size
 
-  spec positions = job_positions(pipeline.jobs)
+  spec positions = jobs_by_slot(pipeline.jobs)
   claim pipeline.has_copy(job, slot) == (0 <= slot < positions.size and positions[slot] == job)
 
   slots_are_consecutive(pipeline.jobs, pipeline.jobs.size, job, slot)
@@ -291,8 +291,8 @@ pub proof fn copies_have_their_slots(pipeline: Pipeline, job: Int, slot: Int) {
 proof fn slots_are_consecutive(jobs: [Job], count: Int, job: Int, slot: Int) {
   require 0 <= job < count <= jobs.size
 
-  spec positions = job_positions(jobs[..count])
-  spec first = job_positions(jobs[..job]).size
+  spec positions = jobs_by_slot(jobs[..count])
+  spec first = jobs_by_slot(jobs[..job]).size
   claim (first <= slot < first + jobs[job].copies)
     == (0 <= slot < positions.size and positions[slot] == job)
 

@@ -59,11 +59,11 @@ pub spec fn are_in_order(jobs: [Job]) -> Bool {
 pub spec fn Client.most_issued(self) -> Int { @jobs.sum(job => job.copies * job.most_held()) }
 
 // For each task of these jobs, in order, the position of its job.
-pub spec fn job_positions(jobs: [Job]) -> [Int] {
+pub spec fn jobs_by_slot(jobs: [Job]) -> [Int] {
   claim every position in result { 0 <= position < jobs.size }
 
   last = jobs.last() else return []
-  job_positions(jobs[..jobs.size - 1]) + range_list(0, last.copies).map(_ => jobs.size - 1)
+  jobs_by_slot(jobs[..jobs.size - 1]) + range_list(0, last.copies).map(_ => jobs.size - 1)
 }
 
 // The most tickets that one of the job's tasks can ever hold.

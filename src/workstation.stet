@@ -21,7 +21,7 @@ import ./fair_share { FairShare }
 import ./kernel { Funding, Kernel, TaskId, Ticket }
 import ./pipeline { Pipeline }
 import ./schedule { Stage, begun_stage, first_stage, held_stage, next_stage, stepped_down }
-import ./workload { Client, Job, Percent, Span, Step, Workload, job_positions, tickets_kept }
+import ./workload { Client, Job, Percent, Span, Step, Workload, jobs_by_slot, tickets_kept }
 
 part workstation/start, workstation/turn, workstation/steps
 part workstation/promises, workstation/terms, workstation/changes, workstation/lemmas

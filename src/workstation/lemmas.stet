@@ -84,9 +84,9 @@ proof fn debts_follow_the_stages(station: Workstation, before: Workstation, clie
 }
 
 proof fn holdings_are_bounded(jobs: [Job], count: Int, holders: [Holder]) {
-  require 0 <= count <= jobs.size, holders.size == job_positions(jobs[..count]).size
+  require 0 <= count <= jobs.size, holders.size == jobs_by_slot(jobs[..count]).size
   require every slot, holder in holders {
-    holder.tickets <= jobs[job_positions(jobs[..count])[slot]].most_held()
+    holder.tickets <= jobs[jobs_by_slot(jobs[..count])[slot]].most_held()
   }
 
   claim holders.sum(holder => holder.tickets)

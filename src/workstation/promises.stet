@@ -51,7 +51,7 @@ pub proof fn awake_task_has_a_chance(station: Workstation, id: TaskId) {
   client = station.workload.clients[id.client]
   holders = station.kernel.currencies[id.client].holders
   prove every slot, holder in holders {
-    holder.tickets <= client.jobs[job_positions(client.jobs)[slot]].most_held()
+    holder.tickets <= client.jobs[jobs_by_slot(client.jobs)[slot]].most_held()
   } by {
     prove station.kernel.has(TaskId { client: id.client, slot })
   }

@@ -157,8 +157,8 @@ spec fn Workstation.is_spent(self) -> Bool {
 // The start of a run
 
 spec fn are_tasks_of(client: Client, tasks: [Task]) -> Bool {
-  tasks.size == job_positions(client.jobs).size and every slot, task in tasks {
-    task.job == job_positions(client.jobs)[slot] and 0 <= task.job < client.jobs.size
+  tasks.size == jobs_by_slot(client.jobs).size and every slot, task in tasks {
+    task.job == jobs_by_slot(client.jobs)[slot] and 0 <= task.job < client.jobs.size
   }
 }
 

@@ -58,7 +58,7 @@ pub inline fn Workstation.next_turn(edit self) -> Turn? {
   claim if result is some(turn) {
     debts = was.at_draw().debts
     debts.is_written_off_from(was.kernel.debts)
-      and debts.net_credit() == 0
+      and debts.sum_after_write_offs() == 0
       and @kernel.debts.has_write_offs_of(debts)
       and every client, account in debts.accounts {
         (account.presence is :finished) == was.has_finished(client, turn.start)
@@ -306,8 +306,8 @@ fn Workstation.charge(edit self, turn: Turn) {
 
   @now += turn.length
   picked = turn.ticket.first_pick()
-  @kernel.record_turn(picked, turn.winner, turn.length)
-  @kernel.record_use(picked, turn.worked_for.client, turn.length)
+  @kernel.compensate(picked, turn.winner, turn.length)
+  @kernel.record_debt(picked, turn.worked_for.client, turn.length)
   @won = proof_only(@won.with_item_at(picked, @won[picked] + turn.length))
   edit task = @tasks[turn.worked_for.client][turn.worked_for.slot]
   task.turns += 1
@@ -324,7 +324,7 @@ fn Workstation.end_call(edit self, caller: TaskId, service: Int) {
   claim identical(@tasks, old @tasks) and @has_advanced(old self, service, 0, 1, none)
   claim @holder(caller) == Holder { ..(old self).holder(caller), standing: :ready }
 
-  @kernel.repay(caller)
+  @kernel.end_loan(caller)
   @servers[service].calls_done += 1
   @servers[service].busy_with = none
 }
