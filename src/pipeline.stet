@@ -1,4 +1,7 @@
-// The order of one client's jobs: which are still held, and when the others begin and finish.
+// The order of one client's jobs: which are still pending, and when the others begin and finish.
+//
+// A job is pending until the finish of every job that it's after is known. The last of those
+// releases it, and it's then for the workstation to begin it.
 //
 // A copy's finish is known as soon as its last work is done, since only sleeps can follow that. So
 // the times here may be still to come.
@@ -90,11 +93,11 @@ pub spec fn Pipeline.copy_finish(self, job: Int, slot: Int) -> Int? {
   if @has_copy(job, slot) { @progress[job].finishes.times[slot - @first_slot(job)] } else { none }
 }
 
-pub spec fn Pipeline.is_held(self, job: Int) -> Bool {
+pub spec fn Pipeline.is_pending(self, job: Int) -> Bool {
   any earlier in @jobs[job].after { @job_finish(earlier) is none }
 }
 
-// When the job begins, if it isn't held.
+// When the job begins, if it isn't pending.
 pub spec fn Pipeline.begin_of(self, job: Int) -> Int {
   @latest_of(@jobs[job].after, @jobs[job].start else 0)
 }
@@ -156,10 +159,10 @@ pub fn Pipeline.finish(self, job: Int) -> Int? {
   if finishes.working == 0 { finishes.latest } else { none }
 }
 
-// Returns none while the job is held.
+// Returns none while the job is pending.
 pub fn Pipeline.begin(self, jobs: [Job], job: Int) -> Int? {
   proved require identical(jobs, @jobs)
-  claim result == if @is_held(job) { none } else { @begin_of(job) }
+  claim result == if @is_pending(job) { none } else { @begin_of(job) }
 
   var latest: Int = jobs[job].start else 0
   for earlier in jobs[job].after { latest = max(latest, try @finish(earlier)) }
@@ -184,18 +187,18 @@ pub fn Pipeline.finish_copy(edit self, jobs: [Job], job: Int, slot: Int, time: I
   for at, follower in followers {
     invariant @has_finishes_of(recorded)
     invariant every later: Int {
-      released.has(later) == (followers[..at].has(later) and not recorded.is_held(later))
+      released.has(later) == (followers[..at].has(later) and not recorded.is_pending(later))
     }
 
     invariant every later in 0..jobs.size {
-      if (old self).is_held(later) {
+      if (old self).is_pending(later) {
         released.has(later) == (@progress[later].cleared == jobs[later].after.size)
       }
     }
 
     invariant every index, later in released { not released[..index].has(later) }
 
-    if @release(jobs[follower].after, follower) { released.push(follower) }
+    if @check_off(jobs[follower].after, follower) { released.push(follower) }
   }
 
   released
@@ -214,10 +217,10 @@ pub spec fn Pipeline.has_recorded(self, before: Pipeline, job: Int, slot: Int, t
   }
 }
 
-// Whether these are just the jobs that were held, and no longer are.
+// Whether these are just the jobs that were pending, and no longer are.
 pub spec fn Pipeline.has_released(self, before: Pipeline, released: [Int]) -> Bool {
   every job: Int {
-    released.has(job) == (0 <= job < @jobs.size and before.is_held(job) and not @is_held(job))
+    released.has(job) == (0 <= job < @jobs.size and before.is_pending(job) and not @is_pending(job))
   }
 }
 
@@ -226,13 +229,14 @@ spec fn Pipeline.has_finishes_of(self, before: Pipeline) -> Bool {
     and every job, own in @progress { identical(own.finishes, before.progress[job].finishes) }
 }
 
-// Returns true if the job was held, and no longer is. It goes on from where the last call stopped,
-// so a job that's after a million others doesn't look at all of them each time.
-fn Pipeline.release(edit self, after: [Int], job: Int) -> Bool {
+// Checks off the `after`s whose finish is known, and returns true if that took the job's last one.
+// It goes on from where the last call stopped, so a job that's after a million others doesn't look
+// at all of them each time.
+fn Pipeline.check_off(edit self, after: [Int], job: Int) -> Bool {
   proved require 0 <= job < @jobs.size and after == @jobs[job].after
   claim @has_finishes_of(old self)
-  claim result == ((old @progress)[job].cleared < after.size and not (old self).is_held(job))
-  claim (@progress[job].cleared == after.size) == not (old self).is_held(job)
+  claim result == ((old @progress)[job].cleared < after.size and not (old self).is_pending(job))
+  claim (@progress[job].cleared == after.size) == not (old self).is_pending(job)
   claim every other, own in @progress {
     other == job or own.cleared == (old @progress)[other].cleared
   }
@@ -259,8 +263,8 @@ pub proof fn job_finishes_with_its_last_copy(pipeline: Pipeline, job: Int) {
   }
 }
 
-// Recording a finish keeps the begin of a job that wasn't held, and a job that it releases begins
-// no earlier than that finish.
+// Recording a finish keeps the begin of a job that wasn't pending, and a job that it releases
+// begins no earlier than that finish.
 pub proof fn begins_are_kept(
   before: Pipeline,
   now: Pipeline,
@@ -271,11 +275,11 @@ pub proof fn begins_are_kept(
 ) {
   require before.has_copy(job, slot), before.copy_finish(job, slot) is none
   require now.has_recorded(before, job, slot, time), 0 <= later < before.jobs.size
-  claim if not before.is_held(later) {
-    not now.is_held(later) and now.begin_of(later) == before.begin_of(later)
+  claim if not before.is_pending(later) {
+    not now.is_pending(later) and now.begin_of(later) == before.begin_of(later)
   }
 
-  claim if before.is_held(later) and not now.is_held(later) { now.begin_of(later) >= time }
+  claim if before.is_pending(later) and not now.is_pending(later) { now.begin_of(later) >= time }
 }
 
 // A job's copies are in just the slots that the workload gives it.

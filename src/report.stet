@@ -60,7 +60,8 @@ fn usage_by_job(station: Workstation, client: Int) -> List<JobUsage> {
   claim every job, usage in result {
     begin = pipeline.begin_of(job)
     finish = pipeline.job_finish(job)
-    usage.began == (if not pipeline.is_held(job) and begin <= station.now { begin } else { none })
+    usage.began
+        == (if not pipeline.is_pending(job) and begin <= station.now { begin } else { none })
       and usage.finished == if finish is some(time) and time <= station.now { time } else { none }
   }
 

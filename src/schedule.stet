@@ -27,7 +27,7 @@ pub spec fn Stage.can_run(self, time: Int, service: Int?) -> Bool {
 }
 
 // Whether the task is waiting for other jobs, and can't yet tell when it will begin.
-pub spec fn Stage.is_held(self) -> Bool { @standing is :asleep }
+pub spec fn Stage.is_pending(self) -> Bool { @standing is :asleep }
 
 pub spec fn Stage.is_under_way(self) -> Bool { @standing is :ready | :lent(_) }
 
@@ -37,11 +37,11 @@ pub spec fn Stage.finish(self) -> Int? {
 }
 
 pub spec fn first_stage(job: Job) -> Stage {
-  if job.after.size == 0 { begun_stage(job, job.start else 0) } else { held_stage(job) }
+  if job.after.size == 0 { begun_stage(job, job.start else 0) } else { pending_stage(job) }
 }
 
-// A task that's held is asleep at every time, and hasn't taken any step.
-pub spec fn held_stage(job: Job) -> Stage {
+// A task that's pending is asleep at every time, and hasn't taken any step.
+pub spec fn pending_stage(job: Job) -> Stage {
   Stage { time: 0, rounds_done: 0, next_step: 0, tickets: job.tickets, standing: :asleep }
 }
 
@@ -59,7 +59,7 @@ pub spec fn Stage.after_turn(self, job: Job, length: Int, time: Int) -> Stage {
 // Goes through the steps from position `at`, as far as the next one that needs the processor.
 pub spec fn next_stage(job: Job, time: Int, rounds_done: Int, at: Int, tickets: Int) -> Stage {
   decreases (if has_work_from(job.steps, at) { 0 } else { 1 }, max(job.steps.size - at, 0))
-  claim result.time >= time and not result.is_held()
+  claim result.time >= time and not result.is_pending()
 
   if not 0 <= at < job.steps.size {
     if job.rounds is some(rounds) and rounds_done + 1 == rounds or not has_work_from(job.steps, 0) {
@@ -107,7 +107,9 @@ pub proof fn no_sleep_is_skipped(
   require every step in job.steps[at..at + count] { step is :sleep(_) | :hold(_) | :keep(_) }
   claim next_stage(job, time, rounds_done, at, tickets).time
     >= time + job.steps[at..at + count].sum(step => if step is :sleep(length) { length } else { 0 })
-  claim if job.start is some(start) { first_stage(job).is_held() or first_stage(job).time >= start }
+  claim if job.start is some(start) {
+    first_stage(job).is_pending() or first_stage(job).time >= start
+  }
 
   if count > 0 {
     match job.steps[at] {

@@ -20,7 +20,7 @@ import ./debts { Debts, owed_for }
 import ./fair_share { FairShare }
 import ./kernel { Funding, Kernel, TaskId, Ticket }
 import ./pipeline { Pipeline }
-import ./schedule { Stage, begun_stage, first_stage, held_stage, next_stage, stepped_down }
+import ./schedule { Stage, begun_stage, first_stage, pending_stage, next_stage, stepped_down }
 import ./workload { Client, Job, Percent, Span, Step, Workload, jobs_by_slot, tickets_kept }
 
 part workstation/start, workstation/turn, workstation/steps

@@ -61,7 +61,7 @@ test "a job can begin at the very end of the longest run" {
   expect station.kernel.holder(TaskId { client: 0, slot: 1 }).standing == :ready
 }
 
-test "a held task lends nothing, expects nothing and takes no step" {
+test "a pending task lends nothing, expects nothing and takes no step" {
   station = after_run(
     "service s; client a 1; task first rounds 1: run 1h; task t after first: tickets 7, call s 1ms",
     1000,

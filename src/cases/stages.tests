@@ -97,7 +97,7 @@ test "a job sleeps only while every unfinished copy does" with scenarios {
   expect_report("--for 1s --jobs --trace", workload, report)
 }
 
-test "what happens exactly at the end of the run counts, and held tasks are shown as asleep"
+test "what happens exactly at the end of the run counts, and pending tasks are shown as asleep"
     with scenarios {
   workload = """
     client acme 100

@@ -137,7 +137,7 @@ proof fn order_is_kept(before: Workstation, station: Workstation) {
 
 proof fn step_keeps_order(before: Workstation, station: Workstation, id: TaskId) {
   require before.is_in_order(), station.kernel.has(id), station.changes_only(before, [:task(id)])
-  require before.stage(id).is_under_way(), not station.stage(id).is_held()
+  require before.stage(id).is_under_way(), not station.stage(id).is_pending()
   require station.stage(id).time >= before.stage(id).time
   claim if station.stage(id).finish() is some(time) {
     station.has_unrecorded_finish(id, time)
@@ -174,11 +174,11 @@ proof fn finish_can_be_recorded(station: Workstation, id: TaskId, time: Int) {
   job_has_its_slots(station, id.client, station.task(id).job)
 }
 
-proof fn held_tasks_wait(station: Workstation, id: TaskId, time: Int, job: Int) {
+proof fn pending_tasks_wait(station: Workstation, id: TaskId, time: Int, job: Int) {
   require station.has_unrecorded_finish(id, time), station.kernel.has(id)
   require 0 <= job < station.pipelines[id.client].jobs.size,
-    station.pipelines[id.client].is_held(job)
-  claim station.has_held_job(id.client, job)
+    station.pipelines[id.client].is_pending(job)
+  claim station.has_pending_job(id.client, job)
 }
 
 proof fn finish_restores_order(
@@ -189,7 +189,7 @@ proof fn finish_restores_order(
   released: [Int],
 ) {
   require before.has_unrecorded_finish(id, time), before.kernel.has(id), time >= station.now
-  require station.has_released(before, id.client, released)
+  require station.has_begun_jobs(before, id.client, released)
   require every client, own in station.pipelines {
     if client == id.client {
       own.has_recorded(before.pipelines[client], before.task(id).job, id.slot, time)
@@ -201,14 +201,13 @@ proof fn finish_restores_order(
 
   claim station.is_in_order()
   claim every other: TaskId {
-    if station.kernel.has(other) { station.is_same_or_released(before, other) }
+    if station.kernel.has(other) { station.is_same_or_begun(before, other) }
   }
 
   finish_can_be_recorded(before, id, time)
   prove every other: TaskId {
     if station.kernel.has(other) {
-      station.keeps_order(other, station.stage(other))
-        and station.is_same_or_released(before, other)
+      station.keeps_order(other, station.stage(other)) and station.is_same_or_begun(before, other)
     }
   } by {
     job = station.task(other).job
@@ -225,22 +224,22 @@ proof fn finish_restores_order(
       pipeline.begins_are_kept(was, own, before.task(id).job, id.slot, time, job)
       prove own.copy_finish(job, other.slot)
         == if other == id { time } else { was.copy_finish(job, other.slot) }
-      prove released.has(job) == (was.is_held(job) and not own.is_held(job))
+      prove released.has(job) == (was.is_pending(job) and not own.is_pending(job))
       schedule.task_begins_with_work(station.job_of(other), station.begin_of(other))
     }
   }
 }
 
-// A held task waits for one that's above it in the file, so some task always has work to do.
-proof fn no_task_is_held_forever(station: Workstation, id: TaskId) {
+// A pending task waits for one that's above it in the file, so some task always has work to do.
+proof fn no_task_is_pending_forever(station: Workstation, id: TaskId) {
   require station.is_in_order(), station.is_spent(), station.kernel.has(id)
   decreases station.task(id).job
-  claim not station.stage(id).is_held()
+  claim not station.stage(id).is_pending()
 
   jobs_begin_in_order(station, id)
   prove every other: TaskId {
-    if station.is_after(id, other) { not station.stage(other).is_held() }
+    if station.is_after(id, other) { not station.stage(other).is_pending() }
   } by {
-    no_task_is_held_forever(station, other)
+    no_task_is_pending_forever(station, other)
   }
 }

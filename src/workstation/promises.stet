@@ -132,7 +132,7 @@ spec fn Workstation.has_advanced(
 
 // Stages
 
-// A task is held for just as long as any copy of a job that it's after has work to do, or sleeps
+// A task is pending for just as long as any copy of a job that it's after has work to do, or sleeps
 // that outlast any run. Then it begins at the latest of its start and all those copies' finishes,
 // and no work of its own comes earlier.
 pub proof fn jobs_begin_in_order(station: Workstation, id: TaskId) {
@@ -140,8 +140,8 @@ pub proof fn jobs_begin_in_order(station: Workstation, id: TaskId) {
 
   spec begin = station.begin_of(id)
   spec start = station.job_of(id).start else 0
-  claim if station.stage(id).is_held() {
-    station.stage(id) == held_stage(station.job_of(id)) and any other: TaskId {
+  claim if station.stage(id).is_pending() {
+    station.stage(id) == pending_stage(station.job_of(id)) and any other: TaskId {
       station.is_after(id, other) and station.stage(other).finish() is none
     }
   } else {
@@ -199,11 +199,11 @@ spec fn Workstation.is_after(self, id: TaskId, other: TaskId) -> Bool {
   @kernel.has(other) and other.client == id.client and @job_of(id).after.has(@task(other).job)
 }
 
-// Whether the task is at the same stage as before, or was held and will now take its first step
+// Whether the task is at the same stage as before, or was pending and will now take its first step
 // when its job begins.
-spec fn Workstation.is_same_or_released(self, before: Workstation, id: TaskId) -> Bool {
+spec fn Workstation.is_same_or_begun(self, before: Workstation, id: TaskId) -> Bool {
   @stage(id) == before.stage(id)
-    or (before.stage(id).is_held()
+    or (before.stage(id).is_pending()
       and @begin_of(id) >= @now
       and @stage(id) == begun_stage(@job_of(id), @begin_of(id)))
 }

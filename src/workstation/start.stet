@@ -69,7 +69,7 @@ fn Workstation.launch(edit self, id: TaskId) {
   claim @changes_only(old self, [:task(id)])
   claim @has_settled(id) and @stage(id) == first_stage(@job_of(id))
 
-  // It stays asleep, and has no alarm until it's released.
+  // It stays asleep, and has no alarm while its job is pending.
   if not @job(id).after.is_empty() { return }
   if @job(id).start is some(start) { @sleep_until(id, start) } else { @wake(id, 0) }
 }

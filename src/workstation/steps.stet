@@ -13,8 +13,7 @@ fn Workstation.wake(edit self, id: TaskId, time: Int) {
   }
 }
 
-// Moves a task on from the work that has just ended. If that was its last, it may release some
-// jobs.
+// Moves a task on from the work that has just ended. If that was its last, it records the finish.
 fn Workstation.end_work(edit self, id: TaskId) {
   proved require @is_free(id) and @holder(id).standing is :ready and @task(id).since <= @now
   proved require @is_at_work(id)
@@ -27,7 +26,7 @@ fn Workstation.end_work(edit self, id: TaskId) {
   claim @stage(id) == (old self).stage_after(id, @now)
   claim @holder(id).standing == @stage(id).standing_at(@now)
   claim every other: TaskId {
-    if @kernel.has(other) and other != id { @is_same_or_released(old self, other) }
+    if @kernel.has(other) and other != id { @is_same_or_begun(old self, other) }
   }
 
   Task { job, rounds_done, next_step, .. } = @tasks[id.client][id.slot]
@@ -42,11 +41,12 @@ fn Workstation.end_work(edit self, id: TaskId) {
   }
 }
 
+// Tells the pipeline when a copy finishes, and begins the jobs that this releases.
 fn Workstation.record_finish(edit self, id: TaskId, time: Int) {
   proved require @is_settled() and @has_unrecorded_finish(id, time) and time >= @now
   claim @is_settled() and @is_in_order() and @changes_only(old self, [:pipelines, :alarms])
   claim every other: TaskId {
-    if @kernel.has(other) { @is_same_or_released(old self, other) }
+    if @kernel.has(other) { @is_same_or_begun(old self, other) }
   }
 
   job = @tasks[id.client][id.slot].job
@@ -55,23 +55,24 @@ fn Workstation.record_finish(edit self, id: TaskId, time: Int) {
     @pipelines[id.client].finish_copy(@workload.clients[id.client].jobs, job, id.slot, time)
   for at, later in released {
     invariant @changes_only(old self, [:pipelines, :alarms])
-    invariant @has_released(old self, id.client, released[..at])
+    invariant @has_begun_jobs(old self, id.client, released[..at])
 
-    proof held_tasks_wait(old self, id, time, later)
+    proof pending_tasks_wait(old self, id, time, later)
     prove not released[..at].has(later)
-    @release(id.client, later)
+    @begin_job(id.client, later)
   }
 
   proof finish_restores_order(old self, self, id, time, released)
 }
 
-fn Workstation.release(edit self, client: Int, job: Int) {
-  proved require @is_settled() and @has_held_job(client, job)
+// Sets an alarm for each copy of a job that's no longer pending, for the time when it begins.
+fn Workstation.begin_job(edit self, client: Int, job: Int) {
+  proved require @is_settled() and @has_pending_job(client, job)
   claim @is_settled() and @changes_only(old self, [:alarms])
-  claim @has_released(old self, client, [job])
+  claim @has_begun_jobs(old self, client, [job])
 
   begin = @pipelines[client].begin(@workload.clients[client].jobs, job)
-    else panic("a job that's released isn't held")
+    else panic("a job that's released isn't pending")
   first = @pipelines[client].first_slot(job)
   end = first + @workload.clients[client].jobs[job].copies
   proof job_has_its_slots(self, client, job)

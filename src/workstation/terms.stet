@@ -22,7 +22,7 @@ spec fn Workstation.is_copy_of(self, id: TaskId, client: Int, job: Int) -> Bool 
 }
 
 // The work that a task is doing, or that it will do when its sleeps are over. Waking the task
-// doesn't change this. One that's asleep with no alarm is held.
+// doesn't change this. One that's asleep with no alarm is pending.
 pub spec fn Workstation.stage(self, id: TaskId) -> Stage {
   task = @task(id)
   Holder { tickets, standing, .. } = @holder(id)
@@ -68,8 +68,8 @@ spec fn Workstation.is_at_work(self, id: TaskId) -> Bool {
 
 // Between turns
 
-// Whether every task is held, in the middle of a step or finished. That's so between turns, but not
-// while a turn or an alarm is moving one on.
+// Whether every task is pending, in the middle of a step or finished. That's so between turns, but
+// not while a turn or an alarm is moving one on.
 pub spec fn Workstation.is_settled(self) -> Bool {
   every id: TaskId {
     if @kernel.has(id) { @has_settled(id) }
@@ -95,7 +95,7 @@ spec fn Workstation.is_punctual(self) -> Bool {
 // The order of the jobs
 
 // Whether the pipelines know of just the finishes that the tasks' stages have, and just the tasks
-// of the jobs that they hold are held. `jobs_begin_in_order` says what follows from that.
+// of their pending jobs are pending. `jobs_begin_in_order` says what follows from that.
 pub spec fn Workstation.is_in_order(self) -> Bool {
   opaque
   every id: TaskId {
@@ -107,10 +107,10 @@ spec fn Workstation.keeps_order(self, id: TaskId, stage: Stage) -> Bool {
   pipeline = @pipelines[id.client]
   job = @task(id).job
   pipeline.copy_finish(job, id.slot) == stage.finish()
-    and if pipeline.is_held(job) {
-      stage == held_stage(@job_of(id))
+    and if pipeline.is_pending(job) {
+      stage == pending_stage(@job_of(id))
     } else {
-      not stage.is_held() and stage.time >= pipeline.begin_of(job)
+      not stage.is_pending() and stage.time >= pipeline.begin_of(job)
     }
 }
 
@@ -127,14 +127,14 @@ spec fn Workstation.has_unrecorded_finish(self, id: TaskId, time: Int) -> Bool {
   }
 }
 
-spec fn Workstation.has_held_job(self, client: Int, job: Int) -> Bool {
+spec fn Workstation.has_pending_job(self, client: Int, job: Int) -> Bool {
   0 <= client < @pipelines.size and 0 <= job < @pipelines[client].jobs.size and every id: TaskId {
-    if @is_copy_of(id, client, job) { @stage(id) == held_stage(@job_of(id)) }
+    if @is_copy_of(id, client, job) { @stage(id) == pending_stage(@job_of(id)) }
   }
 }
 
-// Whether the tasks of these jobs have been released, and every other is at the same stage.
-spec fn Workstation.has_released(self, before: Workstation, client: Int, jobs: [Int]) -> Bool {
+// Whether the tasks of these jobs are at their first stage, and no other task's has changed.
+spec fn Workstation.has_begun_jobs(self, before: Workstation, client: Int, jobs: [Int]) -> Bool {
   @is_same_run(before) and every id: TaskId {
     if @kernel.has(id) {
       @stage(id)
@@ -147,10 +147,10 @@ spec fn Workstation.has_released(self, before: Workstation, client: Int, jobs: [
   }
 }
 
-// Whether every task has finished or is held.
+// Whether every task has finished or is pending.
 spec fn Workstation.is_spent(self) -> Bool {
   every id: TaskId {
-    if @kernel.has(id) { @stage(id).is_held() or @stage(id).finish() is not none }
+    if @kernel.has(id) { @stage(id).is_pending() or @stage(id).finish() is not none }
   }
 }
 

@@ -130,9 +130,9 @@ pub inline fn Workstation.next_turn(edit self) -> Turn? {
     }
   }
 
-  // Only the task that was worked for moves on, but held ones may be released.
+  // Only the task that was worked for moves on, but pending ones may learn when they begin.
   claim every id: TaskId {
-    if @kernel.has(id) and result?.worked_for != id { @is_same_or_released(was, id) }
+    if @kernel.has(id) and result?.worked_for != id { @is_same_or_begun(was, id) }
   }
 
   // The report
@@ -177,9 +177,9 @@ inline fn Workstation.wait_for_work(edit self) -> Bool {
     if @now >= @end { return false }
     if @kernel.base.is_active() { return true }
     prove every id: TaskId {
-      if @kernel.has(id) and @is_spent() { not @stage(id).is_held() }
+      if @kernel.has(id) and @is_spent() { not @stage(id).is_pending() }
     } by {
-      no_task_is_held_forever(self, id)
+      no_task_is_pending_forever(self, id)
     }
 
     alarm = @alarms.first() else return false
@@ -239,7 +239,7 @@ inline fn Workstation.run_turn(edit self, ticket: Ticket) -> Turn {
     == stage.after_turn(@job_of(result.worked_for), result.length, @now)
   claim @holder(result.worked_for).standing == @stage(result.worked_for).standing_at(@now)
   claim every id: TaskId {
-    if @kernel.has(id) and id != result.worked_for { @is_same_or_released(old self, id) }
+    if @kernel.has(id) and id != result.worked_for { @is_same_or_begun(old self, id) }
   }
 
   claim if ticket.repayment is some(repayment) {
