@@ -8,9 +8,15 @@ pub type Presence = awake | asleep | finished
 
 pub data Account { owed: Int = 0, balance: Int = 0, presence: Presence }
 
-// Clients with credit, the most first. A key is the credit, negated, and then the client's
-// position.
-type Line = SortedMap<(Int, Int), ()>
+// Where a creditor stands in a line: the most credit comes first, and then the first in the file.
+data Place { negated_credit: Int, client: Int }
+
+Place is Ordered
+
+type Line = SortedMap<Place, ()>
+
+// Which of the clients with credit a line has.
+type Creditors = awake | all
 
 pub type Debts {
   pub readonly accounts: List<Account>,
@@ -20,8 +26,8 @@ pub type Debts {
   all_creditors: Line? = none,
   bad_debtors: SortedMap<Int, ()>,
 }
-  claim lines_up(@awake_creditors, @accounts, true)
-  claim if @all_creditors is some(line) { lines_up(line, @accounts, false) }
+  claim lines_up(@awake_creditors, @accounts, :awake)
+  claim if @all_creditors is some(line) { lines_up(line, @accounts, :all) }
   claim @bad_debtors.is_valid()
   claim every client, account in @accounts {
     if account.has_bad_debt() { @bad_debtors.has(client) }
@@ -31,20 +37,20 @@ pub type Debts {
     0 <= entry.key < @accounts.size and @accounts[entry.key].has_bad_debt()
   }
 
-// Whether the line has just the clients with credit, or just those of them that are awake.
-spec fn lines_up(line: Line, accounts: [Account], only_awake: Bool) -> Bool {
+// Whether the line has just these creditors, each in the place that its credit gives it.
+spec fn lines_up(line: Line, accounts: [Account], creditors: Creditors) -> Bool {
   line.is_valid()
     and (every client, account in accounts {
-      if account.balance > 0 and (account.presence is :awake or not only_awake) {
-        line.has((-account.balance, client))
+      if account.balance > 0 and (account.presence is :awake or creditors is :all) {
+        line.has(Place { negated_credit: -account.balance, client })
       }
     })
     and every entry in line.entries() {
-      (debit, client) = entry.key
+      Place { negated_credit, client } = entry.key
       0 <= client < accounts.size
-        and debit < 0
-        and (accounts[client].presence is :awake or not only_awake)
-        and accounts[client].balance == -debit
+        and negated_credit < 0
+        and (accounts[client].presence is :awake or creditors is :all)
+        and accounts[client].balance == -negated_credit
     }
 }
 
@@ -148,7 +154,7 @@ pub fn Debts.receiver_for(self, picked: Int) -> Int? {
   claim if result is some(receiver) { @is_first_in_line(receiver) }
 
   first = try @awake_creditors.first()
-  if @balance(picked) < 0 { first.key.1 } else { none }
+  if @balance(picked) < 0 { first.key.client } else { none }
 }
 
 pub fn Debts.set_presence(edit self, client: Int, presence: Presence) {
@@ -198,7 +204,9 @@ pub fn Debts.write_off(edit self) {
     @replace_account(client, Account { ..@accounts[client], balance: 0 })
   }
 
+  if @all_creditors is none { @all_creditors = line_of_all(@accounts) }
   while left > 0 {
+    invariant @all_creditors is not none
     invariant @has_clients_of(old self)
       and @sum_before_write_offs() == (old self).sum_before_write_offs()
     invariant left >= 0 and @sum_after_write_offs() == (old self).sum_after_write_offs() + left
@@ -218,8 +226,8 @@ pub fn Debts.write_off(edit self) {
 }
 
 // Returns the client with the most credit, awake or not, and the first on a tie.
-fn Debts.largest_creditor(edit self) -> Int? {
-  claim identical(@accounts, old @accounts)
+fn Debts.largest_creditor(self) -> Int? {
+  proved require @all_creditors is not none
   claim (result is none) == every account in @accounts { account.balance <= 0 }
   claim if result is some(client) {
     0 <= client < @accounts.size
@@ -227,16 +235,15 @@ fn Debts.largest_creditor(edit self) -> Int? {
       and every other in 0..@accounts.size { not @is_ahead(other, client) }
   }
 
-  if @all_creditors is none { @all_creditors = line_of(@accounts) }
-  (try @all_creditors?.first()).key.1
+  @all_creditors?.first()?.key.client
 }
 
-fn line_of(accounts: [Account]) -> Line {
-  claim lines_up(result, accounts, false)
+fn line_of_all(accounts: [Account]) -> Line {
+  claim lines_up(result, accounts, :all)
 
   var line: Line = SortedMap.new()
   for client, account in accounts {
-    if account.balance > 0 { _ = line.put((-account.balance, client), ()) }
+    if account.place_among(:all, client) is some(place) { _ = line.put(place, ()) }
   }
 
   line
@@ -246,7 +253,11 @@ fn Account.plus(self, time: Int) -> Account {
   Account { ..self, owed: @owed + time, balance: @balance + time }
 }
 
-fn Account.can_be_repaid(self) -> Bool { @presence is :awake and @balance > 0 }
+// Returns none if the client isn't one of those creditors.
+fn Account.place_among(self, creditors: Creditors, client: Int) -> Place? {
+  if creditors is :awake and @presence is not :awake { return none }
+  if @balance > 0 { Place { negated_credit: -@balance, client } } else { none }
+}
 
 fn Account.has_bad_debt(self) -> Bool { @presence is :finished and @balance < 0 }
 
@@ -255,14 +266,23 @@ inline fn Debts.replace_account(edit self, client: Int, account: Account) {
   claim 0 <= client < @accounts.size and @accounts == (old @accounts).with_item_at(client, account)
 
   before = @accounts[client]
-  if before.can_be_repaid() { _ = @awake_creditors.remove((-before.balance, client)) }
-  if account.can_be_repaid() { _ = @awake_creditors.put((-account.balance, client), ()) }
+  move_in_line(edit @awake_creditors, :awake, client, before, account)
   if edit @all_creditors is some(line) and account.balance != before.balance {
-    if before.balance > 0 { _ = line.remove((-before.balance, client)) }
-    if account.balance > 0 { _ = line.put((-account.balance, client), ()) }
+    move_in_line(edit line, :all, client, before, account)
   }
 
   if before.has_bad_debt() { _ = @bad_debtors.remove(client) }
   if account.has_bad_debt() { _ = @bad_debtors.put(client, ()) }
   @accounts[client] = account
+}
+
+inline fn move_in_line(
+  edit line: Line,
+  creditors: Creditors,
+  client: Int,
+  was: Account,
+  now: Account,
+) {
+  if was.place_among(creditors, client) is some(place) { _ = line.remove(place) }
+  if now.place_among(creditors, client) is some(place) { _ = line.put(place, ()) }
 }
