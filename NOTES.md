@@ -29,4 +29,4 @@ None.
 - Every task needs a `run` or a `call` step. A client may have no tasks.
 - A line ends with LF or CR LF. One with another kind of line break in the middle is refused, even in a comment.
 - Names are single words, without `/`, `,`, `:`, `#`, control characters or any kind of space. Services' names have to differ, as do clients', and those of one client's tasks. They're compared byte for byte.
-- The report's `share` is of the time that wasn't idle, and its `calls` are those that ended. Each expected time is rounded to the nearest millisecond by itself, and `off by` uses the rounded time.
+- The report's `calls` are those that ended. Each expected time is rounded to the nearest millisecond by itself, and `off by` uses the rounded time.

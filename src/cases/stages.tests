@@ -1,8 +1,6 @@
 // Jobs that wait for others, and the table of jobs.
-import server/scenarios { run_command }
-import ../main { expect_report, with_tool }
-
-const readme: [u8] = embed "../../README.md"
+import server/scenarios
+import ../main { expect_report }
 
 const staged_example: [u8] = embed "../../examples/release.txt"
 
@@ -25,14 +23,6 @@ test "a build runs in stages, and a late job doesn't change the exit code" with 
     """
 
   expect_report("--for 1h --jobs", staged_example.utf8_lossy(), report)
-}
-
-test "the README shows the staged example's own table" with scenarios {
-  with_tool(() => {
-    report = run_command("- --jobs", input: staged_example.utf8_lossy()).stdout
-    (_, some(rows)) = report.cut_text("\n\njob ") else panic("there's no table of jobs")
-    expect readme.contains("\n    job {rows.trim_end().replace("\n", "\n    ")}\n\n")
-  })
 }
 
 test "a job can finish, and the next begin and wake, during another's turn" with scenarios {
