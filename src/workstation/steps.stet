@@ -57,6 +57,7 @@ fn Workstation.record_finish(edit self, id: TaskId, time: Int) {
     invariant @changes_only(old self, [:pipelines, :alarms])
     invariant @has_begun_jobs(old self, id.client, released[..at])
 
+    // It was pending, and no earlier pass has begun it.
     proof pending_tasks_wait(old self, id, time, later)
     prove not released[..at].has(later)
     @begin_job(id.client, later)
